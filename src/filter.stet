@@ -1,0 +1,68 @@
+// Replaces a secret with a mask in a stream of bytes, wherever the stream is cut into chunks.
+
+// It's the same for every secret, so that it doesn't give the length away.
+pub const mask_size = 8
+
+// Whether `text`, from `start` on, is the secret or could still become it.
+spec fn could_be(secret: [u8], text: [u8], start: Int) -> Bool {
+  every at in max(start, 0)..text.size {
+    if at - start < secret.size { text[at] == secret[at - start] }
+  }
+}
+
+// `held` is the end of the stream that may be the start of the secret, and `shown` is all that has
+// been let through.
+pub type Filter {
+  pub readonly secret: List<u8>,
+  pub readonly mask: u8,
+  pub readonly held: List<u8> = [],
+  pub readonly shown: ProofOnly<List<u8>> = proof_only([]),
+}
+  // The secret is never shown, not even by joining a mask to its neighbors.
+  claim not @shown.contains(@secret)
+  claim not @secret.has(@mask)
+  claim @held.size < @secret.size
+  claim every start in 0..@shown.size { not could_be(@secret, @shown + @held, start) }
+
+pub fn Filter.new(secret: [u8], mask: u8) -> Filter {
+  require secret.size > 0, not secret.has(mask)
+  claim result.secret == secret and result.shown.size == 0
+
+  Filter { secret: copy secret, mask }
+}
+
+// Takes the stream's next byte, and adds what's now safe to show to `out`. Returns true if the byte
+// completed the secret.
+pub fn Filter.push(edit self, byte: u8, edit out: List<u8>) -> Bool {
+  claim @secret == old @secret
+  claim out.starts_with(old out) and @shown == old @shown + out[(old out).size..]
+
+  // No byte is lost or changed, unless it's part of the secret.
+  claim result == (old @held + [byte] == @secret)
+  claim if not result { out + @held == old out + old @held + [byte] }
+
+  @held.push(byte)
+  if @held == @secret {
+    out.grow_by(mask_size, @mask)
+    @shown = proof_only(@shown + List.filled(mask_size, @mask))
+    @held.clear()
+    return true
+  }
+
+  var safe = 0
+  while safe < @held.size and not @secret.starts_with(@held[safe..]) { safe += 1 }
+  out.extend(@held[..safe])
+  @shown = proof_only(@shown + @held[..safe])
+  @held.remove_range(0, safe)
+  false
+}
+
+// Ends the stream. If it broke off in the second half of the secret, that much is masked too.
+pub fn Filter.finish(take self, edit out: List<u8>) {
+  claim out.starts_with(old out)
+  claim not (old @shown + out[(old out).size..]).contains(old @secret)
+
+  if @holds_most() { out.grow_by(mask_size, @mask) } else { out.extend(@held) }
+}
+
+pub fn Filter.holds_most(self) -> Bool { @held.size > @secret.size / 2 }
