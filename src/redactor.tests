@@ -1,0 +1,88 @@
+fn redacted(secret: Str, chunks: [Str]) -> Text {
+  var redactor = Redactor(Passphrase(secret)), out = List<u8>()
+  for chunk in chunks { out.append(redactor.push(chunk)) }
+  out.append(redactor.finish())
+  out.utf8_lossy()
+}
+
+test "it's hidden wherever the output is cut" {
+  output = "got open sesame.\n"
+  cut = each(0..=output.size)
+  expect redacted("open sesame", [output[..cut], output[cut..]]) == "got ********.\n"
+}
+
+test "it's hidden when it's wrapped, spaced out, colored or redrawn" {
+  gap = each("\n", "\r\n", " ", "\t", "\u{0}", "\u{1b}[1;31m", "\u{1b}]0;title\u{7}", " \u{8}")
+  expect redacted("hunter2", ["<hun", gap, "te", gap, "r2>"]) == "<********>"
+  expect redacted("open sesame", ["<open", gap, "sesame>"]) == "<********>"
+}
+
+test "it's hidden inside an escape sequence" {
+  expect redacted("hunter2", ["\u{1b}]0;hunter2\u{7}"]) == "\u{1b}]0;********\u{7}"
+  expect redacted("hunter2", ["\u{1b}[hunter2"]) == "\u{1b}[********"
+}
+
+test "a mask never helps to spell it" {
+  expect redacted("a*", ["aa*"]) == "a########"
+  expect redacted("*#x-~", ["*#x-~"]) == "\u{1a}".repeat(8)
+}
+
+test "a false start is relayed as it was, and the end of the output doesn't give most of it away" {
+  expect redacted("hunter2", ["h u\n\u{1b}[0mnted h\n"]) == "h u\n\u{1b}[0mnted h\n"
+  expect redacted("hunter2", ["got hun\nter\n"]) == "got ********\n"
+}
+
+test "only what may be its start is held back" {
+  var redactor = Redactor(Passphrase("hunter2"))
+  expect redactor.push("Passphrase: ") == "Passphrase: ".bytes
+  expect redactor.push("a hu") == "a ".bytes
+  expect redactor.push("t") == "hut".bytes
+}
+
+test "an endless gap isn't held, and doesn't get it through" {
+  var redactor = Redactor(Passphrase("hunter2"))
+  gap = "\n".repeat(max_held_gaps + 1)
+  expect redactor.push("hunt" + gap) == gap.bytes
+  expect redactor.push("er2") == "********".bytes
+}
+
+table Piece | text: Str   | is_gap: Bool {
+  a         | "a"         | false
+  b         | "b"         | false
+  space     | " "         | true
+  newline   | "\r\n"      | true
+  color     | "\u{1b}[1m" | true
+}
+
+// Looks for "aba" from each piece in turn, skipping gaps.
+fn model(pieces: [Piece]) -> Text {
+  var out = "", at = 0
+  while at < pieces.size {
+    var letters = "", end = at
+    while end < pieces.size and letters.size < 3 {
+      if not pieces[end].is_gap { letters += pieces[end].text }
+      end += 1
+    }
+
+    if not pieces[at].is_gap and letters == "aba" {
+      out += "********"
+      at = end
+    } else {
+      out += pieces[at].text
+      at += 1
+    }
+  }
+
+  out
+}
+
+test "it matches a simple model" (pieces: List<Piece>) {
+  chunks = pieces.map(piece => piece.text) + ["."]
+  expect redacted("ab a", chunks) == model(pieces) + "."
+}
+
+test "any output is unchanged if it lacks the passphrase's last letter" (output: List<u8>) {
+  var redactor = Redactor(Passphrase("a b[z"))
+  text = output.filter(byte => byte != 'z') + "\n.".bytes
+  expect redactor.push(text) == text
+}
