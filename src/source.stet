@@ -1,0 +1,57 @@
+// Reads the passphrase from a pipe or a private file.
+import io
+import system
+import tasks
+import unix
+import ./passphrase { Passphrase }
+
+pub table Refusal    | message: LogLine {
+  not_a_pipe_or_file | "the passphrase has to come from a pipe or a private file"
+  not_private        | "the passphrase's file has to be yours, and closed to others (chmod 600)"
+  never_came         | "the passphrase didn't arrive in time"
+}
+
+// Takes the first line of the file, or else of standard input. It doesn't wait for a pipe to close.
+pub fn read_passphrase(path: Path?, timeout: Duration) -> Passphrase {
+  var reader = open(path)
+  line = tasks.limit_waits(timeout, () => reader.read_line(passphrase.max_bytes)) catch e {
+    match e.reason {
+      :too_large => fail passphrase.Problem.too_long
+      :busy | :canceled => fail Refusal.never_came
+      else => fail e
+    }
+  }
+
+  Passphrase(line else [])
+}
+
+fn open(path: Path?) -> io.Reader {
+  if path is some(named) { return private_reader(io.open(named)) }
+  if io.open_stdin() is some(file) { return private_reader(file) }
+
+  // What's typed at a terminal would be echoed there.
+  if Terminal.is_terminal(:input) { fail Refusal.not_a_pipe_or_file }
+  io.stdin()
+}
+
+// It checks the open file and not its name, so the file can't be swapped after the check.
+fn private_reader(take file: io.File) -> io.Reader {
+  metadata = match FileInfo.stat_of(file.handle) {
+    :ok(found) => found
+    :failed(reason) => fail file.error(reason)
+  }
+
+  if refusal(metadata.kind, metadata.mode, metadata.user, Process.user()) is some(reason) {
+    fail reason
+  }
+
+  file.into_reader()
+}
+
+fn refusal(kind: system.FileKind, mode: Int, owner: Int, user: Int) -> Refusal? {
+  if kind is not :file | :pipe { return :not_a_pipe_or_file }
+
+  // Root can read any file anyway, and it's often root that hands a service its secrets.
+  if (owner != user and owner != 0) or (mode & 0o077) != 0 { return :not_private }
+  none
+}

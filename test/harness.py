@@ -1,0 +1,55 @@
+"""Helpers for the scripts that run the built program on real pseudo-terminals."""
+import os
+import subprocess
+import sys
+import textwrap
+from concurrent.futures import ThreadPoolExecutor
+
+PROGRAM = os.environ["PROGRAM"]
+SECRET = b"correct horse 42"
+
+# What every Python child starts with.
+PRELUDE = """
+import os, select, signal, sys, termios, time, tty
+def say(text): os.write(1, text if isinstance(text, bytes) else text.encode())
+def echo(on, when=termios.TCSANOW):
+    modes = termios.tcgetattr(0)
+    modes[3] = modes[3] | termios.ECHO if on else modes[3] & ~termios.ECHO
+    termios.tcsetattr(0, when, modes)
+def line(): return os.read(0, 8192).rstrip(b"\\n")
+def ask(prompt="Passphrase: "):
+    echo(False, termios.TCSAFLUSH); say(prompt); answer = line(); echo(True); say("\\n")
+    return answer
+def judge(answer): say("right\\n" if answer == %r else "wrong\\n")
+""" % SECRET
+
+
+def python(code):
+    return [sys.executable, "-c", PRELUDE + textwrap.dedent(code)]
+
+
+def shell(code):
+    return ["bash", "-c", code]
+
+
+def command_line(command, options=()):
+    return [PROGRAM, *options, "--", *command]
+
+
+def run(command, options=(), secret=SECRET + b"\n", **more):
+    """Returns the exit code, the transcript and the wrapper's own messages."""
+    if "stdin" not in more:
+        more["input"] = secret
+    done = subprocess.run(command_line(command, options), capture_output=True, timeout=50, **more)
+    return done.returncode, done.stdout, done.stderr.decode()
+
+
+def expect(actual, expected):
+    assert actual == expected, f"expected {expected!r:.500}, but got {actual!r:.500}"
+
+
+def run_tests(names):
+    tests = [test for name, test in names.items() if name.startswith("test_")]
+    with ThreadPoolExecutor(4) as pool:
+        for result in [pool.submit(test) for test in tests]:
+            result.result()

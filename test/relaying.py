@@ -1,0 +1,98 @@
+#!/usr/bin/env python3
+"""Where the passphrase comes from, and what comes back from the command."""
+import os
+import subprocess
+from harness import SECRET, command_line, expect, python, run, run_tests, shell
+
+# It knows the passphrase without being told, so that the mask shows which one was read.
+PRINT_SECRET = python(f"say({SECRET!r})")
+MASKED = (0, b"********", "")
+
+
+def secret_file(name, mode):
+    with open(name, "wb") as file:
+        file.write(SECRET + b"\r\nuser: ann\n")
+    os.chmod(name, mode)
+    return name
+
+
+def refused(message):
+    return 125, b"", f"typist: {message}\n"
+
+
+def test_output_and_status():
+    expect(run(shell("echo out; echo err >&2; echo tty >/dev/tty; exit 7")), (7, b"out\nerr\ntty\n", ""))
+    expect(run(shell("kill -KILL $$")), (137, b"", ""))
+    expect(run(["printf", "%s|", "-t", "", b"\xff", "--help"]), (0, b"-t||\xff|--help|", ""))
+
+
+def test_much_output_of_every_byte():
+    expect(run(python("sys.stdout.buffer.write(bytes(range(256)) * 80000)")),
+           (0, bytes(range(256)) * 80000, ""))
+
+
+def test_terminal_closed_and_opened_again():
+    script = "exec <&- >&- 2>&-; sleep 0.3; echo back >/dev/tty"
+    expect(run(shell(script)), (0, b"back\n", ""))
+
+
+def test_process_left_behind_is_not_waited_for():
+    expect(run(shell("trap '' HUP; cat <&1 2>&- & echo done")), (0, b"done\n", ""))
+    expect(run(shell("trap '' HUP; yes & sleep 0.1; exit 3"))[0], 3)
+
+
+def test_command_that_cannot_start():
+    expect(run(["no-such-command"]), (127, b"", "typist: no-such-command: command not found\n"))
+    expect(run(["./" + secret_file("not_a_program", 0o600)])[0], 126)
+
+
+def test_private_file():
+    name = secret_file("private", 0o600)
+    expect(run(PRINT_SECRET, ["-f", name], secret=b""), MASKED)
+    expect(run(PRINT_SECRET, stdin=open(name)), MASKED)
+
+
+def test_file_that_others_can_get_at():
+    expected = refused("the passphrase's file has to be yours, and closed to others (chmod 600)")
+    for mode in 0o640, 0o604, 0o620:
+        name = secret_file("shared", mode)
+        expect(run(PRINT_SECRET, ["-f", name]), expected)
+        expect(run(PRINT_SECRET, stdin=open(name)), expected)
+
+
+def test_pipe_that_stays_open_and_is_not_inherited():
+    reader, writer = os.pipe()
+    os.write(writer, SECRET + b"\n")
+    command = python(f"say({SECRET!r}); assert not os.path.exists('/dev/fd/{reader}')")
+    expect(run(command, ["-f", f"/dev/fd/{reader}"], secret=b"", pass_fds=[reader]), MASKED)
+    os.write(writer, SECRET + b"\n")
+    expect(run(PRINT_SECRET, stdin=reader), MASKED)
+
+
+def test_named_pipe():
+    os.mkfifo("fifo", 0o600)
+    expect(run(["true"], ["-f", "fifo", "-t", "200ms"]), refused("the passphrase didn't arrive in time"))
+    writer = subprocess.Popen(shell(f"sleep 0.2; echo {SECRET.decode()} > fifo"))
+    expect(run(PRINT_SECRET, ["-f", "fifo"]), MASKED)
+    writer.wait()
+
+
+def test_no_usable_passphrase():
+    expect(run(["true"], ["-t", "200ms"], stdin=os.pipe()[0]), refused("the passphrase didn't arrive in time"))
+    expect(run(["true"], stdin=os.openpty()[1]),
+           refused("the passphrase has to come from a pipe or a private file"))
+    expect(run(["true"], secret=b""), refused("the passphrase is blank"))
+    expect(run(["true"], secret=b"a" * 4096),
+           refused("the passphrase is longer than the 4,095 bytes that a terminal's line holds"))
+    expect(run(["true"], ["-f", "missing"]),
+           refused('can\'t read the passphrase: "missing": no such file or folder'))
+
+
+def test_transcript_that_cannot_be_written():
+    done = subprocess.run(command_line(["yes"]), input=SECRET, stdout=open("/dev/full", "w"),
+                          stderr=subprocess.PIPE, timeout=50)
+    expect(done.returncode, 125)
+    assert done.stderr.startswith(b"typist: the transcript was lost"), done.stderr
+
+
+run_tests(globals())
