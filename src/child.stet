@@ -3,10 +3,16 @@ import exec
 import net
 import system
 import tasks
+import unix
 
 const chunk_bytes = 64 << 10
 
+// A command that's being stopped has this long to clean up, and may print this much meanwhile.
+const grace = 2s
+const max_parting_bytes = 1 << 20
+
 pub type NotStarted = not_found | not_runnable | failed(system.FsError)
+pub type TerminalFailed {}
 pub type Ending = exited(u8) | killed(Int)
 pub type Child { process: exec.Child, terminal: net.ConnId }
 
@@ -61,6 +67,44 @@ pub fn Child.pending_output(self) -> List<u8> {
   _ = Net.read_some(@terminal, edit output, chunk_bytes)
   output
 }
+
+pub fn Child.modes(self) -> exec.TerminalModes {
+  :ok(modes) = Exec.modes(@terminal) else fail TerminalFailed {}
+  modes
+}
+
+// Types the text and Enter in one write. A command that reads key by key expects the CR that a
+// keyboard sends, while LF is sure to end a line for one that reads lines.
+pub fn Child.type_line(self, text: [u8], modes: exec.TerminalModes) {
+  enter: u8 = if modes.has(:icanon) { '\n' } else { '\r' }
+  sent = tasks.limit_waits(grace, () => Net.write(@terminal, text + [enter]))
+  if sent is not :sent and not @has_ended() { fail TerminalFailed {} }
+}
+
+// Asks the command's process group to end, and kills whatever is left after the grace period.
+// Returns what it printed meanwhile. The terminal stays open throughout, since the command could
+// take the end of its input for an empty passphrase.
+pub fn Child.stop(self) -> List<u8> {
+  @signal(:term)
+  @signal(:cont)
+
+  var output = List<u8>()
+  tasks.limit_waits(grace, () => {
+    while output.size < max_parting_bytes {
+      if Net.read(@terminal, edit output, chunk_bytes) is not :ok(_) { break }
+    }
+
+    _ = Exec.wait_without_reaping(@process)
+  })
+
+  @signal(:kill)
+  _ = tasks.limit_waits(grace, () => Exec.wait_without_reaping(@process))
+  output
+}
+
+// This fails only if the group is gone or has become another user's. Nothing can be done about
+// either, but such a group is still hung up on when this program ends.
+pub fn Child.signal(self, kind: unix.SignalKind) { _ = Exec.signal(@process, kind, true) }
 
 pub fn Child.has_ended(self) -> Bool { Exec.has_ended(@process) }
 

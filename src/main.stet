@@ -2,7 +2,7 @@ must wipe memory
 
 import cli
 import io
-import ./child { Child, Ending, NotStarted }
+import ./child { Child, Ending, NotStarted, TerminalFailed }
 import ./passphrase
 import ./session
 import ./source
@@ -15,20 +15,24 @@ const not_found: u8 = 127
 // Runs a command on a pseudo-terminal, and types its passphrase once, when the prompt is showing
 // and echo is off. The passphrase is the first line of standard input, or of a private file.
 data Options {
+  prompt: Prompt,              // the prompt's whole line, where * is any text and ? any character
   passphrase_file: cli.File?,  // read the passphrase from this file or pipe
-  timeout: Timeout = 30s,      // how long to wait for the passphrase
+  timeout: Duration = 30s,     // how long to wait for the prompt, or at a question that follows it
+  settle: Duration = 200ms,    // how long the prompt has to be still before it's answered
   command: cli.Setting,
   arguments: cli.Rest,
-}
+} where 0s <= settle < timeout, "--settle has to be at least zero, and shorter than --timeout"
 
 Options is cli.Cli {
+  prompt as "-p --prompt PATTERN",
   passphrase_file as "-f --passphrase-file FILE",
   timeout as "-t --timeout TIME",
+  settle as "--settle TIME",
   command as "COMMAND",
   arguments as "ARGUMENT"
 }
 
-type Timeout = Duration where it > 0s, "has to be above zero"
+type Prompt = Text where not it.is_blank() and not it.contains("\n"), "has to be one line of text"
 
 fn main() -> u8 {
   options = cli.read<Options>("typist") catch e {
@@ -49,11 +53,18 @@ fn main() -> u8 {
     return report_not_started(program, e)
   }
 
-  ending = session.run(running, secret) catch e {
-    return io.report(own_failure, "typist: the transcript was lost: {e}")
+  plan = session.Plan { prompt: options.prompt, timeout: options.timeout, settle: options.settle }
+  outcome = session.run(running, secret, plan) catch e {
+    return match e {
+      io.Error(error) => io.report(own_failure, "typist: the transcript was lost: {error}")
+      TerminalFailed(_) => io.report(own_failure, "typist: the command's terminal stopped working")
+    }
   }
 
-  exit_code(ending)
+  match outcome {
+    :ended(ending) => exit_code(ending)
+    :stopped(stop) => io.report(stop.exit_code, "typist: stopped {program}: {stop.message}")
+  }
 }
 
 fn report_not_started(program: Str, reason: NotStarted) -> u8 {

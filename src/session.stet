@@ -1,28 +1,110 @@
 // Attends to the command from its start to its end.
+import exec
 import ./child { Child, Ending }
 import ./passphrase { Passphrase }
+import ./policy { Stop, View }
+import ./screen { Screen }
 import ./transcript { Transcript }
 
-// A terminal doesn't say when its settings change, so they're looked at this often.
-const look_interval = 20ms
+// A terminal doesn't say when its settings change, so they're looked at regularly.
+const interval_at_prompt = 10ms
+const interval_otherwise = 200ms
 
 // This is far more than a terminal buffers, so any more is from a process that was left behind.
 const max_leftover_bytes = 1 << 20
 
-pub fn run(child: Child, passphrase: Passphrase) -> Ending {
-  var transcript = Transcript(passphrase)
-  while not child.has_ended() { transcript.add(child.wait_for_output(look_interval)) }
-  relay_leftovers(child, edit transcript)
-  transcript.finish()
-  child.ending()
+pub data Plan { prompt: Text, timeout: Duration, settle: Duration }
+pub type Outcome = ended(Ending) | stopped(Stop)
+
+// `changed_at` is when the output or the terminal's modes last changed.
+type Session {
+  plan: Plan,
+  transcript: Transcript,
+  screen: Screen = Screen(),
+  modes: exec.TerminalModes = exec.TerminalModes {},
+  changed_at: MonotonicTime,
 }
 
-fn relay_leftovers(child: Child, edit transcript: Transcript) {
-  var relayed = 0
+pub fn run(child: Child, passphrase: Passphrase, plan: Plan) -> Outcome {
+  var session = Session { plan, transcript: Transcript(passphrase), changed_at: Clock.monotonic() }
+  stop = session.attend(child, passphrase) catch e {
+    _ = child.stop()
+    fail e
+  }
+
+  if stop is not none { session.relay(child.stop()) }
+  session.finish(child)
+  if stop is some(reason) { :stopped(reason) } else { :ended(child.ending()) }
+}
+
+// Returns why the command has to be stopped, or none once it has ended by itself.
+fn Session.attend(edit self, child: Child, passphrase: Passphrase) -> Stop? {
+  deadline = Clock.monotonic() + @plan.timeout
+  loop {
+    view = @look(child)
+    if child.has_ended() { return none }
+    match policy.before_answer(view, Clock.monotonic() >= deadline) {
+      :wait => {}
+      :answer => break
+      :stop(reason) => return reason
+    }
+  }
+
+  // It's never typed again, even if it seems to have been discarded. That can't be told from a
+  // rejection, and a second try could be the one that locks the key.
+  child.type_line(passphrase.expose(), @modes)
+  @screen.clear()
+  @changed_at = Clock.monotonic()
+
+  loop {
+    view = @look(child)
+    if child.has_ended() { return none }
+    if policy.after_answer(view, @still_for() >= @plan.timeout) is some(reason) { return reason }
+  }
+}
+
+// Waits a little for output, relays it, and says how things stand.
+fn Session.look(edit self, child: Child) -> View {
+  interval = if @screen.shows(@plan.prompt) { interval_at_prompt } else { interval_otherwise }
+  @relay(child.wait_for_output(interval))
+
+  // Relaying can block while the command goes on to another question. So a view only counts as
+  // settled if there turns out to be nothing more to relay.
+  late_output = child.pending_output()
+  @relay(late_output)
+
+  modes = child.modes()
+  if modes != @modes {
+    @modes = modes
+    @changed_at = Clock.monotonic()
+  }
+
+  View {
+    shows_prompt: @screen.shows(@plan.prompt),
+    is_echo_off: not modes.has(:echo),
+    reads_lines: modes.has(:icanon),
+    has_settled: late_output.is_empty() and @still_for() >= @plan.settle,
+  }
+}
+
+fn Session.still_for(self) -> Duration { Clock.monotonic() - @changed_at }
+
+fn Session.relay(edit self, output: [u8]) {
+  if output.is_empty() { return }
+  @screen.push(output)
+  @transcript.add(output)
+  @changed_at = Clock.monotonic()
+}
+
+// Relays what the command left in the terminal, and ends the transcript.
+fn Session.finish(take self, child: Child) {
+  var transcript = take @transcript, relayed = 0
   while relayed < max_leftover_bytes {
     output = child.pending_output()
-    if output.is_empty() { return }
+    if output.is_empty() { break }
     transcript.add(output)
     relayed += output.size
   }
+
+  transcript.finish()
 }

@@ -14,7 +14,8 @@ pub table Refusal    | message: LogLine {
 // Takes the first line of the file, or else of standard input. It doesn't wait for a pipe to close.
 pub fn read_passphrase(path: Path?, timeout: Duration) -> Passphrase {
   var reader = open(path)
-  line = tasks.limit_waits(timeout, () => reader.read_line(passphrase.max_bytes)) catch e {
+  max_line_bytes = passphrase.max_bytes + "\r\n".size
+  line = tasks.limit_waits(timeout, () => reader.read_line(max_line_bytes)) catch e {
     match e.reason {
       :too_large => fail passphrase.Problem.too_long
       :busy | :canceled => fail Refusal.never_came

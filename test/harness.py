@@ -33,7 +33,7 @@ def shell(code):
 
 
 def command_line(command, options=()):
-    return [PROGRAM, *options, "--", *command]
+    return [PROGRAM, "--prompt", "Passphrase:", *options, "--", *command]
 
 
 def run(command, options=(), secret=SECRET + b"\n", **more):

@@ -71,14 +71,14 @@ def test_pipe_that_stays_open_and_is_not_inherited():
 
 def test_named_pipe():
     os.mkfifo("fifo", 0o600)
-    expect(run(["true"], ["-f", "fifo", "-t", "200ms"]), refused("the passphrase didn't arrive in time"))
+    expect(run(["true"], ["-f", "fifo", "-t", "300ms"]), refused("the passphrase didn't arrive in time"))
     writer = subprocess.Popen(shell(f"sleep 0.2; echo {SECRET.decode()} > fifo"))
     expect(run(PRINT_SECRET, ["-f", "fifo"]), MASKED)
     writer.wait()
 
 
 def test_no_usable_passphrase():
-    expect(run(["true"], ["-t", "200ms"], stdin=os.pipe()[0]), refused("the passphrase didn't arrive in time"))
+    expect(run(["true"], ["-t", "300ms"], stdin=os.pipe()[0]), refused("the passphrase didn't arrive in time"))
     expect(run(["true"], stdin=os.openpty()[1]),
            refused("the passphrase has to come from a pipe or a private file"))
     expect(run(["true"], secret=b""), refused("the passphrase is blank"))

@@ -1,0 +1,92 @@
+#!/usr/bin/env python3
+"""When the passphrase is typed, and when the command is stopped instead."""
+import os
+import time
+from harness import SECRET, expect, python, run, run_tests, shell
+
+RIGHT = (0, b"Passphrase: \nright\n", "")
+
+# Long enough for a child to start on a busy machine.
+SHORT = ["--timeout", "3s"]
+
+# Makes a child say, as it's stopped, whether anything was typed at it.
+CONFESS = """
+        def confess(*_):
+            tty.setraw(0, termios.TCSANOW)
+            say("typed" if select.select([0], [], [], 0)[0] else "untouched"); os._exit(0)
+        signal.signal(signal.SIGTERM, confess)
+"""
+
+
+def stopped(result, code, transcript, reason):
+    expect(result[:2], (code, transcript))
+    assert reason in result[2], result[2]
+
+
+def test_usual_ways_to_ask():
+    expect(run(python("judge(ask())")), RIGHT)
+    expect(run(python("import getpass; judge(getpass.getpass('Passphrase: ').encode())")), RIGHT)
+    expect(run(shell(f'read -rsp "Passphrase: " p; echo; [ "$p" = "{SECRET.decode()}" ] && echo right')), RIGHT)
+
+
+def test_prompt_long_before_echo_goes_off_with_a_flush():
+    expect(run(python("say('Passphrase: '); time.sleep(1); judge(ask(''))")), RIGHT)
+
+
+def test_flush_just_after_echo_goes_off():
+    expect(run(python("""
+        echo(False); say("Passphrase: "); time.sleep(0.05); termios.tcflush(0, termios.TCIFLUSH)
+        answer = line(); say("\\n"); judge(answer)
+    """), ["--settle", "1s"]), RIGHT)
+
+
+def test_key_by_key():
+    expect(run(python("""
+        tty.setraw(0); say("Passphrase: "); answer = b""
+        while (key := os.read(0, 1)) != b"\\r": answer += key; say("*")
+        say("\\n"); judge(answer)
+    """)), (0, b"Passphrase: " + b"*" * len(SECRET) + b"\nright\n", ""))
+
+
+def test_longest_passphrase_printed_back_in_pieces():
+    secret = bytes(ord("a") + at * at % 23 for at in range(4095))
+    expect(run(python("""
+        answer = ask(); say(f"{len(answer)} ")
+        for at in range(0, len(answer), 80): say(answer[at:at + 80] + b"\\n"); time.sleep(0.01)
+    """), secret=secret + b"\r\n"), (0, b"Passphrase: \n4095 ********\n", ""))
+
+
+def test_echo_stays_on():
+    result = run(python(CONFESS + "        say('Passphrase: '); time.sleep(40)"), SHORT)
+    stopped(result, 124, b"Passphrase: untouched", "echo on")
+
+
+def test_different_question():
+    result = run(python(CONFESS + "        say('Passphrase: \\n'); ask('PIN: '); say('answered')"), SHORT)
+    stopped(result, 124, b"Passphrase: \nPIN: untouched", "wasn't showing")
+
+
+def test_asked_again():
+    result = run(python(CONFESS + "        while True: judge(ask())"), secret=b"stale")
+    stopped(result, 123, b"Passphrase: \nwrong\nPassphrase: untouched", "asked for again")
+
+
+def test_second_hidden_question():
+    result = run(python(CONFESS + "        ask(); ask('PIN: '); say('answered')"), SHORT)
+    stopped(result, 122, b"Passphrase: \nPIN: untouched", "more input")
+
+
+def test_endless_output_does_not_put_off_the_timeout():
+    expect(run(["yes"], ["--timeout", "500ms"])[0], 124)
+
+
+def test_command_and_its_children_are_killed_if_they_will_not_stop():
+    code, transcript, _ = run(shell("trap '' TERM HUP; sleep 40 & echo $$ $!; wait"), SHORT)
+    expect((code, len(transcript.split())), (124, 2))
+    time.sleep(0.5)
+    for pid in transcript.split():
+        # Only a process that has yet to exit has a program.
+        assert not os.path.exists(b"/proc/%s/exe" % pid), pid
+
+
+run_tests(globals())
