@@ -21,13 +21,14 @@ pub fn Child.start(program: Str, arguments: [Text]) -> Child {
   var modes = exec.TerminalModes {}
   modes.set([:onlcr], false)
 
+  (columns, rows) = window_size()
   options = exec.Start {
     input: :terminal,
     output: :terminal,
     error: :terminal,
     group: :new_session,
-    rows: 24,
-    columns: 80,
+    rows,
+    columns,
     terminal_modes: modes,
   }
 
@@ -106,13 +107,23 @@ pub fn Child.stop(self) -> List<u8> {
 // either, but such a group is still hung up on when this program ends.
 pub fn Child.signal(self, kind: unix.SignalKind) { _ = Exec.signal(@process, kind, true) }
 
+pub fn Child.fit_window(self) {
+  (columns, rows) = window_size()
+  _ = Exec.resize(@terminal, rows, columns)
+}
+
 pub fn Child.has_ended(self) -> Bool { Exec.has_ended(@process) }
 
 // Call this once it has ended.
 pub fn Child.ending(self) -> Ending {
-  match exec.wait_for_end(@process) {
+  match tasks.uncanceled(forever, () => exec.wait_for_end(@process)) {
     :exited(code) => :exited(u8(code))
     :killed(signal) => :killed(signal)
     :gone | :timed_out => panic("the command has ended, and is only waited for here")
   }
+}
+
+// The columns and rows of the terminal that shows the transcript, or else the usual ones.
+fn window_size() -> (Int, Int) {
+  if Terminal.size(:output) is :ok(columns, rows) { (columns, rows) } else { (80, 24) }
 }

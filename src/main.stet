@@ -2,9 +2,13 @@ must wipe memory
 
 import cli
 import io
+import sockets
+import tasks
+import unix
 import ./child { Child, Ending, NotStarted, TerminalFailed }
-import ./passphrase
+import ./passphrase { Passphrase }
 import ./session
+import ./signals
 import ./source
 
 // These are the codes that env and timeout use.
@@ -48,13 +52,21 @@ fn main() -> u8 {
     }
   }
 
+  // Signals are caught from before the command starts, so that none falls in between.
+  sockets.receive_signals(signals.passed_along, queue => supervise(options, secret, queue))
+}
+
+fn supervise(options: Options, secret: Passphrase, queue: sockets.SignalQueue) -> u8 {
   program = options.command.text()
   running = Child.start(program, options.arguments.texts()) catch e {
     return report_not_started(program, e)
   }
 
   plan = session.Plan { prompt: options.prompt, timeout: options.timeout, settle: options.settle }
-  outcome = session.run(running, secret, plan) catch e {
+  outcome = tasks.cancel_when(
+    () => session.run(running, secret, plan),
+    () => signals.pass_along(queue, running),
+  ) catch e {
     return match e {
       io.Error(error) => io.report(own_failure, "typist: the transcript was lost: {error}")
       TerminalFailed(_) => io.report(own_failure, "typist: the command's terminal stopped working")
@@ -78,6 +90,10 @@ fn report_not_started(program: Str, reason: NotStarted) -> u8 {
 fn exit_code(ending: Ending) -> u8 {
   match ending {
     :exited(code) => code
-    :killed(signal) => u8(128 + signal)
+    :killed(signal) => {
+      // A shell only abandons its script at Ctrl-C if what it was running died of that.
+      if signal == unix.SignalKind.int.number { Signals.exit_with_signal(:int) }
+      u8(128 + signal)
+    }
   }
 }

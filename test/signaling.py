@@ -1,0 +1,92 @@
+#!/usr/bin/env python3
+"""Signals that are sent to the wrapper."""
+import fcntl
+import os
+import struct
+import subprocess
+import termios
+import time
+from signal import SIGALRM, SIGHUP, SIGINT, SIGKILL, SIGQUIT, SIGSTOP, SIGTERM, SIGUSR1, SIGUSR2, SIGWINCH
+from harness import SECRET, command_line, expect, python, run_tests
+
+
+def start(command, stdout=subprocess.PIPE):
+    typist = subprocess.Popen(command_line(command), stdin=subprocess.PIPE, stdout=stdout,
+                              stderr=subprocess.DEVNULL)
+    typist.stdin.write(SECRET)
+    typist.stdin.close()
+    return typist
+
+
+def start_sleeper(then="time.sleep(40)"):
+    typist = start(python(f"say(f'{{os.getpid()}}\\n'); {then}"))
+    return typist, int(typist.stdout.readline())
+
+
+def becomes_gone(pid):
+    deadline = time.monotonic() + 20
+    while os.path.exists(f"/proc/{pid}/exe"):
+        assert time.monotonic() < deadline, f"{pid} is still running"
+        time.sleep(0.02)
+
+
+def test_each_signal_reaches_the_command_which_decides_what_to_do():
+    kinds = [int(kind) for kind in (SIGINT, SIGTERM, SIGHUP, SIGQUIT, SIGUSR1, SIGUSR2, SIGALRM)]
+    typist = start(python(f"""
+        signal.pthread_sigmask(signal.SIG_BLOCK, {kinds}); say("ready\\n")
+        for _ in {kinds}: say(f"{{int(signal.sigwait({kinds}))}}\\n")
+        time.sleep(2.5); sys.exit(9)
+    """))
+    expect(typist.stdout.readline(), b"ready\n")
+    for kind in kinds:
+        typist.send_signal(kind)
+        expect(int(typist.stdout.readline()), kind)
+    expect(typist.wait(20), 9)
+
+
+def test_command_that_dies_of_the_signal():
+    for kind, status in (SIGTERM, 143), (SIGINT, -SIGINT):
+        typist, _ = start_sleeper()
+        typist.send_signal(kind)
+        expect(typist.wait(20), status)
+
+
+def test_suspended_command():
+    typist, pid = start_sleeper()
+    os.kill(pid, SIGSTOP)
+    time.sleep(0.2)
+    typist.send_signal(SIGTERM)
+    expect(typist.wait(20), 143)
+
+
+def test_command_does_not_outlive_a_killed_wrapper():
+    typist, pid = start_sleeper("signal.signal(signal.SIGHUP, signal.SIG_IGN); time.sleep(40)")
+    typist.send_signal(SIGKILL)
+    typist.wait(20)
+    becomes_gone(pid)
+
+
+def test_reader_that_has_stalled():
+    typist, pid = start_sleeper("say('.' * 1000000)")
+    time.sleep(0.5)
+    typist.send_signal(SIGTERM)
+    becomes_gone(pid)
+    expect(typist.wait(20), 125)
+
+
+def test_window_size():
+    master, window = os.openpty()
+    screen = open(master, "rb")
+    fcntl.ioctl(window, termios.TIOCSWINSZ, struct.pack("4H", 30, 100, 0, 0))
+    typist = start(python("""
+        signal.pthread_sigmask(signal.SIG_BLOCK, [signal.SIGWINCH])
+        print(*os.get_terminal_size()); signal.sigwait([signal.SIGWINCH]); print(*os.get_terminal_size())
+    """), stdout=window)
+    expect(screen.readline(), b"100 30\r\n")
+    fcntl.ioctl(window, termios.TIOCSWINSZ, struct.pack("4H", 40, 120, 0, 0))
+    typist.send_signal(SIGWINCH)
+    expect(screen.readline(), b"120 40\r\n")
+    expect(typist.wait(20), 0)
+
+
+run_tests(globals())
