@@ -112,6 +112,8 @@ pub fn Child.fit_window(self) {
   _ = Exec.resize(@terminal, rows, columns)
 }
 
+pub fn Child.pid(self) -> Int { Exec.pid(@process) }
+
 pub fn Child.has_ended(self) -> Bool { Exec.has_ended(@process) }
 
 // Call this once it has ended.

@@ -1,4 +1,5 @@
 // Decides when to type, and when to give up.
+import ./activity { Activity }
 
 // What one look at the terminal found.
 pub data View {
@@ -8,6 +9,8 @@ pub data View {
   // Neither the output nor the terminal's settings have changed for the settling time. A command
   // that discards pending input around its prompt has then usually done so.
   has_settled: Bool,
+  is_silent: Bool,  // nothing has changed for as long as the timeout
+  activity: Activity,
 }
 
 pub table Stop | exit_code: u8 | message: LogLine {
@@ -22,30 +25,48 @@ pub type Move = wait | answer | stop(Stop)
 
 // What to do before the passphrase has been typed. `is_overdue` means that the timeout has passed.
 pub fn before_answer(view: View, is_overdue: Bool) -> Move {
-  claim (result is :answer) == (view.shows_prompt and view.is_echo_off and view.has_settled)
+  claim if result is :answer { view.shows_prompt and view.is_echo_off and view.has_settled }
+
+  // A safe moment is taken, at the timeout if not before.
+  claim if view.shows_prompt and view.is_echo_off and view.has_settled {
+    (result is :answer) == (view.activity is not :busy or is_overdue)
+  }
 
   // It neither waits past the timeout nor gives up before it.
   claim if is_overdue { result is not :wait } else { result is not :stop(_) }
 
-  if view.is_asking() { return :answer }
+  if view.is_asking(is_overdue) { return :answer }
   if not is_overdue { return :wait }
   if not view.shows_prompt { return :stop(:no_prompt) }
   :stop(if view.is_echo_off { :never_still } else { :echo_on })
 }
 
-// Whether to stop the command after the passphrase has been typed. `is_silent` means that nothing
-// has changed for as long as the timeout.
-pub fn after_answer(view: View, is_silent: Bool) -> Stop? {
+// Whether to stop the command after the passphrase has been typed.
+pub fn after_answer(view: View) -> Stop? {
   // A moment that would have got an answer the first time ends the run.
-  claim if before_answer(view, is_silent) is :answer { result == :asked_again }
+  claim if before_answer(view, view.is_silent) is :answer { result == :asked_again }
 
-  // A command that's just at work is left alone, however long it takes.
-  claim if not view.shows_prompt and not view.is_echo_off { result is none }
+  // A command that's known to be waiting for input isn't left to hang.
+  claim if view.is_silent and view.activity is :reading { result is not none }
 
-  if view.is_asking() { return :asked_again }
-  if not is_silent { return none }
-  if view.shows_prompt { return :asked_again }
-  if view.is_echo_off and view.reads_lines { :unanswered } else { none }
+  // One that shows no sign of waiting is left to work, however long it takes.
+  claim if not view.shows_prompt and not view.is_echo_off and view.activity is not :reading {
+    result is none
+  }
+
+  if view.is_asking(view.is_silent) { return :asked_again }
+
+  is_waiting = match view.activity {
+    :reading => view.is_silent or (view.shows_prompt and view.has_settled)
+    :unknown => view.is_silent and (view.shows_prompt or (view.is_echo_off and view.reads_lines))
+    :busy => false
+  }
+
+  if not is_waiting { none } else if view.shows_prompt { :asked_again } else { :unanswered }
 }
 
-fn View.is_asking(self) -> Bool { @shows_prompt and @is_echo_off and @has_settled }
+// A busy command may be about to discard its input, so it gets all the time there is to start
+// reading. If it still hasn't, it's probably checking for input between sleeps.
+fn View.is_asking(self, is_last_chance: Bool) -> Bool {
+  @shows_prompt and @is_echo_off and @has_settled and (@activity is not :busy or is_last_chance)
+}

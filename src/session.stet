@@ -1,5 +1,6 @@
 // Attends to the command from its start to its end.
 import exec
+import ./activity { Activity }
 import ./child { Child, Ending }
 import ./passphrase { Passphrase }
 import ./policy { Stop, View }
@@ -23,6 +24,7 @@ type Session {
   screen: Screen = Screen(),
   modes: exec.TerminalModes = exec.TerminalModes {},
   changed_at: MonotonicTime,
+  last_activity: Activity? = none,
 }
 
 pub fn run(child: Child, passphrase: Passphrase, plan: Plan) -> Outcome {
@@ -59,7 +61,7 @@ fn Session.attend(edit self, child: Child, passphrase: Passphrase) -> Stop? {
   loop {
     view = @look(child)
     if child.has_ended() { return none }
-    if policy.after_answer(view, @still_for() >= @plan.timeout) is some(reason) { return reason }
+    if policy.after_answer(view) is some(reason) { return reason }
   }
 }
 
@@ -68,13 +70,22 @@ fn Session.look(edit self, child: Child) -> View {
   interval = if @screen.shows(@plan.prompt) { interval_at_prompt } else { interval_otherwise }
   @relay(child.wait_for_output(interval))
 
-  // Relaying can block while the command goes on to another question. So a view only counts as
-  // settled if there turns out to be nothing more to relay.
+  still_for = Clock.monotonic() - @changed_at
+  may_be_waiting = still_for
+    >= if @screen.shows(@plan.prompt) { @plan.settle } else { @plan.timeout }
+  found: Activity? = if may_be_waiting { activity.of_command(child.pid()) } else { none }
+
+  // Processes come and go during a look at them, so it takes two that agree.
+  confirmed = if found is some(seen) and found == @last_activity { seen } else { Activity.busy }
+  @last_activity = found
+
+  // Relaying can block while the command goes on to another question. So these checks come last,
+  // and a view only counts as settled if there turns out to be nothing more to relay.
   late_output = child.pending_output()
   @relay(late_output)
-
   modes = child.modes()
-  if modes != @modes {
+  is_still = late_output.is_empty() and modes == @modes
+  if not is_still {
     @modes = modes
     @changed_at = Clock.monotonic()
   }
@@ -83,11 +94,11 @@ fn Session.look(edit self, child: Child) -> View {
     shows_prompt: @screen.shows(@plan.prompt),
     is_echo_off: not modes.has(:echo),
     reads_lines: modes.has(:icanon),
-    has_settled: late_output.is_empty() and @still_for() >= @plan.settle,
+    has_settled: is_still and still_for >= @plan.settle,
+    is_silent: is_still and still_for >= @plan.timeout,
+    activity: confirmed,
   }
 }
-
-fn Session.still_for(self) -> Duration { Clock.monotonic() - @changed_at }
 
 fn Session.relay(edit self, output: [u8]) {
   if output.is_empty() { return }

@@ -40,6 +40,27 @@ def test_flush_just_after_echo_goes_off():
     """), ["--settle", "1s"]), RIGHT)
 
 
+def test_flush_long_after_echo_goes_off():
+    expect(run(python("""
+        echo(False); say("Passphrase: "); time.sleep(1.5); judge(ask(""))
+    """)), RIGHT)
+
+
+def test_command_that_checks_for_input_between_sleeps():
+    expect(run(python("""
+        echo(False); say("Passphrase: ")
+        while not select.select([0], [], [], 0)[0]: time.sleep(0.05)
+        answer = line(); say("\\n"); judge(answer)
+    """), SHORT), RIGHT)
+
+
+def test_flush_that_cannot_be_foreseen_is_not_met_with_a_second_try():
+    result = run(python(CONFESS + """
+        echo(False); say("Passphrase: "); select.select([0], [], []); ask(""); say("answered")
+    """), SHORT)
+    stopped(result, 122, b"Passphrase: untouched", "more input")
+
+
 def test_key_by_key():
     expect(run(python("""
         tty.setraw(0); say("Passphrase: "); answer = b""
@@ -74,6 +95,21 @@ def test_asked_again():
 def test_second_hidden_question():
     result = run(python(CONFESS + "        ask(); ask('PIN: '); say('answered')"), SHORT)
     stopped(result, 122, b"Passphrase: \nPIN: untouched", "more input")
+
+
+def test_asked_again_with_echo_on():
+    result = run(python(CONFESS + "        ask(); say('Passphrase: '); line(); say('answered')"))
+    stopped(result, 123, b"Passphrase: \nPassphrase: untouched", "asked for again")
+
+
+def test_later_question_in_a_subshell():
+    result = run(shell('read -rsp "Passphrase: " p; name=$(echo >&2 Name; head -1 </dev/tty); echo answered'), SHORT)
+    stopped(result, 122, b"Passphrase: Name\n", "more input")
+
+
+def test_long_silent_work_with_echo_left_off():
+    result = run(shell('stty -echo; read -rp "Passphrase: " p; sleep 4; echo done'), SHORT)
+    expect(result, (0, b"Passphrase: done\n", ""))
 
 
 def test_endless_output_does_not_put_off_the_timeout():

@@ -1,0 +1,108 @@
+// Asks /proc whether the command is waiting for its terminal, which its output can't tell us.
+import io
+import unix
+
+// `busy` is running, sleeping, or waiting for a child or a pipe. `unknown` is any other wait, such
+// as poll, and any process that has several threads or that the system keeps us from looking at.
+pub type Activity = reading | busy | unknown
+
+// The numbers of the system calls that say what a process is waiting for.
+table Processor | reads: List<Int> | sleeps_and_waits: List<Int> {
+  x86_64        | [0, 19]          | [35, 230, 61, 247]
+  aarch64       | [63, 65]         | [101, 115, 260, 95]
+}
+
+// What the command and its descendants are doing. One reader is enough to make it `reading`.
+pub fn of_command(leader: Int) -> Activity {
+  :ok(machine) = Process.uname(:machine) else return :unknown
+  processor = Processor.from_name(machine) else return :unknown
+
+  var overall = Activity.busy, pids: List<Int> = [leader]
+  while pids.pop() is some(pid) {
+    match of_process(pid, leader, processor) {
+      :reading => return :reading
+      :unknown => overall = :unknown
+      :busy => {}
+    }
+
+    if read_proc(pid, "task/{pid}/children") is some(children) {
+      pids.extend(children.words().filter_map(word => word.to_int()))
+    } else {
+      overall = :unknown
+    }
+  }
+
+  overall
+}
+
+fn of_process(pid: Int, leader: Int, processor: Processor) -> Activity {
+  stat = read_proc(pid, "stat") else return :unknown
+  if not is_lone_thread_in_session(stat, leader) { return :unknown }
+
+  call = read_proc(pid, "syscall") else return :unknown
+  match parse_wait(call, processor) {
+    :no_input => :busy
+    :other => :unknown
+    :read(descriptor) => of_read(pid, descriptor)
+  }
+}
+
+// A process in another session has another terminal. A thread that reads may be doing so in the
+// background, while the others work.
+fn is_lone_thread_in_session(stat: Str, session: Int) -> Bool {
+  // The fields follow the name, which is in parentheses and may have any characters in it.
+  (_, some(after_name)) = stat.cut_last(')') else return false
+  fields = after_name.words().list()
+  fields.get(3)?.to_int() == session and fields.get(17) == "1"
+}
+
+type Wait = read(Int) | no_input | other
+
+// The line is "running", or -1 outside any call, or a call's number and its arguments in hex.
+fn parse_wait(line: Str, processor: Processor) -> Wait {
+  words = line.words().list()
+  if words is ["running" | "-1", ..] { return :no_input }
+  [first, argument, ..] = words else return :other
+  number = first.to_int() else return :other
+  if processor.sleeps_and_waits.has(number) { return :no_input }
+  if not processor.reads.has(number) { return :other }
+  descriptor = argument.trim_prefix("0x").parse_digits(16) else return :other
+  :read(descriptor)
+}
+
+// Anything but a terminal or a pipe is unknown, since a socket may lead to an agent that reads the
+// terminal on the command's behalf.
+fn of_read(pid: Int, descriptor: Int) -> Activity {
+  if read_proc(pid, "wchan") is some(kernel_function) and kernel_function.contains("pipe") {
+    return :busy
+  }
+
+  // The links in /proc/PID/fd would name the file, but the runtime doesn't let us read them.
+  details = read_proc(pid, "fdinfo/{descriptor}") else return :unknown
+  mounts = read_proc(pid, "mountinfo") else return :unknown
+  dev_tty = io.stat("/dev/tty") catch _ { none }
+  if is_terminal(details, mounts, dev_tty?.inode) { :reading } else { :unknown }
+}
+
+// Whether the open file that `details` describes is /dev/tty or is in /dev/pts.
+fn is_terminal(details: Str, mounts: Str, dev_tty_inode: Int?) -> Bool {
+  mount_id = field(details, "mnt_id:") else return false
+  mount = mounts.lines().first_where(line => line.starts_with("{mount_id} ")) else return false
+  match mount.words().get(4) {
+    some("/dev/pts" | "/dev/tty") => true
+    some("/dev") => field(details, "ino:") is some(inode) and inode == dev_tty_inode
+    else => false
+  }
+}
+
+fn field(details: Str, label: Str) -> Int? {
+  line = try details.lines().first_where(each_line => each_line.starts_with(label))
+  line.trim_prefix(label).trim().to_int()
+}
+
+// Any failure just means that we can't tell, whether the process is gone or is set-uid.
+fn read_proc(pid: Int, name: Str) -> Text? {
+  folder: Path = "/proc/{pid}"
+  bytes = io.read(try folder.inside(name)) catch _ { return none }
+  bytes.utf8_lossy()
+}
