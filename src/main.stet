@@ -1,15 +1,42 @@
 must wipe memory
 
 import cli
+import exec
 import io
+import net
 import sockets
 import tasks
 import unix
 import ./child { Child, Ending, NotStarted, TerminalFailed }
 import ./passphrase { Passphrase }
+import ./redactor
+import ./screen
 import ./session
 import ./signals
 import ./source
+
+// In a whole run there's at most one write to the command's terminal: the passphrase and Enter.
+claim before Net.write(_, _) { not Net.write called }
+
+claim before Net.write(_, keys) {
+  any source.read_passphrase(_, _) returned secret {
+    keys == secret.expose() + ['\n'] or keys == secret.expose() + ['\r']
+  }
+}
+
+// It's made only if the latest look found the user's prompt showing, and echo off.
+claim before Net.write(_, _) { last Exec.modes returned :ok(modes) and not modes.has(:echo) }
+
+claim before Net.write(_, _) {
+  any cli.read<Options>(_, _, _, _, _) returned options {
+    last screen.Screen.shows(_, options.prompt) returned true
+  }
+}
+
+// All that's relayed has come straight from the redactor.
+claim before io.write_stdout(bytes) {
+  last redactor.Redactor.push returned bytes or last redactor.Redactor.finish returned bytes
+}
 
 // These are the codes that env and timeout use.
 const own_failure: u8 = 125
