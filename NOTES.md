@@ -16,3 +16,26 @@
 5. Apart from the passphrase, I get all of the command's output, and its exit status.
 6. A signal that I send to the wrapper reaches the command.
 7. A passphrase file that other users can get at is refused.
+
+## Other rules
+- A passphrase is refused if it's blank, is over 4,095 bytes or has a control character other than
+  Tab, since a terminal wouldn't deliver it intact. It's also refused if it would come from a terminal.
+- The prompt is matched against the last line that has any text, even if a line break follows it.
+  A prompt in a full-screen dialog, or on a line of over 64 KB, isn't recognized.
+- If the prompt is showing with echo off but the command never seems to read, the passphrase is
+  typed when the timeout is up, since the command may be checking for input between sleeps.
+- After the passphrase, any other question ends the run with 122 once nothing has changed for the
+  timeout. That covers a second request in other words, and a passphrase that was discarded. Where
+  /proc can't tell, only a terminal that reads lines with echo off counts as a question.
+- The mask is eight `*`, or another character if the passphrase has a `*`.
+- Output that may be the start of the passphrase is held back until more comes. If the output ends
+  after more than half of the passphrase, that much is masked.
+- The command's output and errors both go to standard output, with no CR added to its lines.
+  typist's own messages go to standard error, and never quote the command's output.
+- The command gets neither typist's standard input nor its other descriptors.
+- To stop the command, its process group gets SIGTERM, and SIGKILL at most 2 s later. That also
+  happens if the transcript can't be written. A daemon that has left the group keeps running.
+- TERM, INT, HUP, QUIT, USR1, USR2, ALRM and CONT go to the command's process group, and WINCH
+  resizes its terminal. Ctrl-Z suspends only typist. If INT kills the command, typist dies of it too.
+- A transcript that isn't being read holds up the command and the timeouts, but not signals. If one
+  of those ends the command, the reader gets a few seconds, and then typist exits with 125.
