@@ -17,6 +17,29 @@ test "it's hidden when it's wrapped, spaced out, colored or redrawn" {
   expect redacted("open sesame", ["<open", gap, "sesame>"]) == "<********>"
 }
 
+test "one that has tabs, or letters beyond ASCII, is hidden in pieces too" {
+  expect redacted("clé secrète", ["<clé\nsecrète>"]) == "<********>"
+  expect redacted("пароль", ["<пар\u{1b}[1mоль>"]) == "<********>"
+  expect redacted("open\tsesame", [each("<open\tses\name>", "<open    sesame>")]) == "<********>"
+}
+
+type Gap = Int where 0 <= it < gaps.size
+
+const gaps: List<Text> = ["", " ", "\t", "\r\n", "\u{7f}", "\u{1b}[0;1m", "\u{1b}]0;title\u{7}"]
+
+test "any passphrase is hidden, whatever gaps are between its bytes" (parts: List<(u8, Gap)>) {
+  var secret = copy "<".bytes, output = copy "<".bytes
+  for (drawn, gap) in parts {
+    byte: u8 = if drawn < ' ' or drawn == 0x7f { '\t' } else { drawn }
+    secret.push(byte)
+    output.extend(gaps[gap].bytes + [byte])
+  }
+
+  var redactor = Redactor(Passphrase(secret + ['>']))
+  shown = redactor.push(output + ">\n".bytes) + redactor.finish()
+  expect shown == List.filled(8, mask_for(secret)) + ['\n']
+}
+
 test "it's hidden inside an escape sequence" {
   expect redacted("hunter2", ["\u{1b}]0;hunter2\u{7}"]) == "\u{1b}]0;********\u{7}"
   expect redacted("hunter2", ["\u{1b}[hunter2"]) == "\u{1b}[********"
