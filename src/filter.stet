@@ -40,6 +40,9 @@ pub fn Filter.push(edit self, byte: u8, edit out: List<u8>) -> Bool {
   // No byte is lost or changed, unless it's part of the secret.
   claim result == (old @held + [byte] == @secret)
   claim if not result { out + @held == old out + old @held + [byte] }
+  claim if result {
+    out == old out + List.filled(mask_size, @mask) and @held.is_empty()
+  }
 
   @held.push(byte)
   if @held == @secret {

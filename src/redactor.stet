@@ -4,18 +4,21 @@
 import ./escapes
 import ./filter { Filter }
 import ./passphrase { Passphrase }
+import ./pieces { Piece, PieceFilter }
 
-// Held gaps beyond this many bytes are let through ahead of the held letters, to bound memory.
-const max_held_gaps = 64 << 10
-
-pub type Redactor { pieces: PieceFilter, pub readonly exact: Filter }
+pub type Redactor { scanner: escapes.Scanner, pieces: PieceFilter, pub readonly exact: Filter }
 
 pub fn Redactor.new(passphrase: Passphrase) -> Redactor {
   claim result.exact.secret == passphrase.expose() and result.exact.shown.size == 0
 
   secret = passphrase.expose()
   mask = mask_for(secret)
-  Redactor { pieces: PieceFilter(secret, mask), exact: Filter(secret, mask) }
+  letters = secret.filter(byte => not byte.is_space())
+  Redactor {
+    scanner: escapes.Scanner(),
+    pieces: PieceFilter(letters, mask),
+    exact: Filter(secret, mask),
+  }
 }
 
 // Takes the next chunk of output, and returns what's now safe to show.
@@ -27,7 +30,11 @@ pub fn Redactor.push(edit self, chunk: [u8]) -> List<u8> {
   claim not @exact.shown.contains(@exact.secret)
 
   var passed = List<u8>()
-  for byte in chunk { @pieces.push(byte, edit passed) }
+  for byte in chunk {
+    is_gap = @scanner.next(byte) is not :text or byte == ' '
+    @pieces.push(Piece { byte, is_gap }, edit passed)
+  }
+
   push_all(edit @exact, passed)
 }
 
@@ -36,7 +43,7 @@ pub fn Redactor.finish(take self) -> List<u8> {
   claim not (old @exact.shown + result).contains(old @exact.secret)
 
   var exact = @exact
-  var out = push_all(edit exact, @pieces.rest())
+  var out = push_all(edit exact, @pieces.finish().map(piece => piece.byte))
   exact.finish(edit out)
   out
 }
@@ -57,73 +64,4 @@ fn mask_for(secret: [u8]) -> u8 {
   }
 
   0x1a
-}
-
-// `letters` is given all but the gaps. `gaps` has, for each letter that it holds, the gap after it.
-type PieceFilter {
-  scanner: escapes.Scanner = escapes.Scanner(),
-  letters: Filter,
-  gaps: Deque<List<u8>> = Deque(),
-  gap_bytes: Int = 0,
-}
-
-fn PieceFilter.new(secret: [u8], mask: u8) -> PieceFilter {
-  PieceFilter { letters: Filter(secret.filter(byte => not byte.is_space()), mask) }
-}
-
-fn PieceFilter.push(edit self, byte: u8, edit out: List<u8>) {
-  if @scanner.next(byte) is :text and byte != ' ' {
-    @push_letter(byte, edit out)
-  } else {
-    @push_gap(byte, edit out)
-  }
-}
-
-fn PieceFilter.push_letter(edit self, letter: u8, edit out: List<u8>) {
-  start = out.size
-  if @letters.push(letter, edit out) {
-    // The gaps inside it go too, since they'd show where its words end.
-    @gaps.clear()
-    @gap_bytes = 0
-    return
-  }
-
-  if @gaps.is_empty() and @letters.held.is_empty() { return }
-
-  @gaps.push_back([])
-  for released in out.split_off(start) {
-    gap = @gaps.pop_front() else panic("each held letter has a gap")
-    @gap_bytes -= gap.size
-    out.push(released)
-    out.extend(gap)
-  }
-}
-
-fn PieceFilter.push_gap(edit self, byte: u8, edit out: List<u8>) {
-  if @gaps.is_empty() {
-    out.push(byte)
-    return
-  }
-
-  @gaps[@gaps.size - 1].push(byte)
-  @gap_bytes += 1
-  if @gap_bytes > max_held_gaps {
-    for at in 0..@gaps.size { out.append(replace(edit @gaps[at], [])) }
-    @gap_bytes = 0
-  }
-}
-
-// What to show of the held bytes if the output ends here.
-fn PieceFilter.rest(self) -> List<u8> {
-  if @letters.holds_most() {
-    return List.filled(filter.mask_size, @letters.mask) + @gaps[@gaps.size - 1]
-  }
-
-  var rest = List<u8>()
-  for at, letter in @letters.held {
-    rest.push(letter)
-    rest.extend(@gaps[at])
-  }
-
-  rest
 }

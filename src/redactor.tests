@@ -64,12 +64,18 @@ test "only what may be its start is held back" {
 
 test "an endless gap isn't held, and doesn't get it through" {
   var redactor = Redactor(Passphrase("hunter2"))
-  gap = "\n".repeat(max_held_gaps + 1)
+  gap = "\n".repeat(pieces.max_held_gaps + 1)
   expect redactor.push("hunt" + gap) == gap.bytes
   expect redactor.push("er2") == "********".bytes
 }
 
-table Piece | text: Str   | is_gap: Bool {
+test "a false start keeps its place before the longest gap that's held, and is never lost" {
+  gap = "\n".repeat(pieces.max_held_gaps - 1)
+  expect redacted("hunter2", ["h u", gap, "m"]) == "h u" + gap + "m"
+  expect redacted("hunter2", ["h u", gap, "\tm"]) == " " + gap + "\thum"
+}
+
+table Token | text: Str   | is_gap: Bool {
   a         | "a"         | false
   b         | "b"         | false
   space     | " "         | true
@@ -77,21 +83,21 @@ table Piece | text: Str   | is_gap: Bool {
   color     | "\u{1b}[1m" | true
 }
 
-// Looks for "aba" from each piece in turn, skipping gaps.
-fn model(pieces: [Piece]) -> Text {
+// Looks for "aba" from each token in turn, skipping gaps.
+fn model(tokens: [Token]) -> Text {
   var out = "", at = 0
-  while at < pieces.size {
+  while at < tokens.size {
     var letters = "", end = at
-    while end < pieces.size and letters.size < 3 {
-      if not pieces[end].is_gap { letters += pieces[end].text }
+    while end < tokens.size and letters.size < 3 {
+      if not tokens[end].is_gap { letters += tokens[end].text }
       end += 1
     }
 
-    if not pieces[at].is_gap and letters == "aba" {
+    if not tokens[at].is_gap and letters == "aba" {
       out += "********"
       at = end
     } else {
-      out += pieces[at].text
+      out += tokens[at].text
       at += 1
     }
   }
@@ -99,9 +105,9 @@ fn model(pieces: [Piece]) -> Text {
   out
 }
 
-test "it matches a simple model" (pieces: List<Piece>) {
-  chunks = pieces.map(piece => piece.text) + ["."]
-  expect redacted("ab a", chunks) == model(pieces) + "."
+test "it matches a simple model" (tokens: List<Token>) {
+  chunks = tokens.map(token => token.text) + ["."]
+  expect redacted("ab a", chunks) == model(tokens) + "."
 }
 
 test "any output is unchanged if it lacks the passphrase's last letter" (output: List<u8>) {

@@ -1,0 +1,146 @@
+// Replaces a secret with a mask in a stream whose bytes are each a *letter* or a *gap*. The secret
+// is looked for among the letters, whatever gaps come between them.
+import ./filter { Filter, mask_size }
+
+// Held gaps beyond this many bytes are let through ahead of the held letters, to bound memory.
+pub const max_held_gaps = 64 << 10
+
+pub data Piece { byte: u8, is_gap: Bool }
+
+pub fn letter(byte: u8) -> Piece { Piece { byte, is_gap: false } }
+
+pub spec fn bytes_of(pieces: [Piece]) -> [u8] { pieces.map(piece => piece.byte) }
+
+pub spec fn letters_of(pieces: [Piece]) -> [u8] {
+  bytes_of(pieces.filter(piece => not piece.is_gap))
+}
+
+pub spec fn gaps_of(pieces: [Piece]) -> [u8] { bytes_of(pieces.filter(piece => piece.is_gap)) }
+
+// `letters` is given all but the gaps, and `held` has the letters that it holds with the gaps after
+// them. `given` is all that has been pushed, and `shown` is all that has been let through.
+pub type PieceFilter {
+  pub readonly letters: Filter,
+  pub readonly held: List<Piece> = [],
+  pub readonly given: ProofOnly<List<Piece>> = proof_only([]),
+  pub readonly shown: ProofOnly<List<Piece>> = proof_only([]),
+}
+  claim letters_of(@shown) == @letters.shown and letters_of(@held) == @letters.held
+  claim letters_of(@given).ends_with(@letters.held)
+  // So the letters that are shown never spell the secret.
+  claim not letters_of(@shown).contains(@letters.secret)
+  // Nothing is made up but the mask, and no letter is passed off as a gap.
+  claim every piece in @shown + @held { @given.has(piece) or piece == letter(@letters.mask) }
+
+pub fn PieceFilter.new(secret: [u8], mask: u8) -> PieceFilter {
+  require secret.size > 0, not secret.has(mask)
+  claim result.letters.secret == secret and result.letters.mask == mask
+  claim result.given.size == 0 and result.shown.size == 0 and result.held.size == 0
+
+  PieceFilter { letters: Filter(secret, mask) }
+}
+
+// Takes the stream's next piece, and adds what's now safe to show to `out`.
+pub fn PieceFilter.push(edit self, piece: Piece, edit out: List<u8>) {
+  claim @letters.secret == old @letters.secret and @letters.mask == old @letters.mask
+  claim @given == old @given + [piece]
+  claim out.starts_with(old out)
+    and bytes_of(@shown) == bytes_of(old @shown) + out[(old out).size..]
+
+  // Until the secret comes, nothing is lost. Nor is anything moved, unless too many gaps are held.
+  claim if not letters_of(@given).ends_with(@letters.secret) {
+    before = old @shown + old @held + [piece]
+    after = @shown + @held
+    letters_of(after) == letters_of(before)
+      and gaps_of(after) == gaps_of(before)
+      and (after == before or gaps_of(old @held).size >= max_held_gaps)
+  }
+
+  @given = proof_only(@given + [piece])
+  start = out.size
+  if piece.is_gap {
+    out.push(piece.byte)
+  } else if @letters.push(piece.byte, edit out) {
+    // The gaps inside it go too, since they'd show where its words end.
+    @held.clear()
+    spec mask = List.filled(mask_size, letter(@letters.mask))
+    @shown = proof_only(@shown + mask)
+    proof filter_all(mask, each => not each.is_gap)
+    prove out[start..] == bytes_of(mask)
+    return
+  }
+
+  if @held.is_empty() and @letters.held.is_empty() {
+    @shown = proof_only(@shown + [piece])
+    return
+  }
+
+  released = if piece.is_gap { 0 } else { out.size - start }
+  out.truncate(start)
+  @held.push(piece)
+  safe = size_of_first(@held, released)
+  add_bytes(@held[..safe], edit out)
+  @shown = proof_only(@shown + @held[..safe])
+  @held.remove_range(0, safe)
+
+  if @held.size - @letters.held.size > max_held_gaps { @release_gaps(edit out) }
+}
+
+fn PieceFilter.release_gaps(edit self, edit out: List<u8>) {
+  claim out.starts_with(old out)
+    and bytes_of(@shown) == bytes_of(old @shown) + out[(old out).size..]
+  claim letters_of(@shown + @held) == letters_of(old @shown + old @held)
+  claim gaps_of(@shown + @held) == gaps_of(old @shown + old @held)
+
+  proof gaps_first(@shown, @held)
+  gaps = @held.filter(piece => piece.is_gap)
+  proof filter_none(gaps, piece => not piece.is_gap)
+  add_bytes(gaps, edit out)
+  @shown = proof_only(@shown + gaps)
+  @held.retain(piece => not piece.is_gap)
+}
+
+// Ends the stream, and returns what to show of the held pieces.
+pub fn PieceFilter.finish(take self) -> List<Piece> {
+  claim not letters_of(old @shown + result).contains(old @letters.secret)
+  claim every piece in result {
+    (old @given).has(piece) or piece == letter(old @letters.mask)
+  }
+
+  claim if (old @letters.held).size * 2 <= (old @letters.secret).size { result == old @held }
+
+  if not @letters.holds_most() { return @held }
+  last = @held.find_last_where(piece => not piece.is_gap) else panic("a letter is held")
+  List.filled(mask_size, letter(@letters.mask)) + @held[last + 1..]
+}
+
+// How many pieces it takes to have the first `count` letters, each with the gap after it.
+fn size_of_first(pieces: [Piece], count: Int) -> Size {
+  proved require 0 <= count <= letters_of(pieces).size
+  claim result <= pieces.size and letters_of(pieces[..result]).size == count
+
+  var seen = 0
+  for at, piece in pieces {
+    invariant seen == letters_of(pieces[..at]).size and seen <= count
+
+    if piece.is_gap { continue }
+    if seen == count { return at }
+    seen += 1
+  }
+
+  pieces.size
+}
+
+pub fn add_bytes(pieces: [Piece], edit out: List<u8>) {
+  claim out == old out + bytes_of(pieces)
+
+  for piece in pieces { out.push(piece.byte) }
+}
+
+// Moving the held gaps ahead of the held letters leaves each kind in its order.
+proof fn gaps_first(shown: [Piece], held: [Piece]) {
+  spec gaps = held.filter(piece => piece.is_gap)
+  spec letters = held.filter(piece => not piece.is_gap)
+  claim letters_of(shown + gaps + letters) == letters_of(shown + held)
+  claim gaps_of(shown + gaps + letters) == gaps_of(shown + held)
+}
