@@ -44,6 +44,13 @@ pub fn Filter.push(edit self, byte: u8, edit out: List<u8>) -> Bool {
     out == old out + List.filled(mask_size, @mask) and @held.is_empty()
   }
 
+  // Most bytes can't start the secret.
+  if @held.is_empty() and byte != @secret[0] {
+    out.push(byte)
+    @shown = proof_only(@shown + [byte])
+    return false
+  }
+
   @held.push(byte)
   if @held == @secret {
     out.grow_by(mask_size, @mask)
@@ -58,14 +65,6 @@ pub fn Filter.push(edit self, byte: u8, edit out: List<u8>) -> Bool {
   @shown = proof_only(@shown + @held[..safe])
   @held.remove_range(0, safe)
   false
-}
-
-// Ends the stream. If it broke off in the second half of the secret, that much is masked too.
-pub fn Filter.finish(take self, edit out: List<u8>) {
-  claim out.starts_with(old out)
-  claim not (old @shown + out[(old out).size..]).contains(old @secret)
-
-  if @holds_most() { out.grow_by(mask_size, @mask) } else { out.extend(@held) }
 }
 
 pub fn Filter.holds_most(self) -> Bool { @held.size > @secret.size / 2 }

@@ -14,6 +14,7 @@ pub type Passphrase { bytes: List<u8> }
   claim 0 < @bytes.size <= max_bytes
   // It has no Enter to answer a second question, and no key such as Ctrl-C or Backspace.
   claim every byte in @bytes { byte == '\t' or (byte >= 32 and byte != 127) }
+  claim any byte in @bytes { byte > 32 }
 
 pub fn Passphrase.new(line: [u8]) -> Passphrase {
   claim if succeeds { result.bytes == line }

@@ -100,7 +100,8 @@ fn PieceFilter.release_gaps(edit self, edit out: List<u8>) {
   @held.retain(piece => not piece.is_gap)
 }
 
-// Ends the stream, and returns what to show of the held pieces.
+// Ends the stream, and returns what to show of the held pieces. If it broke off in the second half
+// of the secret, that much is masked too.
 pub fn PieceFilter.finish(take self) -> List<Piece> {
   claim not letters_of(old @shown + result).contains(old @letters.secret)
   claim every piece in result {

@@ -1,67 +1,127 @@
-// Hides the passphrase in the command's output, in two passes. The first finds it even if it's
-// broken up by *gaps*: spaces, line breaks, other control characters and escape sequences. The
-// second finds its exact bytes anywhere, even inside an escape sequence, and has the last word.
+// Hides the passphrase in the command's output, in two passes. Each finds it even if it's broken up
+// by *gaps*. The first reads the output as a terminal would, so its gaps are spaces, control
+// characters and escape sequences. The second reads it as a file, so it also looks inside escape
+// sequences, and has the last word.
 import ./escapes
-import ./filter { Filter }
 import ./passphrase { Passphrase }
-import ./pieces { Piece, PieceFilter }
+import ./pieces { Piece, PieceFilter, bytes_of, letters_of }
 
-pub type Redactor { scanner: escapes.Scanner, pieces: PieceFilter, pub readonly exact: Filter }
+// The mask of last resort is ASCII's SUB, which as a control character is in no passphrase.
+const substitute: u8 = 0x1a
+
+// What's left of `text` without its spaces and its control characters, other than SUB.
+pub spec fn squeezed(text: [u8]) -> [u8] {
+  text.filter(byte => 33 <= byte <= 126 or byte >= 128 or byte == 26)
+}
+
+// Whether `text` has the passphrase, as it is or with any spaces and line breaks in it.
+pub spec fn gives_away(text: [u8], passphrase: [u8]) -> Bool {
+  text.contains(passphrase) or squeezed(text).contains(squeezed(passphrase))
+}
+
+pub type Redactor {
+  scanner: escapes.Scanner,
+  on_screen: PieceFilter,
+  in_file: PieceFilter,
+  pub readonly secret: ProofOnly<List<u8>>,
+}
+  claim @in_file.letters.secret == squeezed(@secret)
+  claim every piece in @in_file.given { piece.is_gap == is_blank(piece.byte) }
+  claim not is_blank(@in_file.letters.mask)
+
+// All that has been returned so far.
+pub spec fn Redactor.shown(self) -> [u8] { bytes_of(@in_file.shown) }
 
 pub fn Redactor.new(passphrase: Passphrase) -> Redactor {
-  claim result.exact.secret == passphrase.expose() and result.exact.shown.size == 0
+  claim result.secret == passphrase.expose() and result.shown().size == 0
 
   secret = passphrase.expose()
+  letters = secret.filter(byte => not is_blank(byte))
   mask = mask_for(secret)
-  letters = secret.filter(byte => not byte.is_space())
   Redactor {
     scanner: escapes.Scanner(),
-    pieces: PieceFilter(letters, mask),
-    exact: Filter(secret, mask),
+    on_screen: PieceFilter(letters, mask),
+    in_file: PieceFilter(letters, mask),
+    secret: proof_only(secret),
   }
 }
 
 // Takes the next chunk of output, and returns what's now safe to show.
 pub fn Redactor.push(edit self, chunk: [u8]) -> List<u8> {
-  claim @exact.secret == old @exact.secret
-  claim @exact.shown == old @exact.shown + result
-
-  // All that has been returned so far, taken together, doesn't have the passphrase in it.
-  claim not @exact.shown.contains(@exact.secret)
+  claim @secret == old @secret
+  claim @shown() == old @shown() + result
+  claim not gives_away(@shown(), @secret)
 
   var passed = List<u8>()
   for byte in chunk {
     is_gap = @scanner.next(byte) is not :text or byte == ' '
-    @pieces.push(Piece { byte, is_gap }, edit passed)
+    @on_screen.push(Piece { byte, is_gap }, edit passed)
   }
 
-  push_all(edit @exact, passed)
+  out = push_as_file(edit @in_file, passed)
+  proof is_hidden(@in_file.shown, @secret)
+  out
 }
 
 // Ends the output, and returns the rest of what's safe to show.
 pub fn Redactor.finish(take self) -> List<u8> {
-  claim not (old @exact.shown + result).contains(old @exact.secret)
+  claim not gives_away(old @shown() + result, old @secret)
 
-  var exact = @exact
-  var out = push_all(edit exact, @pieces.finish().map(piece => piece.byte))
-  exact.finish(edit out)
+  var in_file = @in_file
+  var out = push_as_file(edit in_file, @on_screen.finish().map(piece => piece.byte))
+  spec shown = in_file.shown
+  rest = in_file.finish()
+  pieces.add_bytes(rest, edit out)
+  proof is_hidden(shown + rest, old @secret)
   out
 }
 
-fn push_all(edit exact: Filter, bytes: [u8]) -> List<u8> {
-  claim exact.secret == old exact.secret and exact.shown == old exact.shown + result
+fn push_as_file(edit filter: PieceFilter, bytes: [u8]) -> List<u8> {
+  claim filter.letters.secret == old filter.letters.secret
+  claim filter.letters.mask == old filter.letters.mask
+  claim filter.given == old filter.given + bytes.map(byte => Piece { byte, is_gap: is_blank(byte) })
+  claim bytes_of(filter.shown) == bytes_of(old filter.shown) + result
 
   var out = List<u8>()
-  for byte in bytes { _ = exact.push(byte, edit out) }
+  for byte in bytes {
+    filter.push(Piece { byte, is_gap: is_blank(byte) }, edit out)
+  }
+
   out
 }
 
-// A mask that the passphrase had in it could join its neighbors to spell the passphrase. The last
-// resort is ASCII's SUB, which as a control character is in none.
+// A mask isn't blank, so that the text on either side of one never joins up.
+fn is_blank(byte: u8) -> Bool { (byte <= ' ' or byte == 0x7f) and byte != substitute }
+
+// A mask that the passphrase had in it could join its neighbors to spell the passphrase.
 fn mask_for(secret: [u8]) -> u8 {
   for mask in "*#x-~".bytes {
     if not secret.has(mask) { return mask }
   }
 
-  0x1a
+  substitute
+}
+
+proof fn is_hidden(shown: [Piece], secret: [u8]) {
+  require every piece in shown { piece.is_gap == is_blank(piece.byte) }
+  require not letters_of(shown).contains(squeezed(secret))
+  claim not gives_away(bytes_of(shown), secret)
+
+  squeezes_to_letters(shown)
+  squeezing_keeps_parts(bytes_of(shown), secret)
+}
+
+proof fn squeezes_to_letters(stream: [Piece]) {
+  require every piece in stream { piece.is_gap == is_blank(piece.byte) }
+  claim squeezed(bytes_of(stream)) == letters_of(stream)
+}
+
+proof fn squeezing_keeps_parts(text: [u8], part: [u8]) {
+  claim if text.contains(part) { squeezed(text).contains(squeezed(part)) }
+
+  if text.find_bytes(part) is some(at) {
+    prove text == text[..at] + part + text[at + part.size..]
+    prove squeezed(text) == squeezed(text[..at]) + squeezed(part) + squeezed(text[at + part.size..])
+    prove appears_at(squeezed(text), squeezed(part), squeezed(text[..at]).size)
+  }
 }

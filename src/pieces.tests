@@ -1,7 +1,7 @@
 fn filtered(secret: Str, text: Str) -> Text {
-  var filter = Filter(secret, '*'), out = List<u8>()
-  for byte in text.bytes { _ = filter.push(byte, edit out) }
-  filter.finish(edit out)
+  var stream = PieceFilter(secret, '*'), out = List<u8>()
+  for byte in text.bytes { stream.push(letter(byte), edit out) }
+  add_bytes(stream.finish(), edit out)
   out.utf8_lossy()
 }
 
@@ -18,7 +18,7 @@ test "a stream that breaks off late in the secret doesn't show that much" {
 // With two letters, the secret often occurs, and overlaps itself.
 type Letter = a | b
 
-fn spell(letters: [Letter]) -> Text { letters.map(letter => letter.name).join("") }
+fn spell(letters: [Letter]) -> Text { letters.map(each => each.name).join("") }
 
 test "it does what replacing in the whole text does" (
   first: Letter,
