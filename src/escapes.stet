@@ -16,13 +16,23 @@ type State =
   | in_command(u8?)  // after ESC [
   | in_string        // in a window title or the like, which ends with BEL or ESC \
 
-pub type Scanner { state: State = :ground }
+pub type Scanner { state: State = :ground, pub readonly seen: ProofOnly<List<u8>> = proof_only([]) }
+  claim @state == state_after(@seen)
 
-pub fn Scanner.new() -> Scanner { Scanner {} }
+pub fn Scanner.new() -> Scanner {
+  claim result.seen.size == 0
+
+  Scanner {}
+}
 
 pub fn Scanner.next(edit self, byte: u8) -> Role {
+  claim @seen == old @seen + [byte]
+  claim visible(@seen) == visible(old @seen) + if result is :text { [byte] } else { [] }
+  claim if result is :text { byte >= 32 and byte != 127 }
+
   (state, role) = step(@state, byte)
   @state = state
+  @seen = proof_only(@seen + [byte])
   role
 }
 
@@ -44,4 +54,70 @@ fn step(state: State, byte: u8) -> (State, Role) {
     (:in_command(_), ' '..='?') => (state, :in_sequence)
     (:in_command(digit), _) => (:ground, :command(byte, digit))
   }
+}
+
+spec fn state_after(output: [u8]) -> State {
+  last = output.last() else return :ground
+  step(state_after(output[..output.size - 1]), last).0
+}
+
+// The text in `output`. This shares `step` with the code, so the lemmas below say what that means.
+pub spec fn visible(output: [u8]) -> [u8] {
+  last = output.last() else return []
+  before = output[..output.size - 1]
+  visible(before) + if step(state_after(before), last).1 is :text { [last] } else { [] }
+}
+
+// Whether `output` leaves no escape sequence unfinished.
+pub spec fn is_closed(output: [u8]) -> Bool { state_after(output) is :ground }
+
+// Outside a sequence, all but the control characters are text, including the bytes beyond ASCII.
+pub proof fn plain_text_is_visible(before: [u8], text: [u8]) {
+  require is_closed(before), not text.has(27)
+  claim visible(before + text) == visible(before) + text.filter(byte => byte >= 32 and byte != 127)
+  claim is_closed(before + text)
+
+  if text.size > 0 { plain_text_is_visible(before, text[..text.size - 1]) }
+}
+
+pub proof fn each_line_starts_closed(before: [u8]) {
+  claim is_closed([]) and is_closed(before + ['\n'])
+  claim visible(before + ['\n']) == visible(before)
+}
+
+// A color, a cursor movement or any other ESC [ command is no text, wherever it comes.
+pub proof fn commands_are_invisible(before: [u8], parameters: [u8], letter: u8) {
+  require every byte in parameters { ' ' <= byte <= '?' }
+  require '@' <= letter <= '~'
+
+  spec output = before + [27, '['] + parameters + [letter]
+  claim visible(output) == visible(before) and is_closed(output)
+
+  prove state_after(before + [27]) is :after_escape and visible(before + [27]) == visible(before)
+  stays_in_command(before + [27, '['], parameters)
+}
+
+// Nor is a window's title, or a link's address.
+pub proof fn titles_are_invisible(before: [u8], title: [u8]) {
+  require every byte in title { byte >= 32 }
+
+  spec output = before + [27, ']'] + title + [7]
+  claim visible(output) == visible(before) and is_closed(output)
+
+  prove state_after(before + [27]) is :after_escape and visible(before + [27]) == visible(before)
+  stays_in_string(before + [27, ']'], title)
+}
+
+proof fn stays_in_command(before: [u8], more: [u8]) {
+  require state_after(before) is :in_command(_), every byte in more { ' ' <= byte <= '?' }
+  claim state_after(before + more) is :in_command(_) and visible(before + more) == visible(before)
+
+  if more.size > 0 { stays_in_command(before, more[..more.size - 1]) }
+}
+
+proof fn stays_in_string(before: [u8], more: [u8]) {
+  require state_after(before) is :in_string, every byte in more { byte >= 32 }
+  claim state_after(before + more) is :in_string and visible(before + more) == visible(before)
+
+  if more.size > 0 { stays_in_string(before, more[..more.size - 1]) }
 }

@@ -21,7 +21,7 @@ pub type Filter {
   // The secret is never shown, not even by joining a mask to its neighbors.
   claim not @shown.contains(@secret)
   claim not @secret.has(@mask)
-  claim @held.size < @secret.size
+  claim @held.size < @secret.size and @secret.starts_with(@held)
   claim every start in 0..@shown.size { not could_be(@secret, @shown + @held, start) }
 
 pub fn Filter.new(secret: [u8], mask: u8) -> Filter {

@@ -26,6 +26,7 @@ pub type PieceFilter {
   pub readonly shown: ProofOnly<List<Piece>> = proof_only([]),
 }
   claim letters_of(@shown) == @letters.shown and letters_of(@held) == @letters.held
+  claim if @held.size > 0 { not @held[0].is_gap }
   claim letters_of(@given).ends_with(@letters.held)
   // So the letters that are shown never spell the secret.
   claim not letters_of(@shown).contains(@letters.secret)
@@ -47,8 +48,10 @@ pub fn PieceFilter.push(edit self, piece: Piece, edit out: List<u8>) {
   claim out.starts_with(old out)
     and bytes_of(@shown) == bytes_of(old @shown) + out[(old out).size..]
 
-  // Until the secret comes, nothing is lost. Nor is anything moved, unless too many gaps are held.
-  claim if not letters_of(@given).ends_with(@letters.secret) {
+  // Only the secret is replaced. Nothing else is lost, or moved unless too many gaps are held.
+  claim if not piece.is_gap and letters_of(old @held) + [piece.byte] == @letters.secret {
+    @shown == old @shown + List.filled(mask_size, letter(@letters.mask)) and @held.is_empty()
+  } else {
     before = old @shown + old @held + [piece]
     after = @shown + @held
     letters_of(after) == letters_of(before)
@@ -78,7 +81,10 @@ pub fn PieceFilter.push(edit self, piece: Piece, edit out: List<u8>) {
   released = if piece.is_gap { 0 } else { out.size - start }
   out.truncate(start)
   @held.push(piece)
+  prove letters_of(@shown) + letters_of(@held) == @letters.shown + @letters.held
+  prove letters_of(@shown).size + released == @letters.shown.size
   safe = size_of_first(@held, released)
+  proof splits_at(@shown, @held, safe, @letters.shown, @letters.held)
   add_bytes(@held[..safe], edit out)
   @shown = proof_only(@shown + @held[..safe])
   @held.remove_range(0, safe)
@@ -119,6 +125,7 @@ pub fn PieceFilter.finish(take self) -> List<Piece> {
 fn size_of_first(pieces: [Piece], count: Int) -> Size {
   proved require 0 <= count <= letters_of(pieces).size
   claim result <= pieces.size and letters_of(pieces[..result]).size == count
+  claim result == pieces.size or not pieces[result].is_gap
 
   var seen = 0
   for at, piece in pieces {
@@ -144,4 +151,13 @@ proof fn gaps_first(shown: [Piece], held: [Piece]) {
   spec letters = held.filter(piece => not piece.is_gap)
   claim letters_of(shown + gaps + letters) == letters_of(shown + held)
   claim gaps_of(shown + gaps + letters) == gaps_of(shown + held)
+}
+
+// Cutting `held` where its letters were cut leaves the same letters on each side.
+proof fn splits_at(shown: [Piece], held: [Piece], cut: Int, passed: [u8], kept: [u8]) {
+  require 0 <= cut <= held.size, letters_of(shown) + letters_of(held) == passed + kept
+  require letters_of(shown).size + letters_of(held[..cut]).size == passed.size
+  claim letters_of(shown + held[..cut]) == passed and letters_of(held[cut..]) == kept
+
+  prove letters_of(shown + held[..cut]) + letters_of(held[cut..]) == passed + kept
 }

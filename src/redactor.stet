@@ -25,15 +25,25 @@ pub type Redactor {
   in_file: PieceFilter,
   pub readonly secret: ProofOnly<List<u8>>,
 }
+  // The first pass is given all of the output. Its letters are the visible ones, and those that it
+  // lets through never spell the passphrase.
+  claim bytes_of(@on_screen.given) == @scanner.seen
+  claim letters_of(@on_screen.given) == squeezed(escapes.visible(@scanner.seen))
+  claim @on_screen.letters.secret == squeezed(@secret)
+  claim not letters_of(@on_screen.shown).contains(squeezed(@secret))
+  // The second is given just what the first lets through.
+  claim bytes_of(@in_file.given) == bytes_of(@on_screen.shown)
   claim @in_file.letters.secret == squeezed(@secret)
   claim every piece in @in_file.given { piece.is_gap == is_blank(piece.byte) }
   claim not is_blank(@in_file.letters.mask)
 
-// All that has been returned so far.
+// All the output that it has been given, and all that it has returned.
+pub spec fn Redactor.given(self) -> [u8] { @scanner.seen }
 pub spec fn Redactor.shown(self) -> [u8] { bytes_of(@in_file.shown) }
 
 pub fn Redactor.new(passphrase: Passphrase) -> Redactor {
-  claim result.secret == passphrase.expose() and result.shown().size == 0
+  claim result.secret == passphrase.expose()
+  claim result.given().size == 0 and result.shown().size == 0
 
   secret = passphrase.expose()
   letters = secret.filter(byte => not is_blank(byte))
@@ -49,11 +59,16 @@ pub fn Redactor.new(passphrase: Passphrase) -> Redactor {
 // Takes the next chunk of output, and returns what's now safe to show.
 pub fn Redactor.push(edit self, chunk: [u8]) -> List<u8> {
   claim @secret == old @secret
-  claim @shown() == old @shown() + result
+  claim @given() == old @given() + chunk and @shown() == old @shown() + result
   claim not gives_away(@shown(), @secret)
 
   var passed = List<u8>()
-  for byte in chunk {
+  for at, byte in chunk {
+    invariant @scanner.seen == old @scanner.seen + chunk[..at]
+    invariant bytes_of(@on_screen.given) == @scanner.seen
+    invariant letters_of(@on_screen.given) == squeezed(escapes.visible(@scanner.seen))
+    invariant bytes_of(@on_screen.shown) == bytes_of(old @on_screen.shown) + passed
+
     is_gap = @scanner.next(byte) is not :text or byte == ' '
     @on_screen.push(Piece { byte, is_gap }, edit passed)
   }
