@@ -17,6 +17,7 @@ import ./source
 
 // In a whole run there's at most one write to the command's terminal: the passphrase and Enter.
 claim before Net.write(_, _) { not Net.write called }
+claim never uses Net.write except [Net.write]  // This rules out its other forms.
 
 claim before Net.write(_, keys) {
   any source.read_passphrase(_, _) returned secret {
@@ -36,6 +37,17 @@ claim before Net.write(_, _) {
 // All that's relayed has come straight from the redactor.
 claim before io.write_stdout(bytes) {
   last redactor.Redactor.push returned bytes or last redactor.Redactor.finish returned bytes
+}
+
+// Nothing else is printed, apart from --help.
+claim never uses Stdout except [io.write_stdout, cli.read, cli.report]
+
+// There's one redactor, and it hides the one passphrase that was read.
+claim before source.read_passphrase(_, _) { not source.read_passphrase called }
+
+claim before redactor.Redactor.new(hidden) {
+  not redactor.Redactor.new called
+    and any source.read_passphrase(_, _) returned secret { hidden.expose() == secret.expose() }
 }
 
 // These are the codes that env and timeout use.

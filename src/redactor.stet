@@ -19,7 +19,8 @@ pub spec fn gives_away(text: [u8], passphrase: [u8]) -> Bool {
   text.contains(passphrase) or squeezed(text).contains(squeezed(passphrase))
 }
 
-pub type Redactor {
+// It's unique, since a copy wouldn't know what the other had let through.
+pub unique type Redactor {
   scanner: escapes.Scanner,
   on_screen: PieceFilter,
   in_file: PieceFilter,

@@ -1,9 +1,11 @@
 // Attends to the command from its start to its end.
 import exec
+import io
 import ./activity { Activity }
 import ./child { Child, Ending }
 import ./passphrase { Passphrase }
 import ./policy { Stop, View }
+import ./redactor { gives_away }
 import ./screen { Screen }
 import ./transcript { Transcript }
 
@@ -28,6 +30,11 @@ type Session {
 }
 
 pub fn run(child: Child, passphrase: Passphrase, plan: Plan) -> Outcome {
+  // The whole transcript, as it was written, doesn't give the passphrase away.
+  claim if succeeds {
+    io.printed() is some(all) and not gives_away(all, passphrase.expose())
+  }
+
   var session = Session { plan, transcript: Transcript(passphrase), changed_at: Clock.monotonic() }
   stop = session.attend(child, passphrase) catch e {
     _ = child.stop()
@@ -35,14 +42,20 @@ pub fn run(child: Child, passphrase: Passphrase, plan: Plan) -> Outcome {
   }
 
   if stop is not none { session.relay(child.stop()) }
+  prove io.printed() == session.transcript.redactor.shown()
+  prove session.transcript.redactor.secret == passphrase.expose()
   session.finish(child)
   if stop is some(reason) { :stopped(reason) } else { :ended(child.ending()) }
 }
 
 // Returns why the command has to be stopped, or none once it has ended by itself.
 fn Session.attend(edit self, child: Child, passphrase: Passphrase) -> Stop? {
+  claim if succeeds { @transcript.continues(old @transcript) }
+
   deadline = Clock.monotonic() + @plan.timeout
   loop {
+    invariant @transcript.continues(old @transcript)
+
     view = @look(child)
     if child.has_ended() { return none }
     match policy.before_answer(view, Clock.monotonic() >= deadline) {
@@ -59,6 +72,8 @@ fn Session.attend(edit self, child: Child, passphrase: Passphrase) -> Stop? {
   @changed_at = Clock.monotonic()
 
   loop {
+    invariant @transcript.continues(old @transcript)
+
     view = @look(child)
     if child.has_ended() { return none }
     if policy.after_answer(view) is some(reason) { return reason }
@@ -67,6 +82,8 @@ fn Session.attend(edit self, child: Child, passphrase: Passphrase) -> Stop? {
 
 // Waits a little for output, relays it, and says how things stand.
 fn Session.look(edit self, child: Child) -> View {
+  claim if succeeds { @transcript.continues(old @transcript) }
+
   interval = if @screen.shows(@plan.prompt) { interval_at_prompt } else { interval_otherwise }
   @relay(child.wait_for_output(interval))
 
@@ -101,6 +118,8 @@ fn Session.look(edit self, child: Child) -> View {
 }
 
 fn Session.relay(edit self, output: [u8]) {
+  claim if succeeds { @transcript.continues(old @transcript) }
+
   if output.is_empty() { return }
   @screen.push(output)
   @transcript.add(output)
@@ -109,8 +128,12 @@ fn Session.relay(edit self, output: [u8]) {
 
 // Relays what the command left in the terminal, and ends the transcript.
 fn Session.finish(take self, child: Child) {
+  claim if succeeds { (old @transcript).ends_safely() }
+
   var transcript = take @transcript, relayed = 0
   while relayed < max_leftover_bytes {
+    invariant transcript.continues(old @transcript)
+
     output = child.pending_output()
     if output.is_empty() { break }
     transcript.add(output)
