@@ -9,6 +9,7 @@ import tasks
 import unix
 import ./child { Child, Ending, NotStarted, TerminalFailed }
 import ./passphrase { Passphrase }
+import ./policy
 import ./redactor
 import ./screen
 import ./session
@@ -33,6 +34,13 @@ claim before Net.write(_, _) {
     last screen.Screen.shows(_, options.prompt) returned true
   }
 }
+
+// That look also found no output waiting to be read, and was judged a safe moment.
+claim before Net.write(_, _) {
+  last Child.pending_output returned unread and unread.is_empty()
+}
+
+claim before Net.write(_, _) { last policy.before_answer returned :answer }
 
 // All that's relayed has come straight from the redactor.
 claim before io.write_stdout(bytes) {

@@ -2,7 +2,7 @@
 // run it on real terminals.
 import exec { Script, ScriptStep }
 import tasks
-import server/scenarios { CommandResult, HostProcess, becomes_true, run_command, start_command }
+import server/scenarios { CommandResult, HostProcess, run_command, start_command }
 
 with scenarios
 
@@ -12,7 +12,13 @@ fn with_signer(steps: List<ScriptStep>, scene: fn(HostProcess)) {
   scenarios.run(main, autostart: false, () => {
     Exec.register("signer", Script { steps, code: 7 })
     typist = start_command("-p Passphrase: signer", piped_input: "hunter2\n".bytes)
-    expect becomes_true(1s, () => Exec.terminal is not none)
+
+    // The scene keeps the same time as the script, which becomes_true is too coarse for.
+    for _ in 0..1000 {
+      if Exec.terminal is none { pause(1ms) }
+    }
+
+    expect Exec.terminal is not none
     scene(typist)
   })
 }
@@ -41,6 +47,68 @@ test "it types once the prompt has been showing with echo off for the settling t
       expect typist.stdout() == "Passphrase: got ********" and typist.stderr() == ""
     },
   )
+}
+
+test "the settling time starts when the prompt comes, even if echo went off long before" {
+  with_signer([:sleep(5s), :stdout(prompt), :read_until("\n")], _ => {
+    set_echo(false)
+    pause(5s + 190ms)
+    expect typed() == ""
+    pause(50ms)
+    expect typed() == "hunter2\n"
+  })
+}
+
+test "a question that comes right behind the prompt gets nothing" {
+  // One read takes 64 KB, so the question is found by the same read, or by the next in that look.
+  padding = "\n".repeat(each(0, (64 << 10) - prompt.size))
+  with_signer([:sleep(5s), :stdout("{padding}{prompt}\nPIN: "), :read_to_end], typist => {
+    set_echo(false)
+    expect typist.wait_for_exit(31s) == 124
+    expect typed() == "" and typist.stdout() == "{padding}{prompt}\nPIN: "
+  })
+}
+
+test "a prompt that's redrawn without a pause gets nothing" {
+  var steps = List<ScriptStep>()
+  for _ in 0..300 { steps.extend([:stdout("\r{prompt}"), :sleep(150ms)]) }
+  with_signer(steps, typist => {
+    set_echo(false)
+    expect typist.wait_for_exit(31s) == 124
+    expect typed() == "" and typist.stderr().contains("didn't settle in time")
+  })
+}
+
+// For a while, the command shows one of two questions, with echo on or off.
+data Spell { is_prompt: Bool, echoes: Bool, is_long: Bool }
+type Spells = List<Spell> where it.size <= 8
+
+// A short spell is under the settling time, though a few in a row are over it.
+fn Spell.length(self) -> Duration {
+  if @is_long { 500ms } else { 90ms }
+}
+
+fn Spell.is_safe(self) -> Bool { @is_prompt and not @echoes and @is_long }
+
+test "it types in the first safe spell, and in no other" (spells: Spells) {
+  var steps = List<ScriptStep>()
+  for spell in spells {
+    steps.push(:stdout(if spell.is_prompt { "\n{prompt}" } else { "\nPIN: " }))
+    steps.push(:sleep(spell.length()))
+  }
+
+  with_signer(steps + [:stdout("\nDone"), :read_to_end], typist => {
+    var safe_spells = 0
+    for spell in spells {
+      set_echo(spell.echoes)
+      pause(spell.length() - 20ms)
+      if spell.is_safe() { safe_spells += 1 }
+      expect typed() == if safe_spells == 0 { "" } else { "hunter2\n" }
+      expect typist.exit_code() == if safe_spells < 2 { none } else { 123 }
+      if safe_spells == 2 { return }
+      pause(20ms)
+    }
+  })
 }
 
 test "with no safe moment, nothing is typed and the command is stopped" {

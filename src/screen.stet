@@ -19,6 +19,9 @@ pub type Screen {
 
 pub fn Screen.new() -> Screen { Screen {} }
 
+// All the output that it has been given.
+pub spec fn Screen.given(self) -> [u8] { @scanner.seen }
+
 // Whether the whole of the last line matches `prompt`, apart from the spaces around each.
 pub fn Screen.shows(self, prompt: Str) -> Bool {
   not @is_too_long and not @line.is_empty() and glob.matches_wildcard(prompt.trim(), @last_line())
@@ -27,6 +30,8 @@ pub fn Screen.shows(self, prompt: Str) -> Bool {
 pub fn Screen.last_line(self) -> [u8] { @line.trim() }
 
 pub fn Screen.push(edit self, output: [u8]) {
+  claim @given() == old @given() + output
+
   for byte in output {
     match (@scanner.next(byte), byte) {
       (:text, _) | (:control, '\t') => @add(byte)

@@ -28,6 +28,8 @@ type Session {
   changed_at: MonotonicTime,
   last_activity: Activity? = none,
 }
+  // No output reaches the transcript without the screen seeing it, so no question is missed.
+  claim @screen.given() == @transcript.redactor.given()
 
 pub fn run(child: Child, passphrase: Passphrase, plan: Plan) -> Outcome {
   // The whole transcript, as it was written, doesn't give the passphrase away.
@@ -84,6 +86,11 @@ fn Session.attend(edit self, child: Child, passphrase: Passphrase) -> Stop? {
 fn Session.look(edit self, child: Child) -> View {
   claim if succeeds { @transcript.continues(old @transcript) }
 
+  // A view has only settled if nothing has changed for the settling time.
+  claim if succeeds and result.has_settled {
+    @modes == old @modes and any Clock.monotonic returned now { now - @changed_at >= @plan.settle }
+  }
+
   interval = if @screen.shows(@plan.prompt) { interval_at_prompt } else { interval_otherwise }
   @relay(child.wait_for_output(interval))
 
@@ -119,6 +126,10 @@ fn Session.look(edit self, child: Child) -> View {
 
 fn Session.relay(edit self, output: [u8]) {
   claim if succeeds { @transcript.continues(old @transcript) }
+  claim @screen.given() == old @screen.given() + output
+
+  // Any output starts the settling time again.
+  claim if succeeds and output.size > 0 { last Clock.monotonic returned now and @changed_at == now }
 
   if output.is_empty() { return }
   @screen.push(output)
