@@ -86,6 +86,8 @@ Options is cli.Cli {
 type Prompt = Text where not it.is_blank() and not it.contains("\n"), "has to be one line of text"
 
 fn main() -> u8 {
+  claim every supervise returned code { result == code }
+
   options = cli.read<Options>("typist") catch e {
     _ = cli.report(e)
     return own_failure
@@ -104,6 +106,17 @@ fn main() -> u8 {
 }
 
 fn supervise(options: Options, secret: Passphrase, queue: sockets.SignalQueue) -> u8 {
+  // The status is the command's own if it ended by itself, and otherwise it's never success.
+  claim every session.run returned outcome {
+    match outcome {
+      :ended(:exited(code)) => result == code
+      :ended(:killed(signal)) => result == 128 + signal
+      :stopped(_) => 122 <= result <= 124
+    }
+  }
+
+  claim session.run returned _ or 125 <= result <= 127
+
   program = options.command.text()
   running = Child.start(program, options.arguments.texts()) catch e {
     return report_not_started(program, e)

@@ -3,6 +3,7 @@ import os
 import subprocess
 import sys
 import textwrap
+import time
 from concurrent.futures import ThreadPoolExecutor
 
 PROGRAM = os.environ["PROGRAM"]
@@ -42,6 +43,27 @@ def run(command, options=(), secret=SECRET + b"\n", **more):
         more["input"] = secret
     done = subprocess.run(command_line(command, options), capture_output=True, timeout=50, **more)
     return done.returncode, done.stdout, done.stderr.decode()
+
+
+def start(command, stdout=subprocess.PIPE):
+    typist = subprocess.Popen(command_line(command), stdin=subprocess.PIPE, stdout=stdout,
+                              stderr=subprocess.DEVNULL)
+    typist.stdin.write(SECRET)
+    typist.stdin.close()
+    return typist
+
+
+def start_sleeper(then="time.sleep(40)"):
+    """Returns the wrapper and its command's pid, once the command is running."""
+    typist = start(python("say(f'{os.getpid()}\\n')\n" + textwrap.dedent(then)))
+    return typist, int(typist.stdout.readline())
+
+
+def becomes_gone(pid):
+    deadline = time.monotonic() + 20
+    while os.path.exists(f"/proc/{pid}/exe"):
+        assert time.monotonic() < deadline, f"{pid} is still running"
+        time.sleep(0.02)
 
 
 def expect(actual, expected):

@@ -2,7 +2,8 @@
 """Where the passphrase comes from, and what comes back from the command."""
 import os
 import subprocess
-from harness import SECRET, command_line, expect, python, run, run_tests, shell
+from signal import SIGCONT, SIGSTOP
+from harness import SECRET, becomes_gone, command_line, expect, python, run, run_tests, shell, start_sleeper
 
 # It knows the passphrase without being told, so that the mask shows which one was read.
 PRINT_SECRET = python(f"say({SECRET!r})")
@@ -29,6 +30,24 @@ def test_output_and_status():
 def test_much_output_of_every_byte():
     expect(run(python("sys.stdout.buffer.write(bytes(range(256)) * 80000)")),
            (0, bytes(range(256)) * 80000, ""))
+
+
+def test_command_that_fills_the_terminal_and_ends_before_it_is_read():
+    typist, pid = start_sleeper("""
+        while not os.path.exists("fill"): time.sleep(0.02)
+        os.set_blocking(1, False); written = 0
+        while select.select([], [1], [], 0.2)[1]: written += os.write(1, b"." * 256)
+        with open("written", "w") as file: file.write(str(written))
+    """)
+    typist.send_signal(SIGSTOP)
+    os.waitpid(typist.pid, os.WUNTRACED)
+    open("fill", "w").close()
+    try:
+        becomes_gone(pid)
+    finally:
+        typist.send_signal(SIGCONT)
+    expect(len(typist.stdout.read()), int(open("written").read()))
+    expect(typist.wait(20), 0)
 
 
 def test_terminal_closed_and_opened_again():

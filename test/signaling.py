@@ -3,31 +3,10 @@
 import fcntl
 import os
 import struct
-import subprocess
 import termios
 import time
 from signal import SIGALRM, SIGHUP, SIGINT, SIGKILL, SIGQUIT, SIGSTOP, SIGTERM, SIGUSR1, SIGUSR2, SIGWINCH
-from harness import SECRET, command_line, expect, python, run_tests
-
-
-def start(command, stdout=subprocess.PIPE):
-    typist = subprocess.Popen(command_line(command), stdin=subprocess.PIPE, stdout=stdout,
-                              stderr=subprocess.DEVNULL)
-    typist.stdin.write(SECRET)
-    typist.stdin.close()
-    return typist
-
-
-def start_sleeper(then="time.sleep(40)"):
-    typist = start(python(f"say(f'{{os.getpid()}}\\n'); {then}"))
-    return typist, int(typist.stdout.readline())
-
-
-def becomes_gone(pid):
-    deadline = time.monotonic() + 20
-    while os.path.exists(f"/proc/{pid}/exe"):
-        assert time.monotonic() < deadline, f"{pid} is still running"
-        time.sleep(0.02)
+from harness import becomes_gone, expect, python, run_tests, start, start_sleeper
 
 
 def test_each_signal_reaches_the_command_which_decides_what_to_do():
