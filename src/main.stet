@@ -58,6 +58,9 @@ claim before redactor.Redactor.new(hidden) {
     and any source.read_passphrase(_, _) returned secret { hidden.expose() == secret.expose() }
 }
 
+// A signal always goes to the command's whole process group.
+claim before Exec.signal(_, _, is_for_group) { is_for_group }
+
 // These are the codes that env and timeout use.
 const own_failure: u8 = 125
 const cannot_run: u8 = 126

@@ -23,6 +23,11 @@ const time_to_read = 2s
 // Runs beside the session, so that a stalled reader of the transcript doesn't hold signals up. It
 // returns if it's canceled, or if only that reader is keeping the program from ending as asked.
 pub fn pass_along(queue: sockets.SignalQueue, child: Child) {
+  // No signal that it takes from the queue is dropped.
+  claim after sockets.SignalQueue.next returned some(kind) {
+    if kind is :winch { Exec.resize called } else { Exec.signal(_, kind) called }
+  }
+
   var is_asked_to_end = false
   while not tasks.is_canceled() and not (is_asked_to_end and child.has_ended()) {
     signal = queue.next(wait: if is_asked_to_end { 100ms } else { forever }) else continue

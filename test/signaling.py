@@ -5,7 +5,7 @@ import os
 import struct
 import termios
 import time
-from signal import SIGALRM, SIGHUP, SIGINT, SIGKILL, SIGQUIT, SIGSTOP, SIGTERM, SIGUSR1, SIGUSR2, SIGWINCH
+from signal import SIGALRM, SIGCONT, SIGHUP, SIGINT, SIGKILL, SIGQUIT, SIGSTOP, SIGTERM, SIGUSR1, SIGUSR2, SIGWINCH
 from harness import becomes_gone, expect, python, run_tests, start, start_sleeper
 
 
@@ -21,6 +21,18 @@ def test_each_signal_reaches_the_command_which_decides_what_to_do():
         typist.send_signal(kind)
         expect(int(typist.stdout.readline()), kind)
     expect(typist.wait(20), 9)
+
+
+def test_each_signal_reaches_the_commands_children_too():
+    for kind in SIGINT, SIGTERM, SIGHUP, SIGQUIT, SIGUSR1, SIGUSR2, SIGALRM, SIGCONT:
+        typist = start(python(f"""
+            signal.pthread_sigmask(signal.SIG_BLOCK, [{int(kind)}])
+            if os.fork(): os.wait(); sys.exit(9)
+            say("ready\\n"); say("reached" if signal.sigtimedwait([{int(kind)}], 10) else "missed")
+        """))
+        expect(typist.stdout.readline(), b"ready\n")
+        typist.send_signal(kind)
+        expect((kind, typist.stdout.read(), typist.wait(20)), (kind, b"reached", 9))
 
 
 def test_command_that_dies_of_the_signal():
