@@ -86,6 +86,9 @@ pub fn Child.type_line(self, text: [u8], modes: exec.TerminalModes) {
 // Returns what it printed meanwhile. The terminal stays open throughout, since the command could
 // take the end of its input for an empty passphrase.
 pub fn Child.stop(self) -> List<u8> {
+  claim before Exec.signal(_, kind, _) { kind is :term or Exec.signal(_, :term) called }
+  claim Exec.signal(_, :kill) called
+
   @signal(:term)
   @signal(:cont)
 

@@ -9,8 +9,12 @@ with scenarios
 const prompt = "Passphrase: "
 
 fn with_signer(steps: List<ScriptStep>, scene: fn(HostProcess)) {
+  with_script(Script { steps, code: 7 }, scene)
+}
+
+fn with_script(script: Script, scene: fn(HostProcess)) {
   scenarios.run(main, autostart: false, () => {
-    Exec.register("signer", Script { steps, code: 7 })
+    Exec.register("signer", script)
     typist = start_command("-p Passphrase: signer", piped_input: "hunter2\n".bytes)
 
     // The scene keeps the same time as the script, which becomes_true is too coarse for.
@@ -126,6 +130,30 @@ test "with no safe moment, nothing is typed and the command is stopped" {
     expect typist.stderr() == "typist: stopped signer: the prompt {reason}, so nothing was typed\n"
     expect typed() == "" and Exec.signals.first() == :term
   })
+}
+
+test "a command that's being stopped has two seconds to clean up, and is then killed" {
+  steps: List<ScriptStep> = [:sleep(31.9s), :stdout("cleaned up"), :sleep(1h)]
+  with_script(Script { steps, ignores_signals: true }, typist => {
+    expect typist.wait_for_exit(31.95s) is none
+    expect Exec.signals == [:term, :cont]
+    expect typist.wait_for_exit(400ms) == 124
+    expect Exec.signals == [:term, :cont, :kill] and typist.stdout() == "cleaned up"
+  })
+}
+
+test "the command is stopped if the transcript can't be written, before or after the answer" {
+  with_signer(
+    [:sleep(1s), :stdout(prompt), :read_until("\n"), :sleep(1s), :stdout("ok"), :sleep(1h)],
+    typist => {
+      set_echo(false)
+      (delay, keys) = each((0s, ""), (1.5s, "hunter2\n"))
+      pause(delay)
+      typist.close_output()
+      expect typist.wait_for_exit(2s) == 125
+      expect typed() == keys and Exec.signals == [:term, :cont, :kill]
+    },
+  )
 }
 
 test "a second question gets nothing" {

@@ -47,6 +47,10 @@ pub fn run(child: Child, passphrase: Passphrase, plan: Plan) -> Outcome {
     io.printed() is some(all) and not gives_away(all, passphrase.expose())
   }
 
+  // Whatever goes wrong, a command that hasn't ended is stopped. The caller is told if it was.
+  claim Child.stop called or Child.has_ended returned true
+  claim if succeeds { (result is :stopped(_)) == (Child.stop called) }
+
   // All that's read from the terminal is relayed.
   claim if succeeds { relays_what_it_reads() }
   claim if succeeds {
@@ -68,6 +72,13 @@ pub fn run(child: Child, passphrase: Passphrase, plan: Plan) -> Outcome {
 
 // Returns why the command has to be stopped, or none once it has ended by itself.
 fn Session.attend(edit self, child: Child, passphrase: Passphrase) -> Stop? {
+  claim if succeeds and result is none { Child.has_ended returned true }
+
+  // Unless the command ends first, it gets the passphrase or is stopped with 124.
+  claim if succeeds and result is some(reason) {
+    (reason.exit_code == 124) == (Child.type_line never called)
+  }
+
   claim if succeeds {
     @transcript.continues(old @transcript) and relays_what_it_reads()
   }

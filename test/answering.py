@@ -116,6 +116,15 @@ def test_endless_output_does_not_put_off_the_timeout():
     expect(run(["yes"], ["--timeout", "500ms"])[0], 124)
 
 
+def test_command_and_its_children_get_time_to_clean_up():
+    result = run(python("""
+        signal.pthread_sigmask(signal.SIG_BLOCK, [signal.SIGTERM])
+        if os.fork(): os.wait(); sys.exit(0)
+        signal.sigwait([signal.SIGTERM]); time.sleep(0.5); say("cleaned up")
+    """), SHORT)
+    stopped(result, 124, b"cleaned up", "wasn't showing")
+
+
 def test_command_and_its_children_are_killed_if_they_will_not_stop():
     code, transcript, _ = run(shell("trap '' TERM HUP; sleep 40 & echo $$ $!; wait"), SHORT)
     expect((code, len(transcript.split())), (124, 2))

@@ -3,7 +3,7 @@
 import os
 import subprocess
 from signal import SIGCONT, SIGSTOP
-from harness import SECRET, becomes_gone, command_line, expect, python, run, run_tests, shell, start_sleeper
+from harness import SECRET, becomes_gone, command_line, expect, python, run, run_tests, shell, start, start_sleeper
 
 # It knows the passphrase without being told, so that the mask shows which one was read.
 PRINT_SECRET = python(f"say({SECRET!r})")
@@ -112,6 +112,11 @@ def test_transcript_that_cannot_be_written():
                           stderr=subprocess.PIPE, timeout=50)
     expect(done.returncode, 125)
     assert done.stderr.startswith(b"typist: the transcript was lost"), done.stderr
+
+
+def test_command_is_asked_to_stop_when_the_transcript_is_lost():
+    typist = start(shell("trap 'touch asked; exit' TERM; echo lost; sleep 40 & wait"), open("/dev/full", "w"))
+    expect((typist.wait(20), os.path.exists("asked")), (125, True))
 
 
 run_tests(globals())
