@@ -17,7 +17,11 @@ pub type Passphrase { bytes: List<u8> }
   claim any byte in @bytes { byte > 32 }
 
 pub fn Passphrase.new(line: [u8]) -> Passphrase {
-  claim if succeeds { result.bytes == line }
+  claim if succeeds { result.expose() == line }
+  claim succeeds
+    == (line.size <= 4095
+      and line.any(byte => byte > 32)
+      and line.all(byte => byte == 9 or (byte >= 32 and byte != 127)))
 
   if line.size > max_bytes { fail Problem.too_long }
   if line.any(byte => is_control_key(byte)) { fail Problem.control_character }

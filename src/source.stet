@@ -11,8 +11,28 @@ pub table Refusal    | message: LogLine {
   never_came         | "the passphrase didn't arrive in time"
 }
 
+// It's a file or a pipe, it's mine or root's, and its group and others have no permissions on it.
+spec fn is_private(kind: system.FileKind, mode: Int, owner: Int, user: Int) -> Bool {
+  kind is :file | :pipe and (owner == user or owner == 0) and mode % 64 == 0
+}
+
+spec fn was_found_private() -> Bool {
+  any FileInfo.stat_of returned :ok(file) {
+    any Process.user returned me { is_private(file.kind, file.mode, file.user, me) }
+  }
+}
+
 // Takes the first line of the file, or else of standard input. It doesn't wait for a pipe to close.
 pub fn read_passphrase(path: Path?, timeout: Duration) -> Passphrase {
+  // A file isn't even read unless it's private.
+  claim before io.Reader.read_line(_, _) {
+    was_found_private() or (path is none and io.open_stdin returned none)
+  }
+
+  claim if succeeds {
+    any io.Reader.read_line returned some(line) { result.expose() == line }
+  }
+
   var reader = open(path)
   max_line_bytes = passphrase.max_bytes + "\r\n".size
   line = tasks.limit_waits(timeout, () => reader.read_line(max_line_bytes)) catch e {
@@ -50,6 +70,8 @@ fn private_reader(take file: io.File) -> io.Reader {
 }
 
 fn refusal(kind: system.FileKind, mode: Int, owner: Int, user: Int) -> Refusal? {
+  claim if mode >= 0 { (result is none) == is_private(kind, mode, owner, user) }
+
   if kind is not :file | :pipe { return :not_a_pipe_or_file }
 
   // Root can read any file anyway, and it's often root that hands a service its secrets.

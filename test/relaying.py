@@ -21,6 +21,18 @@ def refused(message):
     return 125, b"", f"typist: {message}\n"
 
 
+NOT_PRIVATE = refused("the passphrase's file has to be yours, and closed to others (chmod 600)")
+
+
+def filled_pipe(name, mode):
+    """Makes a named pipe that has the passphrase in it, and returns a descriptor for it."""
+    os.mkfifo(name)
+    os.chmod(name, mode)
+    pipe = os.open(name, os.O_RDWR)
+    os.write(pipe, SECRET + b"\n")
+    return pipe
+
+
 def test_output_and_status():
     expect(run(shell("echo out; echo err >&2; echo tty >/dev/tty; exit 7")), (7, b"out\nerr\ntty\n", ""))
     expect(run(shell("kill -KILL $$")), (137, b"", ""))
@@ -72,11 +84,15 @@ def test_private_file():
 
 
 def test_file_that_others_can_get_at():
-    expected = refused("the passphrase's file has to be yours, and closed to others (chmod 600)")
-    for mode in 0o640, 0o604, 0o620:
+    for mode in 0o640, 0o604, 0o620, 0o602, 0o610, 0o601:
         name = secret_file("shared", mode)
-        expect(run(PRINT_SECRET, ["-f", name]), expected)
-        expect(run(PRINT_SECRET, stdin=open(name)), expected)
+        expect(run(PRINT_SECRET, ["-f", name]), NOT_PRIVATE)
+        expect(run(PRINT_SECRET, stdin=open(name)), NOT_PRIVATE)
+
+
+def test_named_pipe_that_others_can_open():
+    filled_pipe("shared_pipe", 0o644)
+    expect(run(PRINT_SECRET, ["-f", "shared_pipe"]), NOT_PRIVATE)
 
 
 def test_pipe_that_stays_open_and_is_not_inherited():
