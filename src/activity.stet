@@ -1,6 +1,7 @@
 // Asks /proc whether the command is waiting for its terminal, which its output can't tell us.
 import io
 import unix
+import ./proc
 
 // `busy` is running, sleeping, or waiting for a child or a pipe. `unknown` is any other wait, such
 // as poll, and any process that has several threads or that the system keeps us from looking at.
@@ -25,7 +26,7 @@ pub fn of_command(leader: Int) -> Activity {
       :busy => {}
     }
 
-    if read_proc(pid, "task/{pid}/children") is some(children) {
+    if proc.read(pid, "task/{pid}/children") is some(children) {
       pids.extend(children.words().filter_map(word => word.to_int()))
     } else {
       overall = :unknown
@@ -36,10 +37,10 @@ pub fn of_command(leader: Int) -> Activity {
 }
 
 fn of_process(pid: Int, leader: Int, processor: Processor) -> Activity {
-  stat = read_proc(pid, "stat") else return :unknown
+  stat = proc.read(pid, "stat") else return :unknown
   if not is_lone_thread_in_session(stat, leader) { return :unknown }
 
-  call = read_proc(pid, "syscall") else return :unknown
+  call = proc.read(pid, "syscall") else return :unknown
   match parse_wait(call, processor) {
     :no_input => :busy
     :other => :unknown
@@ -73,36 +74,22 @@ fn parse_wait(line: Str, processor: Processor) -> Wait {
 // Anything but a terminal or a pipe is unknown, since a socket may lead to an agent that reads the
 // terminal on the command's behalf.
 fn of_read(pid: Int, descriptor: Int) -> Activity {
-  if read_proc(pid, "wchan") is some(kernel_function) and kernel_function.contains("pipe") {
+  if proc.read(pid, "wchan") is some(kernel_function) and kernel_function.contains("pipe") {
     return :busy
   }
 
   // The links in /proc/PID/fd would name the file, but the runtime doesn't let us read them.
-  details = read_proc(pid, "fdinfo/{descriptor}") else return :unknown
-  mounts = read_proc(pid, "mountinfo") else return :unknown
+  details = proc.read(pid, "fdinfo/{descriptor}") else return :unknown
+  mounts = proc.read(pid, "mountinfo") else return :unknown
   dev_tty = io.stat("/dev/tty") catch _ { none }
   if is_terminal(details, mounts, dev_tty?.inode) { :reading } else { :unknown }
 }
 
 // Whether the open file that `details` describes is /dev/tty or is in /dev/pts.
 fn is_terminal(details: Str, mounts: Str, dev_tty_inode: Int?) -> Bool {
-  mount_id = field(details, "mnt_id:") else return false
-  mount = mounts.lines().first_where(line => line.starts_with("{mount_id} ")) else return false
-  match mount.words().get(4) {
+  match proc.mount_point(details, mounts) {
     some("/dev/pts" | "/dev/tty") => true
-    some("/dev") => field(details, "ino:") is some(inode) and inode == dev_tty_inode
+    some("/dev") => proc.field(details, "ino:") is some(inode) and inode == dev_tty_inode
     else => false
   }
-}
-
-fn field(details: Str, label: Str) -> Int? {
-  line = try details.lines().first_where(each_line => each_line.starts_with(label))
-  line.trim_prefix(label).trim().to_int()
-}
-
-// Any failure just means that we can't tell, whether the process is gone or is set-uid.
-fn read_proc(pid: Int, name: Str) -> Text? {
-  folder: Path = "/proc/{pid}"
-  bytes = io.read(try folder.inside(name)) catch _ { return none }
-  bytes.utf8_lossy()
 }

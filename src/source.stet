@@ -4,6 +4,7 @@ import system
 import tasks
 import unix
 import ./passphrase { Passphrase }
+import ./proc
 
 pub table Refusal    | message: LogLine {
   not_a_pipe_or_file | "the passphrase has to come from a pipe or a private file"
@@ -16,17 +17,19 @@ spec fn is_private(kind: system.FileKind, mode: Int, owner: Int, user: Int) -> B
   kind is :file | :pipe and (owner == user or owner == 0) and mode % 64 == 0
 }
 
-spec fn was_found_private() -> Bool {
-  any FileInfo.stat_of returned :ok(file) {
-    any Process.user returned me { is_private(file.kind, file.mode, file.user, me) }
-  }
+spec fn is_mine(file: unix.Metadata) -> Bool {
+  any Process.user returned me { is_private(file.kind, file.mode, file.user, me) }
 }
 
 // Takes the first line of the file, or else of standard input. It doesn't wait for a pipe to close.
 pub fn read_passphrase(path: Path?, timeout: Duration) -> Passphrase {
   // A file isn't even read unless it's private.
   claim before io.Reader.read_line(_, _) {
-    was_found_private() or (path is none and io.open_stdin returned none)
+    if path is not none or io.open_stdin returned some(_) {
+      any FileInfo.stat_of returned :ok(file) { is_mine(file) }
+    } else {
+      named_stream returned none or any named_stream returned some(file) { is_mine(file) }
+    }
   }
 
   claim if succeeds {
@@ -52,7 +55,27 @@ fn open(path: Path?) -> io.Reader {
 
   // What's typed at a terminal would be echoed there.
   if Terminal.is_terminal(:input) { fail Refusal.not_a_pipe_or_file }
+
+  if named_stream() is some(metadata) { require_private(metadata) }
   io.stdin()
+}
+
+// Standard input is also a stream if it's a named pipe, or a file that's partly read or is open for
+// writing. Others could open those by name. An unnamed pipe is another user's after a sudo.
+fn named_stream() -> unix.Metadata? {
+  :ok(metadata) = FileInfo.stat(:path("/dev/stdin"), true) else return none
+  has_name = match metadata.kind {
+    :file => metadata.links > 0
+    :pipe => input_mount_point() is not none
+    else => false
+  }
+
+  if has_name { metadata } else { none }
+}
+
+fn input_mount_point() -> Text? {
+  pid = Process.pid()
+  proc.mount_point(try proc.read(pid, "fdinfo/0"), try proc.read(pid, "mountinfo"))
 }
 
 // It checks the open file and not its name, so the file can't be swapped after the check.
@@ -62,11 +85,14 @@ fn private_reader(take file: io.File) -> io.Reader {
     :failed(reason) => fail file.error(reason)
   }
 
+  require_private(metadata)
+  file.into_reader()
+}
+
+fn require_private(metadata: unix.Metadata) {
   if refusal(metadata.kind, metadata.mode, metadata.user, Process.user()) is some(reason) {
     fail reason
   }
-
-  file.into_reader()
 }
 
 fn refusal(kind: system.FileKind, mode: Int, owner: Int, user: Int) -> Refusal? {
