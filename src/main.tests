@@ -168,6 +168,14 @@ test "a second question gets nothing" {
   )
 }
 
+test "the timeout starts again when the passphrase is typed" {
+  with_signer([:stdout(prompt), :read_to_end], typist => {
+    set_echo(false)
+    expect typist.wait_for_exit(30s + 190ms) is none
+    expect typist.wait_for_exit(1s) == 122
+  })
+}
+
 test "after the answer, the command can work in silence for as long as it likes" {
   with_signer([:stdout(prompt), :read_until("\n"), :stdout("\nSigning: "), :sleep(10m)], typist => {
     set_echo(false)

@@ -49,6 +49,14 @@ pub fn after_answer(view: View) -> Stop? {
   // A command that's known to be waiting for input isn't left to hang.
   claim if view.is_silent and view.activity is :reading { result is not none }
 
+  // Nor is one that has left the prompt showing, unless it's known to be busy.
+  claim if view.is_silent and view.shows_prompt and view.activity is not :busy {
+    result == :asked_again
+  }
+
+  // Without the prompt, nothing stops it before the timeout, and it isn't said to have asked again.
+  claim if not view.shows_prompt { result is none or (result == :unanswered and view.is_silent) }
+
   // One that shows no sign of waiting is left to work, however long it takes.
   claim if not view.shows_prompt and not view.is_echo_off and view.activity is not :reading {
     result is none

@@ -41,6 +41,42 @@ test "another question, or a prompt that has gone, isn't the prompt" {
   expect not is_showing("Passphrase:", output)
 }
 
+test "text on another line isn't joined to the prompt" {
+  move = each(
+    "\n",
+    "\u{b}",
+    "\u{c}",
+    "\u{1b}[A",
+    "\u{1b}[B",
+    "\u{1b}[E",
+    "\u{1b}[F",
+    "\u{1b}[H",
+    "\u{1b}[5d",
+    "\u{1b}[5;1f",
+  )
+  expect not is_showing("Passphrase*:", "Passphrase:{move}PIN:")
+  expect is_showing("Passphrase:", "PIN:{move}Passphrase:")
+}
+
+table Token | text: Str {
+  prompt    | "Passphrase:"
+  other     | "PIN:"
+  space     | " "
+  newline   | "\r\n"
+  color     | "\u{1b}[1m"
+  title     | "\u{1b}]0;Passphrase:\u{7}"
+}
+
+test "the prompt is showing just when it's the last line with any text" (tokens: List<Token>) {
+  var output = "", plain = ""
+  for token in tokens {
+    output += token.text
+    if token is not :color | :title { plain += token.text }
+    last_line = plain.lines().last_where(line => not line.is_blank()) else ""
+    expect is_showing("Passphrase:", output) == (last_line.trim() == "Passphrase:")
+  }
+}
+
 test "a wildcard stands for text on the same line" {
   expect is_showing("Enter passphrase for *:", "Enter passphrase for key 'a': ")
   expect not is_showing("Enter passphrase for *:", "Enter passphrase for key 'a':\nPIN: ")

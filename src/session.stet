@@ -117,6 +117,11 @@ fn Session.look(edit self, child: Child) -> View {
     @transcript.continues(old @transcript) and relays_what_it_reads()
   }
 
+  // The command only counts as waiting if the look before found that too.
+  claim if succeeds {
+    result.activity is :busy or old @last_activity == result.activity
+  }
+
   // A view has only settled if nothing has changed for the settling time.
   claim if succeeds and result.has_settled {
     @modes == old @modes and any Clock.monotonic returned now { now - @changed_at >= @plan.settle }
