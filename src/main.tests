@@ -12,10 +12,10 @@ fn with_signer(steps: List<ScriptStep>, scene: fn(HostProcess)) {
   with_script(Script { steps, code: 7 }, scene)
 }
 
-fn with_script(script: Script, scene: fn(HostProcess)) {
+fn with_script(script: Script, scene: fn(HostProcess), options: Str = "") {
   scenarios.run(main, autostart: false, () => {
     Exec.register("signer", script)
-    typist = start_command("-p Passphrase: signer", piped_input: "hunter2\n".bytes)
+    typist = start_command("-p Passphrase: {options} signer", piped_input: "hunter2\n".bytes)
 
     // The scene keeps the same time as the script, which becomes_true is too coarse for.
     for _ in 0..1000 {
@@ -142,6 +142,15 @@ test "a command that's being stopped has two seconds to clean up, and is then ki
   })
 }
 
+test "all that a command prints as it's stopped is relayed" {
+  report = "0123456789\n".repeat(20_000)
+  steps: List<ScriptStep> = [:sleep(31s), :stdout(report), :sleep(100ms), :stdout("done")]
+  with_script(Script { steps, ignores_signals: true }, typist => {
+    expect typist.wait_for_exit(33s) == 124
+    expect typist.stdout() == report + "done"
+  })
+}
+
 test "the command is stopped if the transcript can't be written, before or after the answer" {
   with_signer(
     [:sleep(1s), :stdout(prompt), :read_until("\n"), :sleep(1s), :stdout("ok"), :sleep(1h)],
@@ -169,11 +178,11 @@ test "a second question gets nothing" {
 }
 
 test "the timeout starts again when the passphrase is typed" {
-  with_signer([:stdout(prompt), :read_to_end], typist => {
+  with_script(Script { steps: [:stdout(prompt), :read_to_end] }, typist => {
     set_echo(false)
-    expect typist.wait_for_exit(30s + 190ms) is none
+    expect typist.wait_for_exit(34.9s) is none
     expect typist.wait_for_exit(1s) == 122
-  })
+  }, options: "--settle 5s")
 }
 
 test "after the answer, the command can work in silence for as long as it likes" {

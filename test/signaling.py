@@ -43,11 +43,12 @@ def test_command_that_dies_of_the_signal():
 
 
 def test_suspended_command():
-    typist, pid = start_sleeper()
-    os.kill(pid, SIGSTOP)
-    time.sleep(0.2)
-    typist.send_signal(SIGTERM)
-    expect(typist.wait(20), 143)
+    for kind, status in (SIGTERM, 143), (SIGHUP, 129), (SIGINT, -SIGINT), (SIGQUIT, 131):
+        typist, pid = start_sleeper()
+        os.kill(pid, SIGSTOP)
+        time.sleep(0.2)
+        typist.send_signal(kind)
+        expect(typist.wait(20), status)
 
 
 def test_command_does_not_outlive_a_killed_wrapper():
@@ -63,6 +64,19 @@ def test_reader_that_has_stalled():
     typist.send_signal(SIGTERM)
     becomes_gone(pid)
     expect(typist.wait(20), 125)
+
+
+def test_reader_that_is_only_slow():
+    reader, writer = os.pipe()
+    backlog = b"." * fcntl.fcntl(writer, fcntl.F_GETPIPE_SZ)
+    os.write(writer, backlog)
+    typist = start(python("say('last words'); open('said', 'w'); time.sleep(40)"), stdout=writer)
+    os.close(writer)
+    while not os.path.exists("said") and typist.poll() is None:
+        time.sleep(0.02)
+    typist.send_signal(SIGTERM)
+    time.sleep(0.5)
+    expect((open(reader, "rb").read().removeprefix(backlog), typist.wait(20)), (b"last words", 143))
 
 
 def test_window_size():
