@@ -93,7 +93,6 @@ pub proof fn commands_are_invisible(before: [u8], parameters: [u8], letter: u8) 
   spec output = before + [27, '['] + parameters + [letter]
   claim visible(output) == visible(before) and is_closed(output)
 
-  prove state_after(before + [27]) is :after_escape and visible(before + [27]) == visible(before)
   stays_in_command(before + [27, '['], parameters)
 }
 
@@ -104,7 +103,6 @@ pub proof fn titles_are_invisible(before: [u8], title: [u8]) {
   spec output = before + [27, ']'] + title + [7]
   claim visible(output) == visible(before) and is_closed(output)
 
-  prove state_after(before + [27]) is :after_escape and visible(before + [27]) == visible(before)
   stays_in_string(before + [27, ']'], title)
 }
 

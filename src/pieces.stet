@@ -158,6 +158,4 @@ proof fn splits_at(shown: [Piece], held: [Piece], cut: Int, passed: [u8], kept: 
   require 0 <= cut <= held.size, letters_of(shown) + letters_of(held) == passed + kept
   require letters_of(shown).size + letters_of(held[..cut]).size == passed.size
   claim letters_of(shown + held[..cut]) == passed and letters_of(held[cut..]) == kept
-
-  prove letters_of(shown + held[..cut]) + letters_of(held[cut..]) == passed + kept
 }

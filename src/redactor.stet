@@ -64,9 +64,7 @@ pub fn Redactor.push(edit self, chunk: [u8]) -> List<u8> {
   claim not gives_away(@shown(), @secret)
 
   var passed = List<u8>()
-  for at, byte in chunk {
-    invariant @scanner.seen == old @scanner.seen + chunk[..at]
-    invariant bytes_of(@on_screen.given) == @scanner.seen
+  for byte in chunk {
     invariant letters_of(@on_screen.given) == squeezed(escapes.visible(@scanner.seen))
     invariant bytes_of(@on_screen.shown) == bytes_of(old @on_screen.shown) + passed
 
@@ -137,7 +135,8 @@ proof fn squeezing_keeps_parts(text: [u8], part: [u8]) {
 
   if text.find_bytes(part) is some(at) {
     prove text == text[..at] + part + text[at + part.size..]
-    prove squeezed(text) == squeezed(text[..at]) + squeezed(part) + squeezed(text[at + part.size..])
+
+    // Squeezing leaves the part just after what it leaves of the text before.
     prove appears_at(squeezed(text), squeezed(part), squeezed(text[..at]).size)
   }
 }
