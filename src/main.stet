@@ -90,6 +90,7 @@ type Prompt = Text where not it.is_blank() and not it.contains("\n"), "has to be
 
 fn main() -> u8 {
   claim every supervise returned code { result == code }
+  claim supervise called or result == 125
 
   options = cli.read<Options>("typist") catch e {
     _ = cli.report(e)

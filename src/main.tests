@@ -194,6 +194,14 @@ test "after the answer, the command can work in silence for as long as it likes"
   })
 }
 
+test "what was held back is relayed when the command ends, unless it's most of the passphrase" {
+  (output, expected) = each(("got h u\n", "got h u\n"), ("got hun\nte\n", "got ********\n"))
+  with_signer([:sleep(1s), :stdout(output)], typist => {
+    expect typist.wait_for_exit(2s) == 7
+    expect typist.stdout() == expected
+  })
+}
+
 test "a wrong command line is the wrapper's own failure" {
   arguments = each("signer", "-p x", "-p ' ' signer", "-p x -t 1s --settle 1s signer")
   scenarios.run(main, autostart: false, () => {
