@@ -5,8 +5,14 @@
   order, however it's split by pauses, spaces, line breaks or escape sequences. A part by itself,
   parts with other text between them, or an encoding such as base64, is relayed. Hiding every
   fragment would blank out ordinary words, and so tell a reader what's in the passphrase.
+  Inside an escape sequence, such as a window title, only spaces and control characters count as
+  splitting it. Spaces beyond ASCII, such as U+00A0, count as other text.
 - **Is it a failure if the command ends without asking?** We say no, since its key may be cached,
   and return its exit status.
+- **Should standard input be refused if we can't tell what it is?** We say no, since that would
+  refuse ordinary pipes too. So without /proc, rule 7 isn't checked there for a named pipe, or for a
+  file that's partly read or open for writing. Nor is it for a named pipe on a mount that typist
+  can't see. With `-f` it always is.
 
 ## Rules that must always hold
 1. My passphrase is never in the transcript, however the command splits it up.
@@ -20,6 +26,7 @@
 ## Other rules
 - A passphrase is refused if it's blank, is over 4,095 bytes or has a control character other than
   Tab, since a terminal wouldn't deliver it intact. It's also refused if it would come from a terminal.
+- On standard input, an unnamed pipe or a socket is accepted whatever its owner and mode.
 - The prompt is matched against the last line that has any text, even if a line break follows it.
   A prompt in a full-screen dialog, or on a line of over 64 KB, isn't recognized.
 - If the prompt is showing with echo off but the command never seems to read, the passphrase is
@@ -29,7 +36,8 @@
   /proc can't tell, only a terminal that reads lines with echo off counts as a question.
 - The mask is eight `*`, or another character if the passphrase has a `*`.
 - Output that may be the start of the passphrase is held back until more comes. If the output ends
-  after more than half of the passphrase, that much is masked.
+  after more than half of the passphrase, that much is masked. If over 64 KB of spaces and escape
+  sequences pile up behind what's held, they're relayed ahead of it.
 - The command's output and errors both go to standard output, with no CR added to its lines.
   typist's own messages go to standard error, and never quote the command's output.
 - The command gets neither typist's standard input nor its other descriptors.
