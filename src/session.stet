@@ -50,6 +50,7 @@ pub fn run(child: Child, passphrase: Passphrase, plan: Plan) -> Outcome {
   // Whatever goes wrong, a command that hasn't ended is stopped. The caller is told if it was.
   claim Child.stop called or Child.has_ended returned true
   claim if succeeds { (result is :stopped(_)) == (Child.stop called) }
+  claim if succeeds and result is :ended(ending) { Child.ending returned ending }
 
   // All that's read from the terminal is relayed.
   claim if succeeds { relays_what_it_reads() }
