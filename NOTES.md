@@ -2,11 +2,11 @@
 
 ## Open questions
 - **What counts as printing the passphrase back "in pieces"?** We take it to mean all of it, in
-  order, however it's split by pauses, spaces, line breaks or escape sequences. A part by itself,
-  parts with other text between them, or an encoding such as base64, is relayed. Hiding every
-  fragment would blank out ordinary words, and so tell a reader what's in the passphrase.
-  Inside an escape sequence, such as a window title, only spaces and control characters count as
-  splitting it. Spaces beyond ASCII, such as U+00A0, count as other text.
+  order, however it's split by pauses, spaces, line breaks or escape sequences. If it has at least
+  eight letters, other text can split it too, within the limits under "Other rules". These are still
+  relayed: a part by itself, even all but one letter; pieces that are out of order, shorter or
+  further apart; doubled letters, as in overstruck bold; and an encoding such as base64. Hiding
+  every fragment would blank out ordinary words, and so tell a reader what's in the passphrase.
 - **Is it a failure if the command ends without asking?** We say no, since its key may be cached,
   and return its exit status.
 - **Should standard input be refused if we can't tell what it is?** We say no, since that would
@@ -35,9 +35,15 @@
   timeout. That covers a second request in other words, and a passphrase that was discarded. Where
   /proc can't tell, only a terminal that reads lines with echo off counts as a question.
 - The mask is eight `*`, or another character if the passphrase has a `*`.
-- Output that may be the start of the passphrase is held back until more comes. If the output ends
-  after more than half of the passphrase, that much is masked. If over 64 KB of spaces and escape
-  sequences pile up behind what's held, they're relayed ahead of it.
+- A passphrase of eight letters or more is also masked with quotes, backslashes or punctuation that
+  it lacks between its letters, or with any text between pieces of four letters or more, which can
+  be about 250 bytes apart. Here a letter is any of its bytes but a space, a tab, a quote or a
+  backslash. The text between the pieces goes too. The last piece may be shorter, and is then left
+  showing if the text before it happens to have the same letters.
+- Output that may be the start of the passphrase is held back until more comes: after its first four
+  letters, up to 256 bytes more. If the output ends after more than half of the passphrase, that
+  much is masked. If over 64 KB of spaces and escape sequences pile up behind what's held, they're
+  relayed ahead of it.
 - The command's output and errors both go to standard output, with no CR added to its lines.
   typist's own messages go to standard error, and never quote the command's output.
 - The command gets neither typist's standard input nor its other descriptors.

@@ -1,10 +1,11 @@
-// Hides the passphrase in the command's output, in two passes. Each finds it even if it's broken up
-// by *gaps*. The first reads the output as a terminal would, so its gaps are spaces, control
-// characters and escape sequences. The second reads it as a file, so it also looks inside escape
-// sequences, and has the last word.
+// Hides the passphrase in the command's output, in three passes. Each finds it even if it's broken
+// up by *gaps*. The first reads the output as a terminal would, so its gaps are spaces, control
+// characters and escape sequences. The second allows other text between longer pieces. The third
+// reads the output as a file, so it also looks inside escape sequences, and has the last word.
 import ./escapes
 import ./passphrase { Passphrase }
 import ./pieces { Piece, PieceFilter, bytes_of, letters_of }
+import ./scattered { ScatterFilter }
 
 // The mask of last resort is ASCII's SUB, which as a control character is in no passphrase.
 const substitute: u8 = 0x1a
@@ -23,6 +24,7 @@ pub spec fn gives_away(text: [u8], passphrase: [u8]) -> Bool {
 pub unique type Redactor {
   scanner: escapes.Scanner,
   on_screen: PieceFilter,
+  among_text: ScatterFilter,
   in_file: PieceFilter,
   pub readonly secret: ProofOnly<List<u8>>,
 }
@@ -32,8 +34,9 @@ pub unique type Redactor {
   claim letters_of(@on_screen.given) == squeezed(escapes.visible(@scanner.seen))
   claim @on_screen.letters.secret == squeezed(@secret)
   claim not letters_of(@on_screen.shown).contains(squeezed(@secret))
-  // The second is given just what the first lets through.
-  claim bytes_of(@in_file.given) == bytes_of(@on_screen.shown)
+  // Each of the others is given just what the one before lets through.
+  claim @among_text.given == bytes_of(@on_screen.shown)
+  claim bytes_of(@in_file.given) == @among_text.shown
   claim @in_file.letters.secret == squeezed(@secret)
   claim every piece in @in_file.given { piece.is_gap == is_blank(piece.byte) }
   claim not is_blank(@in_file.letters.mask)
@@ -52,6 +55,7 @@ pub fn Redactor.new(passphrase: Passphrase) -> Redactor {
   Redactor {
     scanner: escapes.Scanner(),
     on_screen: PieceFilter(letters, mask),
+    among_text: ScatterFilter(secret, mask),
     in_file: PieceFilter(letters, mask),
     secret: proof_only(secret),
   }
@@ -72,7 +76,7 @@ pub fn Redactor.push(edit self, chunk: [u8]) -> List<u8> {
     @on_screen.push(Piece { byte, is_gap }, edit passed)
   }
 
-  out = push_as_file(edit @in_file, passed)
+  out = push_as_file(edit @in_file, @among_text.push_all(passed))
   proof is_hidden(@in_file.shown, @secret)
   out
 }
@@ -81,8 +85,9 @@ pub fn Redactor.push(edit self, chunk: [u8]) -> List<u8> {
 pub fn Redactor.finish(take self) -> List<u8> {
   claim not gives_away(old @shown() + result, old @secret)
 
-  var in_file = @in_file
-  var out = push_as_file(edit in_file, @on_screen.finish().map(piece => piece.byte))
+  var among_text = @among_text, in_file = @in_file
+  passed = among_text.push_all(@on_screen.finish().map(piece => piece.byte))
+  var out = push_as_file(edit in_file, passed + among_text.held)
   spec shown = in_file.shown
   rest = in_file.finish()
   pieces.add_bytes(rest, edit out)
