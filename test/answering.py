@@ -97,6 +97,16 @@ def test_different_question():
     stopped(result, 124, b"Passphrase: \nPIN: untouched", "wasn't showing")
 
 
+def test_different_question_that_is_drawn_by_moving_the_cursor():
+    for drawn in (
+        "New\x1b[5GPassphrase: ",
+        "\x1b[HNew\x1b[1;5HPassphrase: ",
+        "PIN:\nPassphrase:\n\x1b[A\x1b[2K",
+    ):
+        result = run(python(CONFESS + f"        ask({drawn!r}); say('answered')"), SHORT)
+        stopped(result, 124, drawn.encode() + b"untouched", "wasn't showing")
+
+
 def test_asked_again():
     result = run(python(CONFESS + "        while True: judge(ask())"), secret=b"stale")
     stopped(result, 123, b"Passphrase: \nwrong\nPassphrase: untouched", "asked for again")
