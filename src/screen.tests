@@ -96,3 +96,61 @@ test "no earlier output hides a prompt on a line of its own" (earlier: List<u8>)
   screen.push("\nPassphrase: ")
   expect screen.shows("Passphrase:")
 }
+
+table Question | text: Str {
+  expected     | "Passphrase:"
+  longer_start | "New Passphrase:"
+  longer_end   | "Passphrase: (new)"
+  another      | "PIN:"
+  nothing      | ""
+}
+
+// Each of these erases the question on the third row, from its end, and goes to the row's start.
+table Erasure  | keys: Str {
+  whole_line   | "\u{1b}[2K\r"
+  to_start     | "\u{1b}[1K\r"
+  from_start   | "\u{1b}[99D\u{1b}[K"
+  from_below   | "\n\u{1b}[A\u{1b}[J"
+  characters   | "\r\u{1b}[20X"
+  deletion     | "\r\u{1b}[20P"
+  line_deleted | "\r\u{1b}[M"
+  spaces       | "\r                    \r"
+  whole_screen | "\u{1b}[H\u{1b}[J\u{1b}[3H"
+  reset        | "\u{1b}c\u{1b}[3d"
+}
+
+type Move = to_column | to_position | from_start | from_here | from_below | from_saved
+
+// The keys that take the cursor from one column of the third row to another, counting from 0.
+fn Move.keys(self, from: Int, to: Int) -> Text {
+  match self {
+    :to_column => "\u{1b}[{to + 1}G"
+    :to_position => "\u{1b}[H\u{1b}[3;{to + 1}H"
+    :from_start => "\r" + "\u{1b}[C".repeat(to)
+    :from_here => if to > from { "\u{1b}[{to - from}C" } else { "\u{8}".repeat(from - to) }
+    :from_below => "\u{1b}[2E\u{1b}[2F\u{1b}[{to + 1}`"
+    :from_saved => "\u{1b}[{to + 1}G\u{1b}7\u{1b}[H\u{1b}8"
+  }
+}
+
+test "the prompt is showing just when it's what was drawn, in any order, over anything" (
+  earlier: Question,
+  erasure: Erasure,
+  question: Question,
+  strokes: List<(u8, Move)>,
+) {
+  var output = "\u{1b}[3H{earlier.text}{erasure.keys}", column = 0
+  var undrawn = List.filled_by(question.text.size, at => at)
+  for (pick, move) in strokes.first_items(undrawn.size) {
+    at = undrawn.remove(Int(pick) % undrawn.size)
+    output += move.keys(column, at) + question.text[at..at + 1]
+    column = at + 1
+  }
+
+  for at in undrawn {
+    output += Move.from_here.keys(column, at) + question.text[at..at + 1]
+    column = at + 1
+  }
+
+  expect is_showing("Passphrase:", output) == (question is :expected)
+}
