@@ -27,8 +27,10 @@
 - A passphrase is refused if it's blank, is over 4,095 bytes or has a control character other than
   Tab, since a terminal wouldn't deliver it intact. It's also refused if it would come from a terminal.
 - On standard input, an unnamed pipe or a socket is accepted whatever its owner and mode.
-- The prompt is matched against the last line that has any text, even if a line break follows it.
-  A prompt in a full-screen dialog, or on a line of over 64 KB, isn't recognized.
+- The prompt is matched against the cursor's whole line as a terminal would draw it, including any
+  text that was left there, or if that's blank, the last line on the screen that has any text. Lines
+  don't wrap, every character is one column wide, the screen keeps its first height, and scrolling
+  regions aren't followed. A line of over 65,536 characters is never the prompt.
 - If the prompt is showing with echo off but the command never seems to read, the passphrase is
   typed when the timeout is up, since the command may be checking for input between sleeps.
 - After the passphrase, any other question ends the run with 122 once nothing has changed for the

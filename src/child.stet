@@ -129,6 +129,6 @@ pub fn Child.ending(self) -> Ending {
 }
 
 // The columns and rows of the terminal that shows the transcript, or else the usual ones.
-fn window_size() -> (Int, Int) {
+pub fn window_size() -> (Int, Int) {
   if Terminal.size(:output) is :ok(columns, rows) { (columns, rows) } else { (80, 24) }
 }

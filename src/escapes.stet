@@ -7,14 +7,35 @@ const bell: u8 = 7
 pub type Role =
   | text
   | control
-  | in_sequence       // part of an escape sequence, apart from the case below
-  | command(u8, u8?)  // the final letter of ESC [ …, and the last digit before it
+  | in_sequence       // part of an escape sequence, apart from the cases below
+  | escape            // the byte after ESC, if that's the whole sequence
+  | command(Command)  // the final letter of ESC [ …
+
+// What comes between ESC [ and its letter. A number that's left out is 0. A private command has
+// other marks too, as in ESC [ ? 25 h, which change the letter's meaning.
+pub data Command { first: u16 = 0, second: u16 = 0, semicolons: u8 = 0, is_private: Bool = false }
+
+fn Command.followed_by(take self, byte: u8) -> Command {
+  match (byte, @semicolons) {
+    (';', _) => @semicolons = @semicolons.saturating_add(1)
+    ('0'..='9', 0) => @first = with_digit(@first, byte - '0')
+    ('0'..='9', 1) => @second = with_digit(@second, byte - '0')
+    ('0'..='9', _) => {}
+    else => @is_private = true
+  }
+
+  self
+}
+
+// Terminals limit their numbers in the same way.
+fn with_digit(number: u16, digit: u8) -> u16 { number.saturating_mul(10).saturating_add(digit) }
 
 type State =
   | ground
   | after_escape
-  | in_command(u8?)  // after ESC [
-  | in_string        // in a window title or the like, which ends with BEL or ESC \
+  | in_long_escape       // after ESC ( or the like
+  | in_command(Command)  // after ESC [
+  | in_string            // in a window title or the like, which ends with BEL or ESC \
 
 pub type Scanner { state: State = :ground, pub readonly seen: ProofOnly<List<u8>> = proof_only([]) }
   claim @state == state_after(@seen)
@@ -46,13 +67,13 @@ fn step(state: State, byte: u8) -> (State, Role) {
     (:in_string, _) => (if byte == bell { :ground } else { :in_string }, :in_sequence)
     (_, 0..=0x1f | 0x7f) => (state, :control)
     (:ground, _) | (_, 0x80..=0xff) => (:ground, :text)
-    (:after_escape, '[') => (:in_command(none), :in_sequence)
+    (:after_escape, '[') => (:in_command(Command {}), :in_sequence)
     (:after_escape, ']' | 'P' | 'X' | '^' | '_') => (:in_string, :in_sequence)
-    (:after_escape, ' '..='/') => (state, :in_sequence)
-    (:after_escape, _) => (:ground, :in_sequence)
-    (:in_command(_), '0'..='9') => (:in_command(byte), :in_sequence)
-    (:in_command(_), ' '..='?') => (state, :in_sequence)
-    (:in_command(digit), _) => (:ground, :command(byte, digit))
+    (:after_escape | :in_long_escape, ' '..='/') => (:in_long_escape, :in_sequence)
+    (:after_escape, _) => (:ground, :escape)
+    (:in_long_escape, _) => (:ground, :in_sequence)
+    (:in_command(command), ' '..='?') => (:in_command(command.followed_by(byte)), :in_sequence)
+    (:in_command(command), _) => (:ground, :command(command))
   }
 }
 

@@ -1,33 +1,46 @@
-// Follows the command's output to know the last line that a person at its terminal would read.
+// Follows the command's output to know the line that a person at its terminal would be answering.
 import glob
-import ./escapes
+import ./escapes { Command }
 
-// A longer line is never taken for a prompt, so that the memory that's kept is bounded.
-const max_line_bytes = 64 << 10
+// Lines don't wrap, so that a long prompt stays whole. One that's longer than this is never taken
+// for a prompt, so that the memory that's kept is bounded.
+const max_columns = 64 << 10
 
-// Where the next text goes.
-type Cursor = line_end | line_start | elsewhere
+// A cell has the bytes of one UTF-8 character.
+type Line { cells: List<u32> = [] }
 
-// `line` is the last line that had any text. It's kept after the cursor has left it, since some
-// prompts end with a line break.
+const blank: u32 = ' '
+
+// The cursor's `row` and `column` count from 0. `covered` is what a full-screen program is hiding.
 pub type Screen {
   scanner: escapes.Scanner = escapes.Scanner(),
-  line: List<u8> = [],
-  is_too_long: Bool = false,
-  cursor: Cursor = :elsewhere,
+  lines: List<Line>,
+  row: Int,
+  column: Int = 0,
+  saved_cursor: (Int, Int) = (0, 0),
+  covered: List<Line>? = none,
 }
+  // No output moves the cursor off the screen.
+  claim 0 <= @row < @lines.size and 0 <= @column <= max_columns
+  claim if @covered is some(lines) { lines.size == @lines.size }
 
-pub fn Screen.new() -> Screen { Screen {} }
+// The output could start on any row, so it gets room to move either way.
+pub fn Screen.new(rows: Int = 24) -> Screen {
+  require rows > 0
+  claim result.given().size == 0
+
+  Screen { lines: List.filled(rows, Line {}), row: rows / 2 }
+}
 
 // All the output that it has been given.
 pub spec fn Screen.given(self) -> [u8] { @scanner.seen }
 
-// Whether the whole of the last line matches `prompt`, apart from the spaces around each.
+// Whether the whole of the cursor's line matches `prompt`, apart from the spaces around each. Since
+// some prompts end with a line break, the last line that has any text stands in for a blank one.
 pub fn Screen.shows(self, prompt: Str) -> Bool {
-  not @is_too_long and not @line.is_empty() and glob.matches_wildcard(prompt.trim(), @last_line())
+  if @lines[@row].has_text() { return @lines[@row].matches(prompt) }
+  @lines.last_where(line => line.has_text()) is some(last) and last.matches(prompt)
 }
-
-pub fn Screen.last_line(self) -> [u8] { @line.trim() }
 
 pub fn Screen.push(edit self, output: [u8]) {
   claim @given() == old @given() + output
@@ -35,52 +48,144 @@ pub fn Screen.push(edit self, output: [u8]) {
   for byte in output {
     match (@scanner.next(byte), byte) {
       (:text, _) | (:control, '\t') => @add(byte)
-      (:control, '\n' | 0x0b | 0x0c) => @cursor = :elsewhere
-      (:control, '\r') => @return_cursor()
-      (:control, 0x08) => @back_space()
-      (:command(letter, digit), _) => @obey(letter, digit)
-      (:control | :in_sequence, _) => {}
+      (:control, '\n' | 0x0b | 0x0c) | (:escape, 'E') => @move_to(@next_row(), 0)
+      (:control, '\r') => @column = 0
+      (:control, 0x08) => @move_to(@row, @column - 1)
+      (:escape, 'D') => @row = @next_row()
+      (:escape, 'M') => @move_to(@row - 1, @column)
+      (:escape, '7') => @save_cursor()
+      (:escape, '8') => @restore_cursor()
+      (:escape, 'c') => {
+        @clear()
+        @move_to(0, 0)
+      }
+      (:command(command), _) if command.is_private => @switch_mode(byte, command)
+      (:command(command), _) => @obey(byte, command)
+      (:control | :in_sequence | :escape, _) => {}
     }
   }
 }
 
-// Forgets the line, so that a prompt has to be printed again to be showing.
+// Forgets the text, so that a prompt has to be printed again to be showing.
 pub fn Screen.clear(edit self) {
-  @line.clear()
-  @is_too_long = false
-  @cursor = :elsewhere
+  @erase_rows(0, @lines.size)
+  @covered = none
 }
 
 fn Screen.add(edit self, byte: u8) {
-  if @cursor is not :line_end {
-    // Spaces at the start of the same line rub it out, but a blank line below leaves it showing.
-    if @cursor is :line_start or not byte.is_space() { @clear() }
-    if byte.is_space() { return }
-    @cursor = :line_end
+  edit cells = @lines[@row].cells
+  if byte is 0x80..=0xbf and cells.get(@column - 1) is some(start) and 0x80 <= start < 1 << 24 {
+    cells[@column - 1] = (start << 8) | u32(byte)
+    return
   }
 
-  if @line.size < max_line_bytes { @line.push(byte) } else { @is_too_long = true }
+  cells.grow_to(@column + 1, blank)
+  cells[@column] = byte
+  @column = min(@column + 1, max_columns)
 }
 
-fn Screen.return_cursor(edit self) {
-  if @cursor is :line_end { @cursor = :line_start }
+fn Screen.move_to(edit self, row: Int, column: Int) {
+  @row = row.clamp(0, @lines.size - 1)
+  @column = column.clamp(0, max_columns)
 }
 
-fn Screen.back_space(edit self) {
-  if @cursor is not :line_end { return }
-  while @line.pop() is some(0x80..=0xbf) {}  // These bytes continue a UTF-8 character.
+// The row below the cursor. At the bottom, the others scroll up to make one.
+fn Screen.next_row(edit self) -> Int {
+  if @row < @lines.size - 1 { return @row + 1 }
+  var top = @lines.remove(0)
+  top.cells.clear()
+  @lines.push(top)
+  @row
 }
 
-// Follows the ESC [ commands that erase the line or move away from it.
-fn Screen.obey(edit self, letter: u8, digit: u8?) {
-  erases_backward = digit is some('1' | '2')
+fn Screen.save_cursor(edit self) { @saved_cursor = (@row, @column) }
+
+fn Screen.restore_cursor(edit self) { @move_to(@saved_cursor.0, @saved_cursor.1) }
+
+// Follows the ESC [ commands that move the cursor, or that erase or shift text.
+fn Screen.obey(edit self, letter: u8, command: Command) {
+  count = max(command.first, 1)
   match letter {
-    'J' if erases_backward => @clear()
-    'J' | 'K' => if @cursor is :line_start or (@cursor is :line_end and erases_backward) {
-      @clear()
+    'A' => @move_to(@row - count, @column)
+    'B' => @move_to(@row + count, @column)
+    'C' => @move_to(@row, @column + count)
+    'D' => @move_to(@row, @column - count)
+    'E' => @move_to(@row + count, 0)
+    'F' => @move_to(@row - count, 0)
+    'G' | '`' => @move_to(@row, count - 1)
+    'd' => @move_to(count - 1, @column)
+    'H' | 'f' => @move_to(count - 1, command.second - 1)
+    's' => @save_cursor()
+    'u' => @restore_cursor()
+    'J' | 'K' => @erase(command.first, is_whole_screen: letter == 'J')
+    'X' => @lines[@row].erase(@column, @column + count)
+    'P' => @lines[@row].delete(@column, @column + count)
+    '@' => @lines[@row].insert_blanks(@column, count)
+    'L' => for _ in 0..min(count, @lines.size) {
+      @lines.insert(@row, Line {})
+      _ = @lines.pop()
     }
-    'G' => @return_cursor()
-    'A' | 'B' | 'E' | 'F' | 'H' | 'd' | 'f' => @cursor = :elsewhere
+    'M' => for _ in 0..min(count, @lines.size) {
+      @lines.push(Line {})
+      _ = @lines.remove(@row)
+    }
     else => {}
   }
+}
+
+// `part` is 0 for what's from the cursor on, 1 for what's up to it, and 2 for both.
+fn Screen.erase(edit self, part: Int, is_whole_screen: Bool) {
+  if part is 0 | 2 {
+    @lines[@row].cells.truncate(@column)
+    if is_whole_screen { @erase_rows(@row + 1, @lines.size) }
+  }
+
+  if part is 1 | 2 {
+    @lines[@row].erase(0, @column + 1)
+    if is_whole_screen { @erase_rows(0, @row) }
+  }
+}
+
+fn Screen.erase_rows(edit self, from: Int, to: Int) {
+  for edit line in @lines[from..to] { line.cells.clear() }
+}
+
+// A full-screen program gets a blank screen, and puts the earlier one back as it leaves.
+fn Screen.switch_mode(edit self, letter: u8, command: Command) {
+  if command.first is not 47 | 1047 | 1049 { return }
+  if letter == 'h' and @covered is none {
+    @covered = replace(edit @lines, List.filled(@lines.size, Line {}))
+    if command.first == 1049 { @save_cursor() }
+  } else if letter == 'l' and @covered.take() is some(lines) {
+    @lines = lines
+    if command.first == 1049 { @restore_cursor() }
+  }
+}
+
+fn Line.has_text(self) -> Bool { @cells.any(cell => cell > blank) }
+
+fn Line.matches(self, prompt: Str) -> Bool {
+  if @cells.size > max_columns { return false }
+  var text = List<u8>()
+  for cell in @cells {
+    for byte in cell.be_bytes() {
+      if byte != 0 { text.push(byte) }
+    }
+  }
+
+  glob.matches_wildcard(prompt.trim(), text.trim())
+}
+
+fn Line.erase(edit self, from: Int, to: Int) {
+  for at in from..min(to, @cells.size) { @cells[at] = blank }
+}
+
+fn Line.delete(edit self, from: Int, to: Int) {
+  if from < @cells.size { @cells.remove_range(from, min(to, @cells.size)) }
+}
+
+fn Line.insert_blanks(edit self, at: Int, count: Int) {
+  if at >= @cells.size { return }
+  @cells = @cells[..at] + List.filled(count, blank) + @cells[at..]
+  @cells.truncate(max_columns + 1)
 }

@@ -16,6 +16,10 @@ test "the prompt is showing, however it's dressed" {
     "Loading\u{1b}[2;1HPassphrase: ",
     "Passphrase: é\u{8} \u{8}",
     "Passphrase:\n\u{1b}[2K",
+    "Passphrase: \u{1b}[13G\u{1b}[K",
+    "Passphrase: \n(it won't be shown)\u{1b}[A\u{1b}[13G",
+    "Passphrase: \u{1b}[?2K\u{1b}(c\u{1b}[?1049hmenu\u{1b}[?1049l",
+    "phrase:\r\u{1b}[4@Pass",
   )
 
   expect is_showing("Passphrase: ", output)
@@ -36,6 +40,13 @@ test "another question, or a prompt that has gone, isn't the prompt" {
     "Passphrase:\u{1b}[2K",
     "Passphrase:\n\u{1b}[2J",
     "PIN: \u{1b}]0;Passphrase:\u{7}",
+    "Passphrase:\u{1b}[H\u{1b}[J",
+    "Passphrase:\u{1b}[?1049h",
+    "PIN: \u{1b}[?1049h\nPassphrase:\u{1b}[?1049l",
+    "PIN: \u{1b}[s\nPassphrase:\u{1b}[u",
+    "PIN: \u{1b}D\rPassphrase:\u{1b}M",
+    "Passphrase:\r\u{1b}[LPIN: ",
+    "New\u{1b}[99;1H\n\u{1b}[12;5HPassphrase:",
   )
 
   expect not is_showing("Passphrase:", output)
@@ -72,7 +83,8 @@ test "the prompt is showing just when it's the last line with any text" (tokens:
   for token in tokens {
     output += token.text
     if token is not :color | :title { plain += token.text }
-    last_line = plain.lines().last_where(line => not line.is_blank()) else ""
+    rows = plain.split('\n').list()
+    last_line = rows.last_items(24).last_where(line => not line.is_blank()) else ""
     expect is_showing("Passphrase:", output) == (last_line.trim() == "Passphrase:")
   }
 }
@@ -85,7 +97,7 @@ test "a wildcard stands for text on the same line" {
 }
 
 test "a line that's too long to keep isn't judged by its start" {
-  long_line = "Passphrase:" + " ".repeat(max_line_bytes) + "PIN:"
+  long_line = "Passphrase:" + " ".repeat(max_columns) + "PIN:"
   expect not is_showing("Passphrase:", long_line)
   expect is_showing("Passphrase:", long_line + "\nPassphrase:")
 }
@@ -93,7 +105,9 @@ test "a line that's too long to keep isn't judged by its start" {
 test "no earlier output hides a prompt on a line of its own" (earlier: List<u8>) {
   var screen = Screen()
   screen.push(earlier)
-  screen.push("\nPassphrase: ")
+
+  // An escape sequence may have moved the cursor up, so that the next line has text on it.
+  screen.push(if earlier.has(0x1b) { "\n\u{1b}[KPassphrase: " } else { "\nPassphrase: " })
   expect screen.shows("Passphrase:")
 }
 

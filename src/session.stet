@@ -2,7 +2,7 @@
 import exec
 import io
 import ./activity { Activity }
-import ./child { Child, Ending }
+import ./child { Child, Ending, window_size }
 import ./passphrase { Passphrase }
 import ./policy { Stop, View }
 import ./redactor { gives_away }
@@ -23,7 +23,7 @@ pub type Outcome = ended(Ending) | stopped(Stop)
 type Session {
   plan: Plan,
   transcript: Transcript,
-  screen: Screen = Screen(),
+  screen: Screen,
   modes: exec.TerminalModes = exec.TerminalModes {},
   changed_at: MonotonicTime,
   last_activity: Activity? = none,
@@ -58,7 +58,14 @@ pub fn run(child: Child, passphrase: Passphrase, plan: Plan) -> Outcome {
     after Child.stop returned output { is_relayed(output) }
   }
 
-  var session = Session { plan, transcript: Transcript(passphrase), changed_at: Clock.monotonic() }
+  (_, rows) = window_size()
+  var session = Session {
+    plan,
+    transcript: Transcript(passphrase),
+    screen: Screen(rows),
+    changed_at: Clock.monotonic(),
+  }
+
   stop = session.attend(child, passphrase) catch e {
     _ = child.stop()
     fail e
