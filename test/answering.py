@@ -154,4 +154,11 @@ def test_command_and_its_children_are_killed_if_they_will_not_stop():
         assert not os.path.exists(b"/proc/%s/exe" % pid), pid
 
 
+def test_signer_in_a_session_of_its_own_gets_no_more_tries():
+    signer = 'for n in 1 2 3; do read -rsp "Passphrase: " p; echo try >> tries; done'
+    result = run(["setsid", "--wait", *shell(signer)], secret=b"stale")
+    time.sleep(0.5)
+    expect((result[0], open("tries").read()), (123, "try\n"))
+
+
 run_tests(globals())
