@@ -2,6 +2,7 @@
 """When the passphrase is typed, and when the command is stopped instead."""
 import os
 import time
+from signal import SIGKILL
 from harness import SECRET, expect, python, run, run_tests, shell
 
 RIGHT = (0, b"Passphrase: \nright\n", "")
@@ -159,6 +160,18 @@ def test_signer_in_a_session_of_its_own_gets_no_more_tries():
     result = run(["setsid", "--wait", *shell(signer)], secret=b"stale")
     time.sleep(0.5)
     expect((result[0], open("tries").read()), (123, "try\n"))
+
+
+def test_nothing_that_the_command_was_running_outlives_the_stop():
+    launchers = "setsid --wait", "timeout 40", "bash -c 'set -m; \"$@\" & wait' -"
+    workers = "sh -c 'echo $$; exec sleep 40'", "sh -c 'trap \"\" TERM HUP; echo $$; exec sleep 40'"
+    jobs = [f"{outer} {inner} {worker} &" for outer in launchers for inner in ("", *launchers) for worker in workers]
+    code, transcript, _ = run(shell(" ".join(jobs) + " wait"), ["--timeout", "5s"])
+    pids = [int(line) for line in transcript.splitlines() if line.isdigit()]
+    survivors = [pid for pid in pids if os.path.exists(f"/proc/{pid}/exe")]
+    for pid in survivors:
+        os.kill(pid, SIGKILL)
+    expect((code, len(pids), len(survivors)), (124, len(jobs), 0))
 
 
 run_tests(globals())
