@@ -49,8 +49,9 @@
 - The command's output and errors both go to standard output, with no CR added to its lines.
   typist's own messages go to standard error, and never quote the command's output.
 - The command gets neither typist's standard input nor its other descriptors.
-- To stop the command, its process group gets SIGTERM, and SIGKILL at most 2 s later. That also
-  happens if the transcript can't be written. A daemon that has left the group keeps running.
+- To stop the command, its process group gets SIGTERM, and SIGKILL at most 2 s later. Then so
+  does whatever it was running outside the group, as under setsid or timeout. That also happens if
+  the transcript can't be written. A daemon whose parent had already exited keeps running.
 - TERM, INT, HUP, QUIT, USR1, USR2, ALRM and CONT go to the command's process group, and WINCH
   resizes its terminal. Ctrl-Z suspends only typist. If INT kills the command, typist dies of it too.
 - A transcript that isn't being read holds up the command and the timeouts, but not signals. If one

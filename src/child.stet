@@ -82,12 +82,18 @@ pub fn Child.type_line(self, text: [u8], modes: exec.TerminalModes) {
   if sent is not :sent and not @has_ended() { fail TerminalFailed {} }
 }
 
-// Asks the command's process group to end, and kills whatever is left after the grace period.
-// Returns what it printed meanwhile. The terminal stays open throughout, since the command could
-// take the end of its input for an empty passphrase.
+// Asks the command's process group to end, and kills whatever is left after the grace period. Then
+// it does the same for what the group was running outside itself, as setsid and timeout do.
+// Returns what the group printed meanwhile. The terminal stays open throughout, since the command
+// could take the end of its input for an empty passphrase.
 pub fn Child.stop(self) -> List<u8> {
   claim before Exec.signal(_, kind, _) { kind is :term or Exec.signal(_, :term) called }
   claim Exec.signal(_, :kill) called
+
+  // Adopting only starts now, so a daemon that the command has already let go of is left alone. So
+  // are the children that this program started with, such as a shell's `> >(tee log)`.
+  _ = Exec.adopt_orphans()
+  bystanders = Exec.adopted()
 
   @signal(:term)
   @signal(:cont)
@@ -103,7 +109,38 @@ pub fn Child.stop(self) -> List<u8> {
 
   @signal(:kill)
   _ = tasks.limit_waits(grace, () => Exec.wait_without_reaping(@process))
+
+  if bystanders is :ok(spared) {
+    end_orphans(:term, spared)
+    end_orphans(:kill, spared)
+  }
+
   output
+}
+
+// Signals each orphan once, and those that it leaves in turn, until none is left or the grace
+// period is over.
+fn end_orphans(kind: unix.SignalKind, spared: [Int]) {
+  claim before Exec.signal_adopted(pid, _) { not spared.has(pid) }
+
+  var signaled = Set<Int>()
+  tasks.uncanceled(grace, () => {
+    // One that ends during a look may leave children that only the next look finds.
+    while orphans(spared).size > 0 or orphans(spared).size > 0 {
+      for pid in orphans(spared) {
+        if signaled.has(pid) { continue }
+        signaled.add(pid)
+        _ = Exec.signal_adopted(pid, kind)
+        _ = Exec.signal_adopted(pid, :cont)
+      }
+
+      if tasks.sleep(10ms) is not :woke { break }
+    }
+  })
+}
+
+fn orphans(spared: [Int]) -> List<Int> {
+  if Exec.adopted() is :ok(pids) { pids.filter(pid => not spared.has(pid)) } else { [] }
 }
 
 // This fails only if the group is gone or has become another user's. Nothing can be done about

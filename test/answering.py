@@ -1,9 +1,10 @@
 #!/usr/bin/env python3
 """When the passphrase is typed, and when the command is stopped instead."""
 import os
+import subprocess
 import time
 from signal import SIGKILL
-from harness import SECRET, expect, python, run, run_tests, shell
+from harness import SECRET, command_line, expect, python, run, run_tests, shell
 
 RIGHT = (0, b"Passphrase: \nright\n", "")
 
@@ -172,6 +173,24 @@ def test_nothing_that_the_command_was_running_outlives_the_stop():
     for pid in survivors:
         os.kill(pid, SIGKILL)
     expect((code, len(pids), len(survivors)), (124, len(jobs), 0))
+
+
+def test_signer_outside_the_group_gets_time_to_clean_up():
+    result = run(["setsid", "--wait", *python("""
+        signal.pthread_sigmask(signal.SIG_BLOCK, [signal.SIGTERM])
+        signal.sigwait([signal.SIGTERM]); time.sleep(0.5); say("cleaned up")
+    """)], SHORT)
+    stopped(result, 124, b"cleaned up", "wasn't showing")
+
+
+def test_stop_spares_a_daemon_and_the_callers_own_jobs():
+    command = shell("setsid --fork sh -c 'echo $$; exec sleep 40 <&- >&- 2>&-'; sleep 40")
+    caller = ["bash", "-c", 'sleep 40 <&- >&- 2>&- & echo $!; exec "$@"', "-"]
+    done = subprocess.run(caller + command_line(command, SHORT), input=SECRET, capture_output=True, timeout=50)
+    survivors = [int(pid) for pid in done.stdout.split() if os.path.exists(b"/proc/%s/exe" % pid)]
+    for pid in survivors:
+        os.kill(pid, SIGKILL)
+    expect((done.returncode, len(survivors)), (124, 2))
 
 
 run_tests(globals())
