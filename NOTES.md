@@ -7,6 +7,22 @@
   relayed: a part by itself, even all but one letter; pieces that are out of order, shorter or
   further apart; doubled letters, as in overstruck bold; and an encoding such as base64. Hiding
   every fragment would blank out ordinary words, and so tell a reader what's in the passphrase.
+- **Should it be typed when the command isn't known to be reading?** We say yes, or commands that
+  poll would never get it. But what's typed can't be taken back. If the command shows the prompt with
+  echo off, doesn't read, and then asks something else without discarding its input, that question
+  gets the passphrase. If it reads only a few characters, its next questions get the rest.
+- **How soon should a later question end the run, if it isn't the prompt?** We wait for the timeout,
+  and guess where /proc can't tell. That errs both ways. A command that asks again in other words,
+  and gives up on each try by itself, can use up its tries first. One that asks key by key with
+  threads or poll is never stopped. And one that's only working in silence is stopped with 122 if it
+  left echo off and uses threads or poll, or if something like `cat` is reading the terminal.
+- **What about processes that are left when the command ends, by itself or by a signal that was
+  passed along?** We neither wait for them nor stop them, and Linux hangs up on them, as it does
+  under script(1). So a script that starts with `exec > >(tee log)` can lose its last output, or all
+  of it if it's quick. A signer that outlives the hangup may take the end of its input for more tries.
+- **Should it refuse a command that runs a terminal of its own,** such as `ssh -t` or `script`? We
+  can't tell, and such a command keeps echo off on ours. So the passphrase is typed at the prompt
+  even if the inner terminal echoes. It's masked in our transcript, but not in that command's log.
 - **Is it a failure if the command ends without asking?** We say no, since its key may be cached,
   and return its exit status.
 - **Should standard input be refused if we can't tell what it is?** We say no, since that would
@@ -48,11 +64,13 @@
   relayed ahead of it.
 - The command's output and errors both go to standard output, with no CR added to its lines.
   typist's own messages go to standard error, and never quote the command's output.
-- The command gets neither typist's standard input nor its other descriptors.
+- The command gets neither typist's standard input, its other descriptors nor variables that start
+  with STET_. A script needs a `#!` line.
 - To stop the command, its process group gets SIGTERM, and SIGKILL at most 2 s later. Then so
   does whatever it was running outside the group, as under setsid or timeout. That also happens if
   the transcript can't be written. A daemon whose parent had already exited keeps running.
 - TERM, INT, HUP, QUIT, USR1, USR2, ALRM and CONT go to the command's process group, and WINCH
   resizes its terminal. Ctrl-Z suspends only typist. If INT kills the command, typist dies of it too.
-- A transcript that isn't being read holds up the command and the timeouts, but not signals. If one
-  of those ends the command, the reader gets a few seconds, and then typist exits with 125.
+- A transcript that isn't being read holds up the command, and any stop, but not signals. That time
+  still counts toward the timeout for a safe moment. If TERM, INT, HUP or QUIT has been passed along
+  and the command has ended, the reader gets a few seconds, and then typist exits with 125.
