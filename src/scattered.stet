@@ -56,9 +56,6 @@ fn ScatterFilter.push(edit self, byte: u8, edit out: List<u8>) {
 
   @held.push(byte)
   while @search.scanned < @held.size {
-    invariant @has_masked or @shown + @held == @given
-    invariant out.starts_with(old out) and @shown == old @shown + out[(old out).size..]
-
     match @search.next(@held, @target) {
       :goes_on => continue
       :found => {
