@@ -1,7 +1,10 @@
 #!/usr/bin/env python3
 """When the passphrase is typed, and when the command is stopped instead."""
+import fcntl
 import os
+import struct
 import subprocess
+import termios
 import time
 from signal import SIGKILL
 from harness import SECRET, command_line, expect, python, run, run_tests, shell
@@ -29,6 +32,20 @@ def test_usual_ways_to_ask():
     expect(run(python("judge(ask())")), RIGHT)
     expect(run(python("import getpass; judge(getpass.getpass('Passphrase: ').encode())")), RIGHT)
     expect(run(shell(f'read -rsp "Passphrase: " p; echo; [ "$p" = "{SECRET.decode()}" ] && echo right')), RIGHT)
+
+
+def test_prompt_with_line_breaks_after_it():
+    result = run(shell(r'printf "Passphrase:\n\n\n"; read -rs p; echo "${#p} characters"'), SHORT, b"open sesame\n")
+    expect(result, (0, b"Passphrase:\n\n\n11 characters\n", ""))
+
+
+def test_screen_is_as_tall_as_the_terminal():
+    for rows, line_breaks, status in (40, 39, 0), (10, 10, 124):
+        _, window = os.openpty()
+        fcntl.ioctl(window, termios.TIOCSWINSZ, struct.pack("4H", rows, 80, 0, 0))
+        command = python(f"ask('Passphrase:' + '\\n' * {line_breaks})")
+        done = subprocess.run(command_line(command, SHORT), input=SECRET, stdout=window, stderr=window, timeout=50)
+        expect((rows, done.returncode), (rows, status))
 
 
 def test_prompt_long_before_echo_goes_off_with_a_flush():
