@@ -136,6 +136,36 @@ def test_second_hidden_question():
     stopped(result, 122, b"Passphrase: \nPIN: untouched", "more input")
 
 
+def test_asked_again_in_other_words_by_tries_that_time_out():
+    result = run(shell("""read -rsp "Passphrase: " p; echo
+        for n in 2 3; do read -t 3 -rsp "Wrong, try again: " p; echo; done; echo LOCKED; exit 1"""))
+    stopped(result, 122, b"Passphrase: \nWrong, try again: ", "waiting")
+
+
+# Once it has a second thread, /proc can't tell whether a command is reading.
+THREADED = """
+        import getpass, threading
+        threading.Thread(target=time.sleep, args=(60,), daemon=True).start(); getpass.getpass("Passphrase: ")
+"""
+
+
+def test_later_question_from_a_command_with_threads():
+    result = run(python(THREADED + "        input('Trust it? [no]: ')"), SHORT)
+    stopped(result, 122, b"Passphrase: \nTrust it? [no]: ", "waiting")
+
+
+def test_silent_work_by_a_command_with_threads():
+    result = run(python(THREADED + r"""
+        say("Files to sign:\n"); time.sleep(3.6); say("Signing... "); time.sleep(3.6); say("finished\n")
+    """), SHORT)
+    expect(result, (0, b"Passphrase: \nFiles to sign:\nSigning... finished\n", ""))
+
+
+def test_open_question_from_a_command_that_is_known_to_be_busy():
+    result = run(shell('stty -echo; read -rp "Passphrase: " p; printf "\\nSigning: "; sleep 4; echo done'), SHORT)
+    expect(result, (0, b"Passphrase: \nSigning: done\n", ""))
+
+
 def test_asked_again_with_echo_on():
     result = run(python(CONFESS + "        ask(); say('Passphrase: '); line(); say('answered')"))
     stopped(result, 123, b"Passphrase: \nPassphrase: untouched", "asked for again")
