@@ -186,6 +186,49 @@ test "a second question gets nothing" {
   )
 }
 
+// What a command may leave on the screen after it has the passphrase.
+table Sequel   | text: Str                         | is_question: Bool {
+  colon        | "\nWrong, try again:"             | true
+  spaced       | "\nPIN: \t "                      | true
+  mark_inside  | "\nTrust it? [no] "               | true
+  same_line    | "again:"                          | true
+  colored      | "\n\u{1b}[1mPIN:\u{1b}[0m "       | true
+  above_a_hint | "\nPIN:\n(hidden)\u{1b}[A"        | true
+  nothing      | ""                                | false
+  colon_inside | "\nSigning: 1 of 2"               | false
+  heading      | "\nFiles to sign:\n"              | false
+  answered     | "\nSign it? yes\nSigning... "     | false
+  erased       | "\nPIN: \r\u{1b}[K"               | false
+  in_sequence  | "\n\u{1b}[?25l\u{1b}]0;PIN:\u{7}" | false
+}
+
+// There's no /proc here, so the command is never known to be busy, or to be reading.
+test "an open question ends the run: soon if it's a hidden line, and otherwise at the timeout" {
+  sequel = each(Sequel.all)
+  (echoes, reads_lines) = (each(false, true), each(false, true))
+  steps: List<ScriptStep> = [:stdout(prompt), :read_until("\n"), :sleep(1s), :stdout(sequel.text)]
+  with_signer(steps + [:sleep(2m)], typist => {
+    set_echo(false)
+    pause(500ms)
+    var modes = exec.TerminalModes {}
+    modes.set([:echo], echoes)
+    modes.set([:icanon], reads_lines)
+    Exec.terminal = modes
+
+    is_hidden_line = reads_lines and not echoes
+    expect typist.wait_for_exit(850ms) is none
+    expect typist.wait_for_exit(200ms)
+      == if sequel.is_question and is_hidden_line { 122 } else { none }
+    if typist.exit_code() is none {
+      expect typist.wait_for_exit(28s) is none
+      expect typist.wait_for_exit(3s)
+        == if sequel.is_question or is_hidden_line { 122 } else { none }
+    }
+
+    expect typed() == "hunter2\n"
+  })
+}
+
 test "the timeout starts again when the passphrase is typed" {
   with_script(Script { steps: [:stdout(prompt), :read_to_end] }, typist => {
     set_echo(false)
