@@ -11,11 +11,6 @@
   poll would never get it. But what's typed can't be taken back. If the command shows the prompt with
   echo off, doesn't read, and then asks something else without discarding its input, that question
   gets the passphrase. If it reads only a few characters, its next questions get the rest.
-- **How soon should a later question end the run, if it isn't the prompt?** We wait for the timeout,
-  and guess where /proc can't tell. That errs both ways. A command that asks again in other words,
-  and gives up on each try by itself, can use up its tries first. One that asks key by key with
-  threads or poll is never stopped. And one that's only working in silence is stopped with 122 if it
-  left echo off and uses threads or poll, or if something like `cat` is reading the terminal.
 - **What about processes that are left when the command ends, by itself or by a signal that was
   passed along?** We neither wait for them nor stop them, and Linux hangs up on them, as it does
   under script(1). So a script that starts with `exec > >(tee log)` can lose its last output, or all
@@ -33,7 +28,8 @@
 ## Rules that must always hold
 1. My passphrase is never in the transcript, however the command splits it up.
 2. It's typed only while the prompt that I described is showing and echo is off.
-3. It's typed at most once, and nothing else is ever typed. If I'm asked again, the run ends.
+3. It's typed at most once, and nothing else is ever typed. If I'm asked again, or there's an open
+   question, the run ends.
 4. If no safe moment comes, the command is stopped, and my script is told so.
 5. Apart from the passphrase, I get all of the command's output, and its exit status.
 6. A signal that I send to the wrapper reaches the command.
@@ -49,9 +45,13 @@
   regions aren't followed. A line of over 65,536 characters is never the prompt.
 - If the prompt is showing with echo off but the command never seems to read, the passphrase is
   typed when the timeout is up, since the command may be checking for input between sleeps.
-- After the passphrase, any other question ends the run with 122 once nothing has changed for the
-  timeout. That covers a second request in other words, and a passphrase that was discarded. Where
-  /proc can't tell, only a terminal that reads lines with echo off counts as a question.
+- An *open question* is text on the cursor's own line, printed since the passphrase was typed, that
+  has a `?` or ends with `:`, ignoring spaces. Unless the command is known to be busy, it ends the
+  run with 122: once it has settled if the terminal reads lines with echo off, and otherwise once
+  nothing has changed for the timeout. My own prompt gives 123 instead.
+- With no open question, the run still ends with 122 once nothing has changed for the timeout, if the
+  command is known to be reading the terminal. That covers a passphrase that was discarded. Where
+  /proc can't tell, a terminal that reads lines with echo off counts as being read.
 - The mask is eight `*`, or another character if the passphrase has a `*`.
 - A passphrase of eight letters or more is also masked with quotes, backslashes or punctuation that
   it lacks between its letters, or with any text between pieces of four letters or more, which can

@@ -101,7 +101,7 @@ fn Spell.length(self) -> Duration {
   if @is_long { 500ms } else { 90ms }
 }
 
-fn Spell.is_safe(self) -> Bool { @is_prompt and not @echoes and @is_long }
+fn Spell.is_hidden_and_settles(self) -> Bool { not @echoes and @is_long }
 
 test "it types in the first safe spell, and in no other" (spells: Spells) {
   var steps = List<ScriptStep>()
@@ -111,14 +111,16 @@ test "it types in the first safe spell, and in no other" (spells: Spells) {
   }
 
   with_signer(steps + [:stdout("\nDone"), :read_to_end], typist => {
-    var safe_spells = 0
+    var is_answered = false
     for spell in spells {
       set_echo(spell.echoes)
       pause(spell.length() - 20ms)
-      if spell.is_safe() { safe_spells += 1 }
-      expect typed() == if safe_spells == 0 { "" } else { "hunter2\n" }
-      expect typist.exit_code() == if safe_spells < 2 { none } else { 123 }
-      if safe_spells == 2 { return }
+      is_over = is_answered and spell.is_hidden_and_settles()
+      if spell.is_prompt and spell.is_hidden_and_settles() { is_answered = true }
+      expect typed() == if is_answered { "hunter2\n" } else { "" }
+      expect typist.exit_code()
+        == if not is_over { none } else if spell.is_prompt { 123 } else { 122 }
+      if is_over { return }
       pause(20ms)
     }
   })
@@ -175,7 +177,7 @@ test "the command is stopped if the transcript can't be written, before or after
 }
 
 test "a second question gets nothing" {
-  (question, exit_code, limit) = each((prompt, 123, 1s), ("PIN: ", 122, 31s), ("", 122, 31s))
+  (question, exit_code, limit) = each((prompt, 123, 1s), ("PIN: ", 122, 1s), ("", 122, 31s))
   with_signer(
     [:stdout(prompt), :read_until("\n"), :stdout("\n{question}"), :read_to_end],
     typist => {
@@ -238,7 +240,7 @@ test "the timeout starts again when the passphrase is typed" {
 }
 
 test "after the answer, the command can work in silence for as long as it likes" {
-  with_signer([:stdout(prompt), :read_until("\n"), :stdout("\nSigning: "), :sleep(10m)], typist => {
+  with_signer([:stdout(prompt), :read_until("\n"), :stdout("\nSigning"), :sleep(10m)], typist => {
     set_echo(false)
     pause(1s)
     set_echo(true)

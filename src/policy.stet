@@ -4,6 +4,7 @@ import ./activity { Activity }
 // What one look at the terminal found.
 pub data View {
   shows_prompt: Bool,
+  shows_question: Bool,  // the cursor's line looks like a question, whether or not it's the prompt
   is_echo_off: Bool,
   reads_lines: Bool,  // the terminal is in canonical mode
   // Neither the output nor the terminal's settings have changed for the settling time. A command
@@ -54,19 +55,40 @@ pub fn after_answer(view: View) -> Stop? {
     result == :asked_again
   }
 
-  // Without the prompt, nothing stops it before the timeout, and it isn't said to have asked again.
-  claim if not view.shows_prompt { result is none or (result == :unanswered and view.is_silent) }
+  // Nor is one at an open question. If that's for a hidden line, it only has to have settled.
+  spec is_hidden_question = view.shows_question and view.is_echo_off and view.reads_lines
+  claim if view.activity is not :busy and view.shows_question and view.is_silent {
+    result is not none
+  }
 
-  // One that shows no sign of waiting is left to work, however long it takes.
-  claim if not view.shows_prompt and not view.is_echo_off and view.activity is not :reading {
-    result is none
+  claim if view.activity is not :busy and is_hidden_question and view.has_settled {
+    result is not none
+  }
+
+  // It's said to have asked again just when the prompt is showing.
+  claim if result is some(stop) {
+    stop == if view.shows_prompt { :asked_again } else { :unanswered }
+  }
+
+  // Without the prompt, nothing else stops it before the timeout.
+  claim if not view.shows_prompt and result is not none {
+    view.is_silent or (is_hidden_question and view.has_settled)
+  }
+
+  // One that's known to be busy, or shows no sign of waiting, is left to work however long it
+  // takes.
+  claim if not view.shows_prompt and view.activity is :busy { result is none }
+  claim if not view.shows_prompt and not view.shows_question and not view.is_echo_off {
+    view.activity is :reading or result is none
   }
 
   if view.is_asking(view.is_silent) { return :asked_again }
 
+  hides_line = view.is_echo_off and view.reads_lines
   is_waiting = match view.activity {
+    :reading | :unknown if view.shows_question and hides_line and view.has_settled => true
     :reading => view.is_silent or (view.shows_prompt and view.has_settled)
-    :unknown => view.is_silent and (view.shows_prompt or (view.is_echo_off and view.reads_lines))
+    :unknown => view.is_silent and (view.shows_prompt or view.shows_question or hides_line)
     :busy => false
   }
 

@@ -42,6 +42,12 @@ pub fn Screen.shows(self, prompt: Str) -> Bool {
   @lines.last_where(line => line.has_text()) is some(last) and last.matches(prompt)
 }
 
+// Whether the cursor's own line has a `?`, or ends with `:` apart from spaces.
+pub fn Screen.shows_question(self) -> Bool {
+  cells = @lines[@row].cells
+  cells.has('?') or cells.last_where(cell => cell > blank) == ':'
+}
+
 pub fn Screen.push(edit self, output: [u8]) {
   claim @given() == old @given() + output
 

@@ -10,7 +10,7 @@ import ./screen { Screen }
 import ./transcript { Transcript }
 
 // A terminal doesn't say when its settings change, so they're looked at regularly.
-const interval_at_prompt = 10ms
+const interval_at_question = 10ms
 const interval_otherwise = 200ms
 
 // This is far more than a terminal buffers, so any more is from a process that was left behind.
@@ -107,7 +107,7 @@ fn Session.attend(edit self, child: Child, passphrase: Passphrase) -> Stop? {
   // It's never typed again, even if it seems to have been discarded. That can't be told from a
   // rejection, and a second try could be the one that locks the key.
   child.type_line(passphrase.expose(), @modes)
-  @screen.clear()
+  @screen.clear()  // So only what's printed from now on can be a question.
   @changed_at = Clock.monotonic()
 
   loop {
@@ -135,13 +135,12 @@ fn Session.look(edit self, child: Child) -> View {
     @modes == old @modes and any Clock.monotonic returned now { now - @changed_at >= @plan.settle }
   }
 
-  interval = if @screen.shows(@plan.prompt) { interval_at_prompt } else { interval_otherwise }
+  interval = if @is_urgent() { interval_at_question } else { interval_otherwise }
   @relay(child.wait_for_output(interval))
 
   looked_at = Clock.monotonic()
   still_for = looked_at - @changed_at
-  may_be_waiting = still_for
-    >= if @screen.shows(@plan.prompt) { @plan.settle } else { @plan.timeout }
+  may_be_waiting = still_for >= if @is_urgent() { @plan.settle } else { @plan.timeout }
   found: Activity? = if may_be_waiting { activity.of_command(child.pid()) } else { none }
 
   // Processes come and go during a look at them, so it takes two that agree.
@@ -162,12 +161,19 @@ fn Session.look(edit self, child: Child) -> View {
   prove if is_still { looked_at - @changed_at == still_for }
   View {
     shows_prompt: @screen.shows(@plan.prompt),
+    shows_question: @screen.shows_question(),
     is_echo_off: not modes.has(:echo),
     reads_lines: modes.has(:icanon),
     has_settled: is_still and still_for >= @plan.settle,
     is_silent: is_still and still_for >= @plan.timeout,
     activity: confirmed,
   }
+}
+
+// Whether what's showing may have to be acted on as soon as it has settled.
+fn Session.is_urgent(self) -> Bool {
+  @screen.shows(@plan.prompt)
+    or (@modes.has(:icanon) and not @modes.has(:echo) and @screen.shows_question())
 }
 
 fn Session.relay(edit self, output: [u8]) {
