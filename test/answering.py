@@ -106,6 +106,13 @@ def test_passphrase_printed_back_with_other_text_between_its_pieces():
         expect(run(shell(f'read -rsp "Passphrase: " p; {script}'), secret=secret), (0, b"Passphrase: " + shown, ""))
 
 
+def test_output_between_the_pieces_of_the_passphrase_is_relayed():
+    result = run(shell("""read -rsp "Passphrase: " p; echo
+        echo "Signing release.tar"; echo "WARNING: key revoked"; echo "Finished 2027-01-06"
+    """), secret=b"release2027\n")
+    expect(result, (0, b"Passphrase: \nSigning ********.tar\nWARNING: key revoked\nFinished ********-01-06\n", ""))
+
+
 def test_echo_stays_on():
     result = run(python(CONFESS + "        say('Passphrase: '); time.sleep(40)"), SHORT)
     stopped(result, 124, b"Passphrase: untouched", "echo on")
