@@ -31,7 +31,7 @@
 3. It's typed at most once, and nothing else is ever typed. If I'm asked again, or there's an open
    question, the run ends.
 4. If no safe moment comes, the command is stopped, and my script is told so.
-5. Apart from the passphrase, I get all of the command's output, and its exit status.
+5. Apart from the passphrase and its pieces, I get all of the command's output, and its exit status.
 6. A signal that I send to the wrapper reaches the command.
 7. A passphrase file that other users can get at is refused.
 
@@ -56,8 +56,12 @@
 - A passphrase of eight letters or more is also masked with quotes, backslashes or punctuation that
   it lacks between its letters, or with any text between pieces of four letters or more, which can
   be about 250 bytes apart. Here a letter is any of its bytes but a space, a tab, a quote or a
-  backslash. The text between the pieces goes too. The last piece may be shorter, and is then left
-  showing if the text before it happens to have the same letters.
+  backslash. The last piece may be shorter, and is then left showing if the text before it happens
+  to have the same letters.
+- Each piece gets its own mask, and the words and lines between them are relayed. What's split only
+  by spaces, line breaks, escape sequences or punctuation is one piece. A word is any letter or
+  digit, in any script. From the first piece to the last, any four letters in a row of the passphrase
+  are a piece, even if they repeat, so a line that's redrawn after each key shows three at most.
 - Output that may be the start of the passphrase is held back until more comes: after its first four
   letters, up to 256 bytes more. If the output ends after more than half of the passphrase, that
   much is masked. If over 64 KB of spaces and escape sequences pile up behind what's held, they're

@@ -3,6 +3,7 @@
 // characters and escape sequences. The second allows other text between longer pieces. The third
 // reads the output as a file, so it also looks inside escape sequences, and has the last word.
 import ./escapes
+import ./parts { hides_only_pieces, masked, original }
 import ./passphrase { Passphrase }
 import ./pieces { Piece, PieceFilter, bytes_of, letters_of }
 import ./scattered { ScatterFilter }
@@ -34,9 +35,12 @@ pub unique type Redactor {
   claim letters_of(@on_screen.given) == squeezed(escapes.visible(@scanner.seen))
   claim @on_screen.letters.secret == squeezed(@secret)
   claim not letters_of(@on_screen.shown).contains(squeezed(@secret))
-  // Each of the others is given just what the one before lets through.
-  claim @among_text.given == bytes_of(@on_screen.shown)
-  claim bytes_of(@in_file.given) == @among_text.shown
+  // The last pass is given just what the first lets through, but for what's held in between, and
+  // with a mask for each piece of the passphrase. Nothing else goes missing.
+  claim original(@among_text.parts) + @among_text.held == bytes_of(@on_screen.shown)
+  claim bytes_of(@in_file.given) == masked(@among_text.parts, @in_file.letters.mask)
+  claim hides_only_pieces(@among_text.parts, @secret + [@in_file.letters.mask])
+  claim @among_text.target.secret == @secret and @among_text.target.mask == @in_file.letters.mask
   claim @in_file.letters.secret == squeezed(@secret)
   claim every piece in @in_file.given { piece.is_gap == is_blank(piece.byte) }
   claim not is_blank(@in_file.letters.mask)
@@ -70,11 +74,13 @@ pub fn Redactor.push(edit self, chunk: [u8]) -> List<u8> {
   var passed = List<u8>()
   for byte in chunk {
     invariant letters_of(@on_screen.given) == squeezed(escapes.visible(@scanner.seen))
+    invariant bytes_of(@on_screen.shown) == bytes_of(old @on_screen.shown) + passed
 
     is_gap = @scanner.next(byte) is not :text or byte == ' '
     @on_screen.push(Piece { byte, is_gap }, edit passed)
   }
 
+  prove @among_text.given() + passed == bytes_of(@on_screen.shown)
   out = push_as_file(edit @in_file, @among_text.push_all(passed))
   proof is_hidden(@in_file.shown, @secret)
   out
