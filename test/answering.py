@@ -113,6 +113,12 @@ def test_output_between_the_pieces_of_the_passphrase_is_relayed():
     expect(result, (0, b"Passphrase: \nSigning ********.tar\nWARNING: key revoked\nFinished ********-01-06\n", ""))
 
 
+def test_pieces_with_a_long_line_between_them():
+    script = r'read -rsp "Passphrase: " p; echo; set -- $p; printf "got: %s\n%0200d\ngot: %s\n" "$1" 0 "$2"'
+    expect(run(shell(script), secret=b"open sesame\n"),
+           (0, b"Passphrase: \ngot: ********\n" + b"0" * 200 + b"\ngot: ********\n", ""))
+
+
 def test_echo_stays_on():
     result = run(python(CONFESS + "        say('Passphrase: '); time.sleep(40)"), SHORT)
     stopped(result, 124, b"Passphrase: untouched", "echo on")
