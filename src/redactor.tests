@@ -185,6 +185,15 @@ test "a line that's redrawn after each key shows three letters at most, and keep
   expect redacted(secret, [output]) == expected
 }
 
+fn redrawn(label: Str, secret: Str) -> List<Text> {
+  List.filled_by(secret.size, at => label + secret[..=at])
+}
+
+test "a redrawn line stays hidden when the passphrase's last letters come earlier in it too" {
+  expect redacted("street other release", redrawn("\r> ", "street other release"))
+    == "\r> s\r> st\r> str\r> ********"
+}
+
 test "a piece that comes twice is masked twice" {
   expect redacted("correct horse 42", ["in corr, in corr, in ect ho, in ect ho, in rse 42."])
     == "in ********, in ********, in ********, in ********, in ********."
