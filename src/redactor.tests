@@ -194,6 +194,23 @@ test "a redrawn line stays hidden when the passphrase's last letters come earlie
     == "\r> s\r> st\r> str\r> ********"
 }
 
+// With so few letters, the last ones are likely to come earlier, or in the label.
+type Key = a | e | r | s
+
+test "any redrawn line shows three letters at most, and all of its label" (keys: List<Key>) {
+  secret = "open" + keys.first_items(16).map(key => key.name).join("") + "user"
+  label = each("\r> ", "\rPassword: ")
+  masks = if label == "\r> " { 1 } else { secret.size - 3 }
+  expect redacted(secret, redrawn(label, secret))
+    == redrawn(label, "ope").join("") + "{label}********".repeat(masks)
+}
+
+test "pieces are still masked if the first is repeated, but the line isn't being redrawn" {
+  rest = each("", " ok".repeat(100))
+  expect redacted("release2027", ["got release, put release, in 2027.", rest])
+    == "got ********, put ********, in ********.{rest}"
+}
+
 test "a piece that comes twice is masked twice" {
   expect redacted("correct horse 42", ["in corr, in corr, in ect ho, in ect ho, in rse 42."])
     == "in ********, in ********, in ********, in ********, in ********."
