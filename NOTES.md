@@ -62,6 +62,7 @@
   by spaces, line breaks, escape sequences or punctuation is one piece. A word is any letter or
   digit, in any script. From the first piece to the last, any four letters in a row of the passphrase
   are a piece, even if they repeat, so a line that's redrawn after each key shows three at most.
+  That needs it to gain a letter every 250 bytes or so.
 - Output that may be the start of the passphrase is held back until more comes: after its first four
   letters, up to 256 bytes more. If the output ends after more than half of the passphrase, that
   much is masked. If over 64 KB of spaces and escape sequences pile up behind what's held, they're

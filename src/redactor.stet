@@ -91,7 +91,7 @@ pub fn Redactor.finish(take self) -> List<u8> {
   claim not gives_away(old @shown() + result, old @secret)
 
   var among_text = @among_text, in_file = @in_file
-  passed = among_text.push_all(@on_screen.finish().map(piece => piece.byte))
+  passed = among_text.push_all(@on_screen.finish().map(piece => piece.byte)) + among_text.finish()
   var out = push_as_file(edit in_file, passed + among_text.held)
   spec shown = in_file.shown
   rest = in_file.finish()

@@ -190,8 +190,8 @@ fn redrawn(label: Str, secret: Str) -> List<Text> {
 }
 
 test "a redrawn line stays hidden when the passphrase's last letters come earlier in it too" {
-  expect redacted("street other release", redrawn("\r> ", "street other release"))
-    == "\r> s\r> st\r> str\r> ********"
+  secret = each("street other release", "stone three rest", "st" + "a".repeat(40) + "r")
+  expect redacted(secret, redrawn("\r> ", secret)) == "\r> s\r> st\r> {secret[..3]}\r> ********"
 }
 
 // With so few letters, the last ones are likely to come earlier, or in the label.
@@ -207,7 +207,7 @@ test "any redrawn line shows three letters at most, and all of its label" (keys:
 
 test "pieces are still masked if the first is repeated, but the line isn't being redrawn" {
   rest = each("", " ok".repeat(100))
-  expect redacted("release2027", ["got release, put release, in 2027.", rest])
+  expect redacted("release2027", ["got rele, put release, in 2027.", rest])
     == "got ********, put ********, in ********.{rest}"
 }
 
