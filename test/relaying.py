@@ -72,6 +72,16 @@ def test_process_left_behind_is_not_waited_for():
     expect(run(shell("trap '' HUP; yes & sleep 0.1; exit 3"))[0], 3)
 
 
+def test_script_that_logs_its_output():
+    script = 'read -rsp "Passphrase: " p; echo; exec > >(sleep 0.3; tee log); echo "upload failed"; exit 3'
+    expect(run(shell(script)), (3, b"Passphrase: \nupload failed\n", ""))
+
+
+def test_late_output_is_masked_and_not_waited_for_long():
+    script = 'read -rsp "Passphrase: " p; echo; (sleep 0.5; echo "had $p"; sleep 7; echo late) & echo signed'
+    expect(run(shell(script)), (0, b"Passphrase: \nsigned\nhad ********\n", ""))
+
+
 def test_command_that_cannot_start():
     expect(run(["no-such-command"]), (127, b"", "typist: no-such-command: command not found\n"))
     expect(run(["./" + secret_file("not_a_program", 0o600)])[0], 126)
