@@ -2,7 +2,8 @@
 """Where the passphrase comes from, and what comes back from the command."""
 import os
 import subprocess
-from signal import SIGCONT, SIGSTOP
+import time
+from signal import SIGCONT, SIGINT, SIGSTOP
 from harness import SECRET, becomes_gone, command_line, expect, python, run, run_tests, shell, start, start_sleeper
 
 # It knows the passphrase without being told, so that the mask shows which one was read.
@@ -67,7 +68,7 @@ def test_terminal_closed_and_opened_again():
     expect(run(shell(script)), (0, b"back\n", ""))
 
 
-def test_process_left_behind_is_not_waited_for():
+def test_process_left_behind_does_not_keep_the_run_going():
     expect(run(shell("trap '' HUP; cat <&1 2>&- & echo done")), (0, b"done\n", ""))
     expect(run(shell("trap '' HUP; yes & sleep 0.1; exit 3"))[0], 3)
 
@@ -80,6 +81,54 @@ def test_script_that_logs_its_output():
 def test_late_output_is_masked_and_not_waited_for_long():
     script = 'read -rsp "Passphrase: " p; echo; (sleep 0.5; echo "had $p"; sleep 7; echo late) & echo signed'
     expect(run(shell(script)), (0, b"Passphrase: \nsigned\nhad ********\n", ""))
+
+
+def test_whatever_has_the_terminal_open_gets_to_finish_however_the_command_ends():
+    late = "sh -c 'sleep 0.3; seq 30000'"
+    for ending, status in ("exit 0", 0), ("exit 3", 3), ("kill -KILL $$", 137), ("kill -INT $$", -SIGINT):
+        for script in (
+            f"{late} &",
+            f"setsid {late} &",
+            f"set -m; {late} &",
+            f"{late} >/dev/tty 2>&- <&- &",
+            "exec > >(sleep 0.3; cat | cat); printf '%s\\n' {1..9999}; seq 10000 30000 &",
+        ):
+            code, transcript, _ = run(shell(f"{script} {ending}"))
+            expect((script, code, transcript.split() == [b"%d" % n for n in range(1, 30001)]), (script, status, True))
+
+
+def test_slow_reader_does_not_use_up_a_filters_time():
+    typist = start(shell("exec > >(tac); seq 60000"))
+    time.sleep(3)
+    expect((len(typist.stdout.read().split()), typist.wait(20)), (60000, 0))
+
+
+def test_nothing_is_typed_once_the_command_has_ended():
+    expect(run(shell('read -rsp "Passphrase: " p </dev/tty && echo typed & exit 3')), (3, b"Passphrase: ", ""))
+
+
+def test_what_is_left_is_hung_up_on_after_two_seconds():
+    started = time.monotonic()
+    code, transcript, _ = run(shell("(trap 'touch hung_up; exit' HUP; sleep 40 & wait) & echo $!; sleep 0.2"))
+    assert 2.2 < time.monotonic() - started < 10
+    becomes_gone(int(transcript))
+    expect((code, os.path.exists("hung_up")), (0, True))
+
+
+def test_no_wait_if_nothing_else_has_the_terminal_open():
+    def seconds():
+        started = time.monotonic()
+        expect(run(shell("sleep 40 <&- >&- 2>&- & echo done")), (0, b"done\n", ""))
+        return time.monotonic() - started
+    assert any(seconds() < 1 for _ in range(5))
+
+
+def test_command_has_the_terminal_to_itself():
+    expect(run(python("print(os.getpid() == os.getpgrp() == os.tcgetpgrp(0), *map(os.get_blocking, (0, 1, 2)))")),
+           (0, b"True True True True\n", ""))
+    expect(run(["sh", "-c", "ls /proc/$$/fd"])[1].split(), [b"0", b"1", b"2"])
+    for _ in range(20):
+        expect(run(["stty", "-echo"]), (0, b"", ""))
 
 
 def test_command_that_cannot_start():
