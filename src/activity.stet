@@ -14,13 +14,13 @@ table Processor | reads: List<Int> | sleeps_and_waits: List<Int> {
 }
 
 // What the command and its descendants are doing. One reader is enough to make it `reading`.
-pub fn of_command(leader: Int) -> Activity {
+pub fn of_command(command: Int, session: Int) -> Activity {
   :ok(machine) = Process.uname(:machine) else return :unknown
   processor = Processor.from_name(machine) else return :unknown
 
-  var overall = Activity.busy, pids: List<Int> = [leader]
+  var overall = Activity.busy, pids: List<Int> = [command]
   while pids.pop() is some(pid) {
-    match of_process(pid, leader, processor) {
+    match of_process(pid, session, processor) {
       :reading => return :reading
       :unknown => overall = :unknown
       :busy => {}
@@ -36,9 +36,9 @@ pub fn of_command(leader: Int) -> Activity {
   overall
 }
 
-fn of_process(pid: Int, leader: Int, processor: Processor) -> Activity {
+fn of_process(pid: Int, session: Int, processor: Processor) -> Activity {
   stat = proc.read(pid, "stat") else return :unknown
-  if not is_lone_thread_in_session(stat, leader) { return :unknown }
+  if not is_lone_thread_in_session(stat, session) { return :unknown }
 
   call = proc.read(pid, "syscall") else return :unknown
   match parse_wait(call, processor) {

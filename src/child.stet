@@ -1,7 +1,6 @@
 // The command, running on a pseudo-terminal of its own.
 import exec
 import net
-import system
 import tasks
 import unix
 
@@ -11,12 +10,41 @@ const chunk_bytes = 64 << 10
 const grace = 2s
 const max_parting_bytes = 1 << 20
 
-pub type NotStarted = not_found | not_runnable | failed(system.FsError)
+// As the first argument, this makes the program the terminal's leader (see leader.stet).
+pub const leader_flag = "--lead-terminal"
+
+pub type NotStarted = not_found | not_runnable | failed(Text)
 pub type TerminalFailed {}
 pub type Ending = exited(u8) | killed(Int)
-pub type Child { process: exec.Child, terminal: net.ConnId }
+
+// `pid` is the command's own, and names its process group too. `link` is the socket to the leader.
+pub type Child { pub readonly pid: Int, leader: exec.Child, link: net.ConnId, terminal: net.ConnId }
+  claim @pid > 1
+
+// How the leader words it.
+pub fn NotStarted.word(self) -> Text {
+  match self {
+    :not_found => "not_found"
+    :not_runnable => "not_runnable"
+    :failed(cause) => cause
+  }
+}
 
 pub fn Child.start(program: Str, arguments: [Text]) -> Child {
+  leader = start_leader([leader_flag, program] + arguments)
+  terminal = Exec.stream(leader, :input) else panic("the input is a terminal")
+  link = Exec.stream(leader, :error) else panic("the error stream is a socket")
+
+  var line = List<u8>()
+  while not line.has('\n') and Net.read(link, edit line, chunk_bytes) is :ok(_) {}
+  report = line.trim().utf8_lossy()
+  if report.to_int() is some(pid) and pid > 1 { return Child { pid, leader, link, terminal } }
+  if report == NotStarted.not_found.word() { fail NotStarted.not_found }
+  if report == NotStarted.not_runnable.word() { fail NotStarted.not_runnable }
+  fail NotStarted.failed(report)
+}
+
+fn start_leader(arguments: [Text]) -> exec.Child {
   // Without this the terminal would turn each LF into CR LF, and the transcript would have them.
   var modes = exec.TerminalModes {}
   modes.set([:onlcr], false)
@@ -25,22 +53,23 @@ pub fn Child.start(program: Str, arguments: [Text]) -> Child {
   options = exec.Start {
     input: :terminal,
     output: :terminal,
-    error: :terminal,
+    error: :socket_pair,
     group: :new_session,
     rows,
     columns,
     terminal_modes: modes,
   }
 
-  process = match exec.start(exec.any_program(program, arguments), options) {
-    :started(started) => started
-    :failed(:missing) => fail NotStarted.not_found
-    :not_runnable | :failed(:denied | :is_folder) => fail NotStarted.not_runnable
-    :failed(reason) => fail NotStarted.failed(reason)
+  var attempt = exec.start(exec.any_program("/proc/self/exe", arguments), options)
+  if attempt is :failed(:missing) and Process.program_name() is :ok(name) {
+    attempt = exec.start(exec.any_program(name, arguments), options)  // There's no /proc.
   }
 
-  terminal = Exec.stream(process, :input) else panic("the input is a terminal")
-  Child { process, terminal }
+  match take attempt {
+    :started(leader) => leader
+    :not_runnable => fail NotStarted.failed("typist can't run a copy of itself")
+    :failed(reason) => fail NotStarted.failed("typist can't run a copy of itself: {reason}")
+  }
 }
 
 // Waits for output, and returns none of it if `limit` passes or the command ends first.
@@ -55,7 +84,7 @@ pub fn Child.wait_for_output(self, limit: Duration) -> List<u8> {
           _ = tasks.sleep(forever)
         }
       },
-      () => Exec.wait_without_reaping(@process),
+      () => @wait_for_end(),
     ),
   )
 
@@ -87,8 +116,11 @@ pub fn Child.type_line(self, text: [u8], modes: exec.TerminalModes) {
 // Returns what the group printed meanwhile. The terminal stays open throughout, since the command
 // could take the end of its input for an empty passphrase.
 pub fn Child.stop(self) -> List<u8> {
-  claim before Exec.signal(_, kind, _) { kind is :term or Exec.signal(_, :term) called }
-  claim Exec.signal(_, :kill) called
+  claim before ProcessControl.signal_group(_, kind) {
+    kind is :term or ProcessControl.signal_group(_, :term) called
+  }
+
+  claim ProcessControl.signal_group(@pid, :kill) called
 
   // Adopting only starts now, so a daemon that the command has already let go of is left alone. So
   // are the children that this program started with, such as a shell's `> >(tee log)`.
@@ -104,11 +136,11 @@ pub fn Child.stop(self) -> List<u8> {
       if Net.read(@terminal, edit output, chunk_bytes) is not :ok(_) { break }
     }
 
-    _ = Exec.wait_without_reaping(@process)
+    @wait_for_end()
   })
 
   @signal(:kill)
-  _ = tasks.limit_waits(grace, () => Exec.wait_without_reaping(@process))
+  tasks.limit_waits(grace, () => @wait_for_end())
 
   if bystanders is :ok(spared) {
     end_orphans(:term, spared)
@@ -145,23 +177,37 @@ fn orphans(spared: [Int]) -> List<Int> {
 
 // This fails only if the group is gone or has become another user's. Nothing can be done about
 // either, but such a group is still hung up on when this program ends.
-pub fn Child.signal(self, kind: unix.SignalKind) { _ = Exec.signal(@process, kind, true) }
+pub fn Child.signal(self, kind: unix.SignalKind) { _ = ProcessControl.signal_group(@pid, kind) }
 
 pub fn Child.fit_window(self) {
   (columns, rows) = window_size()
   _ = Exec.resize(@terminal, rows, columns)
 }
 
-pub fn Child.pid(self) -> Int { Exec.pid(@process) }
+// The leader, which is the command's parent, has the same ID as their session.
+pub fn Child.session(self) -> Int { Exec.pid(@leader) }
 
-pub fn Child.has_ended(self) -> Bool { Exec.has_ended(@process) }
+pub fn Child.has_ended(self) -> Bool {
+  var nothing = List<u8>()
+  Net.read_some(@link, edit nothing, chunk_bytes) is :closed | :broken
+}
 
-// Call this once it has ended.
+fn Child.wait_for_end(self) {
+  var nothing = List<u8>()
+  while Net.read(@link, edit nothing, chunk_bytes) is :ok(_) {}
+}
+
+// Call this once it has ended. It lets the leader go, which hangs up on whatever is left.
 pub fn Child.ending(self) -> Ending {
-  match tasks.uncanceled(forever, () => exec.wait_for_end(@process)) {
+  Net.close(@link)
+  ending_of(@leader)
+}
+
+pub fn ending_of(process: exec.Child) -> Ending {
+  match tasks.uncanceled(forever, () => exec.wait_for_end(process)) {
     :exited(code) => :exited(u8(code))
     :killed(signal) => :killed(signal)
-    :gone | :timed_out => panic("the command has ended, and is only waited for here")
+    :gone | :timed_out => panic("the process is ending, and is only waited for here")
   }
 }
 

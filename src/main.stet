@@ -5,9 +5,11 @@ import exec
 import io
 import net
 import sockets
+import system
 import tasks
 import unix
 import ./child { Child, Ending, NotStarted, TerminalFailed }
+import ./leader
 import ./passphrase { Passphrase }
 import ./policy
 import ./redactor
@@ -58,8 +60,9 @@ claim before redactor.Redactor.new(hidden) {
     and any source.read_passphrase(_, _) returned secret { hidden.expose() == secret.expose() }
 }
 
-// A signal always goes to the command's whole process group.
+// A signal always goes to the command's whole process group. The leader also passes its own up.
 claim before Exec.signal(_, _, is_for_group) { is_for_group }
+claim never uses ProcessControl.signal except [ProcessControl.signal_group, leader.run]
 
 // These are the codes that env and timeout use.
 const own_failure: u8 = 125
@@ -90,7 +93,12 @@ type Prompt = Text where not it.is_blank() and not it.contains("\n"), "has to be
 
 fn main() -> u8 {
   claim every supervise returned code { result == code }
-  claim supervise called or result == 125
+  claim supervise called or lead called or result == 125
+
+  arguments = Env.args().map(argument => "{argument}")
+  if arguments is [flag, program, ..] and flag == child.leader_flag {
+    return lead(program, arguments[2..])
+  }
 
   options = cli.read<Options>("typist") catch e {
     _ = cli.report(e)
@@ -107,6 +115,19 @@ fn main() -> u8 {
 
   // Signals are caught from before the command starts, so that none falls in between.
   sockets.receive_signals(signals.passed_along, queue => supervise(options, secret, queue))
+}
+
+fn lead(program: Str, arguments: [Text]) -> u8 {
+  // The leader's status is the command's.
+  claim every leader.run returned ending {
+    match ending {
+      some(:exited(code)) => result == code
+      some(:killed(signal)) => result == 128 + signal
+      none => result == 125
+    }
+  }
+
+  if leader.run(program, arguments) is some(ending) { exit_code(ending) } else { own_failure }
 }
 
 fn supervise(options: Options, secret: Passphrase, queue: sockets.SignalQueue) -> u8 {
@@ -147,7 +168,8 @@ fn report_not_started(program: Str, reason: NotStarted) -> u8 {
   match reason {
     :not_found => io.report(not_found, "typist: {program}: command not found")
     :not_runnable => io.report(cannot_run, "typist: {program}: can't be run")
-    :failed(cause) => io.report(own_failure, "typist: {program}: didn't start: {cause}")
+    :failed(cause) =>
+      io.report(own_failure, "typist: {program}: didn't start: {system.unquoted_line(cause)}")
   }
 }
 

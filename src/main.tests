@@ -7,6 +7,7 @@ import server/scenarios { CommandResult, HostProcess, run_command, start_command
 with scenarios
 
 const prompt = "Passphrase: "
+const pid = 4_000_001  // The fake gives this to its first child.
 
 fn with_signer(steps: List<ScriptStep>, scene: fn(HostProcess)) {
   with_script(Script { steps, code: 7 }, scene)
@@ -14,7 +15,9 @@ fn with_signer(steps: List<ScriptStep>, scene: fn(HostProcess)) {
 
 fn with_script(script: Script, scene: fn(HostProcess), options: Str = "") {
   scenarios.run(main, autostart: false, () => {
-    Exec.register("signer", script)
+    // The script plays the terminal's leader and the command as one process.
+    steps: List<ScriptStep> = [:stderr("{pid}\n")] + script.steps
+    Exec.register("/proc/self/exe", Script { ..script, steps }, ["signer"])
     typist = start_command("-p Passphrase: {options} signer", piped_input: "hunter2\n".bytes)
 
     // The scene keeps the same time as the script, which becomes_true is too coarse for.
@@ -253,6 +256,16 @@ test "what was held back is relayed when the command ends, unless it's most of t
   with_signer([:sleep(1s), :stdout(output)], typist => {
     expect typist.wait_for_exit(2s) == 7
     expect typist.stdout() == expected
+  })
+}
+
+test "without /proc, the leader is started by this program's name" {
+  scenarios.run(main, autostart: false, () => {
+    Exec.only_scripts = true
+    Process.program_name.answer_next(:ok("typist"))
+    Exec.register("typist", Script { steps: [:stderr("{pid}\n"), :stdout("signed")], code: 7 })
+    expect run_command("-p x signer", input: "hunter2")
+      == CommandResult { exit_code: 7, stdout: "signed" }
   })
 }
 

@@ -141,7 +141,11 @@ fn Session.look(edit self, child: Child) -> View {
   looked_at = Clock.monotonic()
   still_for = looked_at - @changed_at
   may_be_waiting = still_for >= if @is_urgent() { @plan.settle } else { @plan.timeout }
-  found: Activity? = if may_be_waiting { activity.of_command(child.pid()) } else { none }
+  found: Activity? = if may_be_waiting {
+    activity.of_command(child.pid, child.session())
+  } else {
+    none
+  }
 
   // Processes come and go during a look at them, so it takes two that agree.
   confirmed = if found is some(seen) and found == @last_activity { seen } else { Activity.busy }

@@ -25,7 +25,11 @@ const time_to_read = 2s
 pub fn pass_along(queue: sockets.SignalQueue, child: Child) {
   // No signal that it takes from the queue is dropped.
   claim after sockets.SignalQueue.next returned some(kind) {
-    if kind is :winch { Exec.resize called } else { Exec.signal(_, kind) called }
+    if kind is :winch {
+      Exec.resize called
+    } else {
+      ProcessControl.signal_group(child.pid, kind) called
+    }
   }
 
   var is_asked_to_end = false

@@ -42,6 +42,14 @@ def test_command_that_dies_of_the_signal():
         expect(typist.wait(20), status)
 
 
+def test_signal_for_the_commands_parent_is_passed_along_too():
+    typist = start(python("""
+        signal.pthread_sigmask(signal.SIG_BLOCK, [signal.SIGTERM]); os.kill(os.getppid(), signal.SIGTERM)
+        sys.exit(9 if signal.sigtimedwait([signal.SIGTERM], 10) else 1)
+    """))
+    expect(typist.wait(20), 9)
+
+
 def test_suspended_command():
     for kind, status in (SIGTERM, 143), (SIGHUP, 129), (SIGINT, -SIGINT), (SIGQUIT, 131):
         typist, pid = start_sleeper()

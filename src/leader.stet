@@ -1,0 +1,78 @@
+// A second copy of this program, which leads the terminal's session and runs the command in it.
+// Linux hangs up on a terminal's foreground processes as soon as its leader ends. If the command
+// led the session itself, that would cut off a filter that still had its output to print.
+//
+// Its standard error is a socket to the first copy. There it writes one line, which is the
+// command's process ID or why it didn't start, and shuts its side once the command has ended. When
+// the first copy does the same, it ends as the command did.
+import exec
+import io
+import net
+import sockets
+import tasks
+import unix
+import ./child { Ending, NotStarted, ending_of }
+import ./signals
+
+// Returns none if the command didn't start.
+pub fn run(program: Str, arguments: [Text]) -> Ending? {
+  claim if result is some(ending) { ending_of returned ending }
+
+  sockets.receive_signals(signals.passed_along, queue => {
+    command = start(program, arguments) catch e {
+      io.print_error(e.word())
+      return none
+    }
+
+    io.print_error("{Exec.pid(command)}")
+
+    // It's only reaped at the end, so that until then its ID can't come to name another group.
+    _ = tasks.cancel_when(() => Exec.wait_without_reaping(command), () => pass_up(queue))
+    first_copy = stream(:error)
+    Net.shutdown(first_copy)
+    var nothing = List<u8>()
+    _ = Net.read(first_copy, edit nothing, 1)
+    ending_of(command)
+  })
+}
+
+// Starts the command as the terminal's foreground job, and lets go of the terminal.
+fn start(program: Str, arguments: [Text]) -> exec.Child {
+  options = exec.Start {
+    input: :inherit,
+    output: :inherit,
+    error: :same_as_output,
+    group: :new_group,
+  }
+
+  command = match exec.start(exec.any_program(program, arguments), options) {
+    :started(started) => started
+    :failed(:missing) => fail NotStarted.not_found
+    :not_runnable | :failed(:denied | :is_folder) => fail NotStarted.not_runnable
+    :failed(reason) => fail NotStarted.failed("{reason}")
+  }
+
+  terminal = stream(:input)
+  if Exec.set_foreground(terminal, command) is :failed(reason) and not Exec.has_ended(command) {
+    fail NotStarted.failed("{reason}")
+  }
+
+  // It has been suspended if it used the terminal before that.
+  _ = Exec.signal(command, :cont, true)
+  Net.close(terminal)
+  Net.close(stream(:output))
+  command
+}
+
+// A signal for the command's parent is meant for the first copy, and mustn't end this one.
+fn pass_up(queue: sockets.SignalQueue) {
+  first_copy = Process.identity().parent
+  while queue.next() is some(signal) {
+    if first_copy > 1 { _ = ProcessControl.signal(first_copy, signal) }
+  }
+}
+
+fn stream(which: exec.Stream) -> net.ConnId {
+  :ok(conn) = Exec.standard_stream(which) else panic("the first copy gave it its streams")
+  conn
+}
