@@ -11,10 +11,6 @@
   poll would never get it. But what's typed can't be taken back. If the command shows the prompt with
   echo off, doesn't read, and then asks something else without discarding its input, that question
   gets the passphrase. If it reads only a few characters, its next questions get the rest.
-- **What about processes that are left when the command ends, by itself or by a signal that was
-  passed along?** We neither wait for them nor stop them, and Linux hangs up on them, as it does
-  under script(1). So a script that starts with `exec > >(tee log)` can lose its last output, or all
-  of it if it's quick. A signer that outlives the hangup may take the end of its input for more tries.
 - **Should it refuse a command that runs a terminal of its own,** such as `ssh -t` or `script`? We
   can't tell, and such a command keeps echo off on ours. So the passphrase is typed at the prompt
   even if the inner terminal echoes. It's masked in our transcript, but not in that command's log.
@@ -31,7 +27,8 @@
 3. It's typed at most once, and nothing else is ever typed. If I'm asked again, or there's an open
    question, the run ends.
 4. If no safe moment comes, the command is stopped, and my script is told so.
-5. Apart from the passphrase and its pieces, I get all of the command's output, and its exit status.
+5. Apart from the passphrase and its pieces, I get all of the command's output, even through a log
+   filter, and its exit status.
 6. A signal that I send to the wrapper reaches the command.
 7. A passphrase file that other users can get at is refused.
 
@@ -71,6 +68,10 @@
   typist's own messages go to standard error, and never quote the command's output.
 - The command gets neither typist's standard input, its other descriptors nor variables that start
   with STET_. A script needs a `#!` line.
+- When the command ends, whatever still has the terminal open gets up to 2 s to finish, and its
+  output is relayed and masked. Nothing is typed meanwhile, and the status is the command's. What's
+  left is then hung up on. For the first megabyte, time spent waiting for the transcript's reader
+  doesn't count.
 - To stop the command, its process group gets SIGTERM, and SIGKILL at most 2 s later. Then so
   does whatever it was running outside the group, as under setsid or timeout. That also happens if
   the transcript can't be written. A daemon whose parent had already exited keeps running.

@@ -13,6 +13,9 @@ const max_parting_bytes = 1 << 20
 // As the first argument, this makes the program the terminal's leader (see leader.stet).
 pub const leader_flag = "--lead-terminal"
 
+// This tells the leader to end. The socket to it can't, since that only carries data the other way.
+pub const release = unix.SignalKind.rt0
+
 pub type NotStarted = not_found | not_runnable | failed(Text)
 pub type TerminalFailed {}
 pub type Ending = exited(u8) | killed(Int)
@@ -89,6 +92,14 @@ pub fn Child.wait_for_output(self, limit: Duration) -> List<u8> {
   )
 
   output
+}
+
+// Waits for output from what the command left behind, and returns none of it if `limit` passes
+// first. The result is none if nothing has the terminal open any more, or the wait is canceled.
+pub fn Child.late_output(self, limit: Duration) -> List<u8>? {
+  var output = List<u8>()
+  found = tasks.limit_waits(limit, () => Net.read(@terminal, edit output, chunk_bytes))
+  if found is :ok(_) | :timed_out { output } else { none }
 }
 
 // Returns output that has already been written, and is only empty if there's none.
@@ -199,7 +210,7 @@ fn Child.wait_for_end(self) {
 
 // Call this once it has ended. It lets the leader go, which hangs up on whatever is left.
 pub fn Child.ending(self) -> Ending {
-  Net.close(@link)
+  _ = Exec.signal(@leader, release, true)
   ending_of(@leader)
 }
 

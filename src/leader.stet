@@ -4,21 +4,21 @@
 //
 // Its standard error is a socket to the first copy. There it writes one line, which is the
 // command's process ID or why it didn't start, and shuts its side once the command has ended. When
-// the first copy does the same, it ends as the command did.
+// the first copy releases it, it ends as the command did.
 import exec
 import io
 import net
 import sockets
 import tasks
 import unix
-import ./child { Ending, NotStarted, ending_of }
+import ./child { Ending, NotStarted, ending_of, release }
 import ./signals
 
 // Returns none if the command didn't start.
 pub fn run(program: Str, arguments: [Text]) -> Ending? {
   claim if result is some(ending) { ending_of returned ending }
 
-  sockets.receive_signals(signals.passed_along, queue => {
+  sockets.receive_signals(signals.passed_along + [release], queue => {
     command = start(program, arguments) catch e {
       io.print_error(e.word())
       return none
@@ -28,10 +28,8 @@ pub fn run(program: Str, arguments: [Text]) -> Ending? {
 
     // It's only reaped at the end, so that until then its ID can't come to name another group.
     _ = tasks.cancel_when(() => Exec.wait_without_reaping(command), () => pass_up(queue))
-    first_copy = stream(:error)
-    Net.shutdown(first_copy)
-    var nothing = List<u8>()
-    _ = Net.read(first_copy, edit nothing, 1)
+    Net.shutdown(stream(:error))
+    while queue.next() is some(signal) and signal != release {}
     ending_of(command)
   })
 }

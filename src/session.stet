@@ -13,6 +13,9 @@ import ./transcript { Transcript }
 const interval_at_question = 10ms
 const interval_otherwise = 200ms
 
+// What still has the terminal open when the command ends, such as a log filter, gets this long.
+const time_to_finish = 2s
+
 // This is far more than a terminal buffers, so any more is from a process that was left behind.
 const max_leftover_bytes = 1 << 20
 
@@ -38,7 +41,9 @@ spec fn relays_what_is_pending() -> Bool {
 }
 
 spec fn relays_what_it_reads() -> Bool {
-  relays_what_is_pending() and after Child.wait_for_output returned output { is_relayed(output) }
+  relays_what_is_pending()
+    and after Child.wait_for_output returned output { is_relayed(output) }
+    and after Child.late_output returned some(output) { is_relayed(output) }
 }
 
 pub fn run(child: Child, passphrase: Passphrase, plan: Plan) -> Outcome {
@@ -66,7 +71,7 @@ pub fn run(child: Child, passphrase: Passphrase, plan: Plan) -> Outcome {
     changed_at: Clock.monotonic(),
   }
 
-  stop = session.attend(child, passphrase) catch e {
+  stop = session.follow(child, passphrase) catch e {
     _ = child.stop()
     fail e
   }
@@ -76,6 +81,18 @@ pub fn run(child: Child, passphrase: Passphrase, plan: Plan) -> Outcome {
   prove session.transcript.redactor.secret == passphrase.expose()
   session.finish(child)
   if stop is some(reason) { :stopped(reason) } else { :ended(child.ending()) }
+}
+
+// Attends to the command and, if it ends by itself, to what it leaves behind.
+fn Session.follow(edit self, child: Child, passphrase: Passphrase) -> Stop? {
+  claim if succeeds and result is none { Child.has_ended returned true }
+  claim if succeeds {
+    @transcript.continues(old @transcript) and relays_what_it_reads()
+  }
+
+  stop = @attend(child, passphrase)
+  if stop is none { @linger(child) }
+  stop
 }
 
 // Returns why the command has to be stopped, or none once it has ended by itself.
@@ -116,6 +133,27 @@ fn Session.attend(edit self, child: Child, passphrase: Passphrase) -> Stop? {
     view = @look(child)
     if child.has_ended() { return none }
     if policy.after_answer(view) is some(reason) { return reason }
+  }
+}
+
+// Relays output until nothing has the terminal open, or the time to finish is up.
+fn Session.linger(edit self, child: Child) {
+  claim never uses Net.write
+  claim if succeeds {
+    @transcript.continues(old @transcript) and relays_what_it_reads()
+  }
+
+  var deadline = Clock.monotonic() + time_to_finish, relayed = 0
+  while Clock.monotonic() < deadline {
+    invariant @transcript.continues(old @transcript) and relays_what_it_reads()
+
+    output = child.late_output(deadline - Clock.monotonic()) else break
+    read_at = Clock.monotonic()
+    @relay(output)
+    relayed += output.size
+
+    // A slow reader of the transcript holds a filter up, which isn't the filter's fault.
+    if relayed < max_leftover_bytes { deadline += Clock.monotonic() - read_at }
   }
 }
 
