@@ -6,7 +6,7 @@ import struct
 import termios
 import time
 from signal import SIGALRM, SIGCONT, SIGHUP, SIGINT, SIGKILL, SIGQUIT, SIGSTOP, SIGTERM, SIGUSR1, SIGUSR2, SIGWINCH
-from harness import becomes_gone, expect, python, run_tests, start, start_sleeper
+from harness import becomes_gone, expect, python, run_tests, shell, start, start_sleeper
 
 
 def test_each_signal_reaches_the_command_which_decides_what_to_do():
@@ -48,6 +48,16 @@ def test_signal_for_the_commands_parent_is_passed_along_too():
         sys.exit(9 if signal.sigtimedwait([signal.SIGTERM], 10) else 1)
     """))
     expect(typist.wait(20), 9)
+
+
+def test_canceled_run_costs_no_tries():
+    signer = 'for n in 1 2 3; do read -rsp "PIN: " p; echo try >> tries; done'
+    typist = start(["setsid", "--wait", *shell(signer)])
+    expect(typist.stdout.read(5), b"PIN: ")
+    typist.send_signal(SIGTERM)
+    expect(typist.wait(20), 143)
+    time.sleep(0.5)
+    expect(os.path.exists("tries"), False)
 
 
 def test_suspended_command():
