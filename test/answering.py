@@ -223,6 +223,12 @@ def test_signer_in_a_session_of_its_own_gets_no_more_tries():
     expect((result[0], open("tries").read()), (123, "try\n"))
 
 
+def test_signer_in_a_session_of_its_own_is_stopped_before_a_try_times_out():
+    signer = 'for n in 1 2 3; do read -t 1.8 -rsp "Passphrase: " p; echo try >> timed_tries; done'
+    result = run(["setsid", "--wait", *shell(signer)], secret=b"stale")
+    expect((result[0], open("timed_tries").read()), (123, "try\n"))
+
+
 def test_nothing_that_the_command_was_running_outlives_the_stop():
     launchers = "setsid --wait", "timeout 40", "bash -c 'set -m; \"$@\" & wait' -"
     workers = "sh -c 'echo $$; exec sleep 40'", "sh -c 'trap \"\" TERM HUP; echo $$; exec sleep 40'"

@@ -5,6 +5,8 @@ import os
 import struct
 import termios
 import time
+from concurrent.futures import ThreadPoolExecutor
+from itertools import product
 from signal import SIGALRM, SIGCONT, SIGHUP, SIGINT, SIGKILL, SIGQUIT, SIGSTOP, SIGTERM, SIGUSR1, SIGUSR2, SIGWINCH
 from harness import becomes_gone, expect, python, run_tests, shell, start, start_sleeper
 
@@ -58,6 +60,98 @@ def test_canceled_run_costs_no_tries():
     expect(typist.wait(20), 143)
     time.sleep(0.5)
     expect(os.path.exists("tries"), False)
+
+
+def survivors(pids):
+    """Kills those that are still running, and returns them."""
+    running = [pid for pid in pids if os.path.exists(f"/proc/{pid}/exe")]
+    for pid in running:
+        os.kill(pid, SIGKILL)
+    return running
+
+
+def test_nothing_that_the_command_was_running_outlives_a_cancel_or_gets_a_try():
+    kinds = (SIGTERM, 143), (SIGHUP, 129), (SIGINT, -SIGINT), (SIGQUIT, 131)
+    in_background = 'trap "exit 5" TERM INT HUP QUIT; %s "$@" <&0 & wait'
+    launchers = (  # Each has the status that it ends with, unless it dies of the signal.
+        (["setsid", "--wait"], None),
+        (["setsid", "--wait"] * 2, None),
+        (shell(in_background % "") + ["-"], 5),
+        (shell(in_background % "setsid") + ["-"], 5),
+    )
+    signers = ("", ""), ("", "-t 1.8"), ("trap '' TERM INT HUP QUIT;", "")
+
+    def cancel(number, case):
+        (kind, status), (launcher, own_status), (setup, limit) = case
+        signer = f'{setup} for n in 1 2 3; do read {limit} -rsp "$$?" p; echo try >> tries{number}; done'
+        typist = start(launcher + shell(signer))
+        question = typist.stdout.read1()
+        typist.send_signal(kind)
+        code = typist.wait(20)
+        left = survivors([int(question[:-1])])
+        expect((case, code, left, os.path.exists(f"tries{number}")), (case, own_status or status, [], False))
+
+    cases = list(product(kinds, launchers, signers))
+    with ThreadPoolExecutor(8) as pool:
+        list(pool.map(cancel, range(len(cases)), cases))
+
+
+def test_what_is_stopped_after_a_cancel_is_asked_once_and_gets_time_to_clean_up():
+    for leaves_group in True, False:
+        typist = start(python(f"""
+            signal.pthread_sigmask(signal.SIG_BLOCK, [signal.SIGTERM, signal.SIGHUP])
+            if os.fork(): signal.sigwait([signal.SIGHUP]); sys.exit(9)
+            if {leaves_group}: os.setsid()
+            say("ready\\n"); signal.sigwait([signal.SIGTERM])
+            say("asked twice" if signal.sigtimedwait([signal.SIGTERM], 0.5) else "cleaned up")
+        """))
+        expect(typist.stdout.readline(), b"ready\n")
+        typist.send_signal(SIGHUP)
+        expect((typist.stdout.read(), typist.wait(20)), (b"cleaned up", 9))
+
+
+DAEMON = "setsid --fork sh -c 'echo $$; exec sleep 40 <&- >&- 2>&-'"
+
+
+def test_cancel_spares_daemons_that_had_detached():
+    # One detaches before any signal, and one after each of two that the command outlives.
+    typist = start(shell(f"""
+        exec 2>&-; trap 'signaled=yes' HUP INT
+        for n in 1 2; do signaled=; {DAEMON}; until [ $signaled ]; do sleep 0.1; done; sleep 0.1; done
+        {DAEMON}; exit 9
+    """))
+    pids = []
+    for kind in SIGHUP, SIGINT:
+        pids.append(int(typist.stdout.readline()))
+        time.sleep(0.3)
+        typist.send_signal(kind)
+    pids.append(int(typist.stdout.readline()))
+    expect((typist.wait(20), survivors(pids)), (9, pids))
+
+
+def test_daemon_that_ends_after_a_cancel_is_seen_to_be_gone():
+    typist = start(shell(f"""
+        stop() {{ pid=$({DAEMON}); kill $pid; while kill -0 $pid 2>&-; do sleep 0.1; done; exit 9; }}
+        trap stop TERM; echo ready; while :; do sleep 0.1; done
+    """))
+    expect(typist.stdout.readline(), b"ready\n")
+    typist.send_signal(SIGTERM)
+    expect(typist.wait(20), 9)
+
+
+def test_other_signals_do_not_cancel():
+    typist = start(shell("trap 'exit 9' USR1; (trap '' USR1; echo ready; sleep 1; echo finished) & wait"))
+    expect(typist.stdout.readline(), b"ready\n")
+    typist.send_signal(SIGUSR1)
+    expect((typist.stdout.read(), typist.wait(20)), (b"finished\n", 9))
+
+
+def test_cancel_that_comes_after_the_command_has_ended():
+    typist = start(shell("trap '' TERM HUP; echo $$; sleep 40 & echo $!; exit 9"))
+    command, job = int(typist.stdout.readline()), int(typist.stdout.readline())
+    becomes_gone(command)
+    typist.send_signal(SIGTERM)
+    expect((typist.wait(20), survivors([job])), (9, []))
 
 
 def test_suspended_command():
