@@ -31,6 +31,7 @@
    filter, and its exit status.
 6. A signal that I send to the wrapper reaches the command.
 7. A passphrase file that other users can get at is refused.
+8. A cancelled run costs me no tries.
 
 ## Other rules
 - A passphrase is refused if it's blank, is over 4,095 bytes or has a control character other than
@@ -72,9 +73,15 @@
   output is relayed and masked. Nothing is typed meanwhile, and the status is the command's. What's
   left is then hung up on. For the first megabyte, time spent waiting for the transcript's reader
   doesn't count.
-- To stop the command, its process group gets SIGTERM, and SIGKILL at most 2 s later. Then so
-  does whatever it was running outside the group, as under setsid or timeout. That also happens if
-  the transcript can't be written. A daemon whose parent had already exited keeps running.
+- To stop the command, its process group gets SIGTERM, and SIGKILL at most 2 s later. Whatever it
+  was running outside the group, as under setsid or timeout, gets SIGTERM as soon as its parent is
+  gone, and SIGKILL at most 2 s after the group. The terminal stays open until then. That also happens
+  if the transcript can't be written. A daemon whose parent had already exited keeps running.
+- If the command ends after TERM, INT, HUP or QUIT was passed along, what it was running is stopped
+  in the same way, and the status is the command's. So is what's left in its group if that signal
+  comes in the 2 s after it ended. Daemons that had detached before the signal are spared. So is one
+  that the command starts later, if it has a session of its own and has lost its parent by the next
+  such signal or the stop.
 - TERM, INT, HUP, QUIT, USR1, USR2, ALRM and CONT go to the command's process group, and WINCH
   resizes its terminal. Ctrl-Z suspends only typist. If INT kills the command, typist dies of it too.
 - A transcript that isn't being read holds up the command, and any stop, but not signals. That time

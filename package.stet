@@ -6,4 +6,4 @@ limits src/main.stet
   may run anything
   only src/transcript may use io.write_stdout
   only src/source, src/activity, src/proc may use files
-  only src/child, src/leader may use programs
+  only src/child, src/leader, src/orphans may use programs

@@ -37,7 +37,7 @@ pub fn of_command(command: Int, session: Int) -> Activity {
 }
 
 fn of_process(pid: Int, session: Int, processor: Processor) -> Activity {
-  stat = proc.read(pid, "stat") else return :unknown
+  stat = proc.stat(pid) else return :unknown
   if not is_lone_thread_in_session(stat, session) { return :unknown }
 
   call = proc.read(pid, "syscall") else return :unknown
@@ -50,11 +50,8 @@ fn of_process(pid: Int, session: Int, processor: Processor) -> Activity {
 
 // A process in another session has another terminal. A thread that reads may be doing so in the
 // background, while the others work.
-fn is_lone_thread_in_session(stat: Str, session: Int) -> Bool {
-  // The fields follow the name, which is in parentheses and may have any characters in it.
-  (_, some(after_name)) = stat.cut_last(')') else return false
-  fields = after_name.words().list()
-  fields.get(3)?.to_int() == session and fields.get(17) == "1"
+fn is_lone_thread_in_session(stat: proc.Stat, session: Int) -> Bool {
+  stat.session == session and stat.threads == 1
 }
 
 type Wait = read(Int) | no_input | other

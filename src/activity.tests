@@ -5,13 +5,13 @@ expect parse_wait("running\n", :x86_64) == :no_input
 expect parse_wait("7 0x7ffd 0x1 0xffff 0x0 0x0 0x0 0x7ffd 0x7fe9\n", :x86_64) == :other
 expect parse_wait("", :x86_64) == :other
 
-fn stat_line(session: Int, threads: Int) -> Text {
-  "9 (a) S 1 2 (b) S 8 9 {session} 34816 9 4194304 90 0 0 0 0 0 0 0 20 0 {threads} 0 5150\n"
+fn stat_of(session: Int, threads: Int) -> proc.Stat {
+  proc.Stat { group: 9, session, threads, started_at: 5150 }
 }
 
-expect is_lone_thread_in_session(stat_line(7, 1), 7)
-expect not is_lone_thread_in_session(stat_line(7, 2), 7)
-expect not is_lone_thread_in_session(stat_line(9, 1), 7)
+expect is_lone_thread_in_session(stat_of(7, 1), 7)
+expect not is_lone_thread_in_session(stat_of(7, 2), 7)
+expect not is_lone_thread_in_session(stat_of(9, 1), 7)
 
 test "a terminal is told from other devices, and from a socket" {
   mounts = "28 32 0:9 / /dev rw - devtmpfs udev rw\n31 28 0:28 / /dev/pts rw - devpts devpts rw\n"

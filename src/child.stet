@@ -3,6 +3,8 @@ import exec
 import net
 import tasks
 import unix
+import ./orphans { Bystanders, Sweep }
+import ./windup { Windup }
 
 const chunk_bytes = 64 << 10
 
@@ -122,10 +124,10 @@ pub fn Child.type_line(self, text: [u8], modes: exec.TerminalModes) {
   if sent is not :sent and not @has_ended() { fail TerminalFailed {} }
 }
 
-// Asks the command's process group to end, and kills whatever is left after the grace period. Then
-// it does the same for what the group was running outside itself, as setsid and timeout do.
-// Returns what the group printed meanwhile. The terminal stays open throughout, since the command
-// could take the end of its input for an empty passphrase.
+// Asks the command's process group to end, and kills whatever is left after the grace period. What
+// the group was running outside itself is asked as soon as it has lost its parent, and gets a grace
+// period of its own. Returns what they printed meanwhile. The terminal stays open throughout, since
+// a signer could take the end of its input for an empty passphrase.
 pub fn Child.stop(self) -> List<u8> {
   claim before ProcessControl.signal_group(_, kind) {
     kind is :term or ProcessControl.signal_group(_, :term) called
@@ -133,57 +135,37 @@ pub fn Child.stop(self) -> List<u8> {
 
   claim ProcessControl.signal_group(@pid, :kill) called
 
-  // Adopting only starts now, so a daemon that the command has already let go of is left alone. So
-  // are the children that this program started with, such as a shell's `> >(tee log)`.
-  _ = Exec.adopt_orphans()
-  bystanders = Exec.adopted()
-
+  Windup.set_stopping(true)
+  bystanders = @find_bystanders()
   @signal(:term)
   @signal(:cont)
 
-  var output = List<u8>()
-  tasks.limit_waits(grace, () => {
-    while output.size < max_parting_bytes {
-      if Net.read(@terminal, edit output, chunk_bytes) is not :ok(_) { break }
-    }
-
-    @wait_for_end()
+  var output = List<u8>(), asking = Sweep(:term, @pid, bystanders)
+  tasks.uncanceled(grace, () => {
+    tasks.cancel_when_with(edit asking, () => @read_to_end(edit output), sweep => sweep.keep_up())
   })
 
   @signal(:kill)
-  tasks.limit_waits(grace, () => @wait_for_end())
+  tasks.uncanceled(grace, () => @wait_for_end())
 
-  if bystanders is :ok(spared) {
-    end_orphans(:term, spared)
-    end_orphans(:kill, spared)
-  }
-
+  var killing = Sweep(:kill, @pid, bystanders)
+  asking.finish(grace)
+  killing.finish(grace)
+  Windup.set_stopping(false)
   output
 }
 
-// Signals each orphan once, and those that it leaves in turn, until none is left or the grace
-// period is over.
-fn end_orphans(kind: unix.SignalKind, spared: [Int]) {
-  claim before Exec.signal_adopted(pid, _) { not spared.has(pid) }
-
-  var signaled = Set<Int>()
-  tasks.uncanceled(grace, () => {
-    // One that ends during a look may leave children that only the next look finds.
-    while orphans(spared).size > 0 or orphans(spared).size > 0 {
-      for pid in orphans(spared) {
-        if signaled.has(pid) { continue }
-        signaled.add(pid)
-        _ = Exec.signal_adopted(pid, kind)
-        _ = Exec.signal_adopted(pid, :cont)
-      }
-
-      if tasks.sleep(10ms) is not :woke { break }
-    }
-  })
+// The processes that a stop would spare, if it began now.
+pub fn Child.find_bystanders(self) -> Bystanders {
+  tasks.uncanceled(grace, () => orphans.find_bystanders(Windup.bystanders(), @session()))
 }
 
-fn orphans(spared: [Int]) -> List<Int> {
-  if Exec.adopted() is :ok(pids) { pids.filter(pid => not spared.has(pid)) } else { [] }
+fn Child.read_to_end(self, edit output: List<u8>) {
+  while output.size < max_parting_bytes {
+    if Net.read(@terminal, edit output, chunk_bytes) is not :ok(_) { break }
+  }
+
+  @wait_for_end()
 }
 
 // This fails only if the group is gone or has become another user's. Nothing can be done about

@@ -17,6 +17,7 @@ import ./screen
 import ./session
 import ./signals
 import ./source
+import ./windup { Progress, Windup }
 
 // In a whole run there's at most one write to the command's terminal: the passphrase and Enter.
 claim before Net.write(_, _) { not Net.write called }
@@ -114,7 +115,9 @@ fn main() -> u8 {
   }
 
   // Signals are caught from before the command starts, so that none falls in between.
-  sockets.receive_signals(signals.passed_along, queue => supervise(options, secret, queue))
+  with Windup = Progress {} {
+    sockets.receive_signals(signals.passed_along, queue => supervise(options, secret, queue))
+  }
 }
 
 fn lead(program: Str, arguments: [Text]) -> u8 {

@@ -8,6 +8,23 @@ pub fn read(pid: Int, name: Str) -> Text? {
   bytes.utf8_lossy()
 }
 
+// `started_at` is in hundredths of a second since boot.
+pub data Stat { group: Int, session: Int, threads: Int, started_at: Int }
+
+pub fn stat(pid: Int) -> Stat? { parse_stat(try read(pid, "stat")) }
+
+fn parse_stat(line: Str) -> Stat? {
+  // The fields follow the name, which is in parentheses and may have any characters in it.
+  (_, some(after_name)) = line.cut_last(')') else return none
+  fields = after_name.words().list()
+  Stat {
+    group: try fields.get(2)?.to_int(),
+    session: try fields.get(3)?.to_int(),
+    threads: try fields.get(17)?.to_int(),
+    started_at: try fields.get(19)?.to_int(),
+  }
+}
+
 // Where the open file that `details` describes is mounted. That's nowhere for an unnamed pipe.
 pub fn mount_point(details: Str, mounts: Str) -> Text? {
   mount_id = try field(details, "mnt_id:")

@@ -8,6 +8,7 @@ import ./policy { Stop, View }
 import ./redactor { gives_away }
 import ./screen { Screen }
 import ./transcript { Transcript }
+import ./windup { Windup }
 
 // A terminal doesn't say when its settings change, so they're looked at regularly.
 const interval_at_question = 10ms
@@ -54,8 +55,14 @@ pub fn run(child: Child, passphrase: Passphrase, plan: Plan) -> Outcome {
 
   // Whatever goes wrong, a command that hasn't ended is stopped. The caller is told if it was.
   claim Child.stop called or Child.has_ended returned true
-  claim if succeeds { (result is :stopped(_)) == (Child.stop called) }
+  claim if succeeds and result is :stopped(_) { Child.stop called }
   claim if succeeds and result is :ended(ending) { Child.ending returned ending }
+
+  // If it has ended, what it was running is stopped just when the run was canceled, and before the
+  // terminal is hung up.
+  claim before Child.ending(_) {
+    last Windup.is_canceled returned is_canceled and is_canceled == (Child.stop called)
+  }
 
   // All that's read from the terminal is relayed.
   claim if succeeds { relays_what_it_reads() }
@@ -76,7 +83,7 @@ pub fn run(child: Child, passphrase: Passphrase, plan: Plan) -> Outcome {
     fail e
   }
 
-  if stop is not none { session.relay(child.stop()) }
+  if stop is not none or Windup.is_canceled() { session.relay(child.stop()) }
   prove io.printed() == session.transcript.redactor.shown()
   prove session.transcript.redactor.secret == passphrase.expose()
   session.finish(child)
@@ -136,7 +143,8 @@ fn Session.attend(edit self, child: Child, passphrase: Passphrase) -> Stop? {
   }
 }
 
-// Relays output until nothing has the terminal open, or the time to finish is up.
+// Relays output until nothing has the terminal open, the time to finish is up or the run is
+// canceled.
 fn Session.linger(edit self, child: Child) {
   claim never uses Net.write
   claim if succeeds {
@@ -144,10 +152,10 @@ fn Session.linger(edit self, child: Child) {
   }
 
   var deadline = Clock.monotonic() + time_to_finish, relayed = 0
-  while Clock.monotonic() < deadline {
+  while Clock.monotonic() < deadline and not Windup.is_canceled() {
     invariant @transcript.continues(old @transcript) and relays_what_it_reads()
 
-    output = child.late_output(deadline - Clock.monotonic()) else break
+    output = child.late_output(min(deadline - Clock.monotonic(), interval_otherwise)) else break
     read_at = Clock.monotonic()
     @relay(output)
     relayed += output.size

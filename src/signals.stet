@@ -3,6 +3,8 @@ import sockets
 import tasks
 import unix { SignalKind }
 import ./child { Child }
+import ./orphans
+import ./windup { Windup }
 
 pub const passed_along: List<SignalKind> = [
   :term,
@@ -16,8 +18,8 @@ pub const passed_along: List<SignalKind> = [
   :winch,
 ]
 
-// How long the transcript's reader gets, once a signal has asked for an end and the command is
-// gone.
+// How long the transcript's reader gets, once the run is canceled and the command is gone. Time
+// that's spent stopping what it was running doesn't count.
 const time_to_read = 2s
 
 // Runs beside the session, so that a stalled reader of the transcript doesn't hold signals up. It
@@ -32,18 +34,24 @@ pub fn pass_along(queue: sockets.SignalQueue, child: Child) {
     }
   }
 
-  var is_asked_to_end = false
-  while not tasks.is_canceled() and not (is_asked_to_end and child.has_ended()) {
-    signal = queue.next(wait: if is_asked_to_end { 100ms } else { forever }) else continue
+  var needed_at = Clock.monotonic()
+  while not tasks.is_canceled() and Clock.monotonic() - needed_at < time_to_read {
+    signal = queue.next(wait: if Windup.is_canceled() { 100ms } else { forever })
+    if not Windup.is_canceled() or not child.has_ended() or Windup.is_stopping() {
+      needed_at = Clock.monotonic()
+    }
 
-    // The terminal sends the command a SIGWINCH of its own.
-    if signal is :winch { child.fit_window() } else { child.signal(signal) }
+    if Windup.is_canceled() { orphans.reap() }
 
-    if signal is :term | :int | :hup | :quit {
-      is_asked_to_end = true
-      child.signal(:cont)  // A suspended command wouldn't act on it.
+    match signal {
+      none => {}
+      some(:winch) => child.fit_window()  // The terminal sends the command a SIGWINCH of its own.
+      some(kind) if kind is :term | :int | :hup | :quit => {
+        Windup.cancel(child.find_bystanders())
+        child.signal(kind)
+        child.signal(:cont)  // A suspended command wouldn't act on it.
+      }
+      some(kind) => child.signal(kind)
     }
   }
-
-  _ = tasks.sleep(time_to_read)
 }
