@@ -42,9 +42,11 @@ spec fn relays_what_is_pending() -> Bool {
 }
 
 spec fn relays_what_it_reads() -> Bool {
-  relays_what_is_pending()
-    and after Child.wait_for_output returned output { is_relayed(output) }
-    and after Child.late_output returned some(output) { is_relayed(output) }
+  relays_what_is_pending() and after Child.wait_for_output returned output { is_relayed(output) }
+}
+
+spec fn relays_what_comes_late() -> Bool {
+  after Child.late_output returned some(output) { is_relayed(output) }
 }
 
 pub fn run(child: Child, passphrase: Passphrase, plan: Plan) -> Outcome {
@@ -56,7 +58,9 @@ pub fn run(child: Child, passphrase: Passphrase, plan: Plan) -> Outcome {
   // Whatever goes wrong, a command that hasn't ended is stopped. The caller is told if it was.
   claim Child.stop called or Child.has_ended returned true
   claim if succeeds and result is :stopped(_) { Child.stop called }
-  claim if succeeds and result is :ended(ending) { Child.ending returned ending }
+  claim if succeeds and result is :ended(ending) {
+    Child.has_ended returned true and Child.ending returned ending
+  }
 
   // If it has ended, what it was running is stopped just when the run was canceled, and before the
   // terminal is hung up.
@@ -65,7 +69,7 @@ pub fn run(child: Child, passphrase: Passphrase, plan: Plan) -> Outcome {
   }
 
   // All that's read from the terminal is relayed.
-  claim if succeeds { relays_what_it_reads() }
+  claim if succeeds { relays_what_it_reads() and relays_what_comes_late() }
   claim if succeeds {
     after Child.stop returned output { is_relayed(output) }
   }
@@ -94,7 +98,7 @@ pub fn run(child: Child, passphrase: Passphrase, plan: Plan) -> Outcome {
 fn Session.follow(edit self, child: Child, passphrase: Passphrase) -> Stop? {
   claim if succeeds and result is none { Child.has_ended returned true }
   claim if succeeds {
-    @transcript.continues(old @transcript) and relays_what_it_reads()
+    @transcript.continues(old @transcript) and relays_what_it_reads() and relays_what_comes_late()
   }
 
   stop = @attend(child, passphrase)
@@ -148,12 +152,12 @@ fn Session.attend(edit self, child: Child, passphrase: Passphrase) -> Stop? {
 fn Session.linger(edit self, child: Child) {
   claim never uses Net.write
   claim if succeeds {
-    @transcript.continues(old @transcript) and relays_what_it_reads()
+    @transcript.continues(old @transcript) and relays_what_comes_late()
   }
 
   var deadline = Clock.monotonic() + time_to_finish, relayed = 0
   while Clock.monotonic() < deadline and not Windup.is_canceled() {
-    invariant @transcript.continues(old @transcript) and relays_what_it_reads()
+    invariant @transcript.continues(old @transcript) and relays_what_comes_late()
 
     output = child.late_output(min(deadline - Clock.monotonic(), interval_otherwise)) else break
     read_at = Clock.monotonic()

@@ -34,6 +34,11 @@ pub fn pass_along(queue: sockets.SignalQueue, child: Child) {
     }
   }
 
+  // One that asks for an end cancels the run.
+  claim after sockets.SignalQueue.next returned some(kind) {
+    kind is not (:term | :int | :hup | :quit) or Windup.cancel called
+  }
+
   var needed_at = Clock.monotonic()
   while not tasks.is_canceled() and Clock.monotonic() - needed_at < time_to_read {
     signal = queue.next(wait: if Windup.is_canceled() { 100ms } else { forever })
