@@ -1,25 +1,9 @@
 # Notes
 
 ## Open questions
-- **What counts as printing the passphrase back "in pieces"?** We take it to mean all of it, in
-  order, however it's split by pauses, spaces, line breaks or escape sequences. If it has at least
-  eight letters, other text can split it too, within the limits under "Other rules". These are still
-  relayed: a part by itself, even all but one letter; pieces that are out of order, shorter or
-  further apart; doubled letters, as in overstruck bold; and an encoding such as base64. Hiding
-  every fragment would blank out ordinary words, and so tell a reader what's in the passphrase.
-- **Should it be typed when the command isn't known to be reading?** We say yes, or commands that
-  poll would never get it. But what's typed can't be taken back. If the command shows the prompt with
-  echo off, doesn't read, and then asks something else without discarding its input, that question
-  gets the passphrase. If it reads only a few characters, its next questions get the rest.
-- **Should it refuse a command that runs a terminal of its own,** such as `ssh -t` or `script`? We
-  can't tell, and such a command keeps echo off on ours. So the passphrase is typed at the prompt
-  even if the inner terminal echoes. It's masked in our transcript, but not in that command's log.
-- **Is it a failure if the command ends without asking?** We say no, since its key may be cached,
-  and return its exit status.
-- **Should standard input be refused if we can't tell what it is?** We say no, since that would
-  refuse ordinary pipes too. So without /proc, rule 7 isn't checked there for a named pipe, or for a
-  file that's partly read or open for writing. Nor is it for a named pipe on a mount that typist
-  can't see. With `-f` it always is.
+- **Should the passphrase still be typed after TERM, INT, HUP or QUIT, if the command carries on?**
+  We say yes, since a command may ignore HUP, and the run only counts as cancelled once it ends. So
+  one that takes its time over ending, with the prompt showing, can still be given its one try.
 
 ## Rules that must always hold
 1. My passphrase is never in the transcript, however the command splits it up.
@@ -31,7 +15,7 @@
    filter, and its exit status.
 6. A signal that I send to the wrapper reaches the command.
 7. A passphrase file that other users can get at is refused.
-8. A cancelled run costs me no tries.
+8. A cancelled run costs me no tries, within the limits that README.md gives.
 
 ## Other rules
 - A passphrase is refused if it's blank, is over 4,095 bytes or has a control character other than
