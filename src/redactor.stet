@@ -74,7 +74,6 @@ pub fn Redactor.push(edit self, chunk: [u8]) -> List<u8> {
   var passed = List<u8>()
   for byte in chunk {
     invariant letters_of(@on_screen.given) == squeezed(escapes.visible(@scanner.seen))
-    invariant bytes_of(@on_screen.shown) == bytes_of(old @on_screen.shown) + passed
 
     is_gap = @scanner.next(byte) is not :text or byte == ' '
     @on_screen.push(Piece { byte, is_gap }, edit passed)

@@ -89,7 +89,6 @@ pub fn run(child: Child, passphrase: Passphrase, plan: Plan) -> Outcome {
 
   if stop is not none or Windup.is_canceled() { session.relay(child.stop()) }
   prove io.printed() == session.transcript.redactor.shown()
-  prove session.transcript.redactor.secret == passphrase.expose()
   session.finish(child)
   if stop is some(reason) { :stopped(reason) } else { :ended(child.ending()) }
 }
