@@ -12,10 +12,10 @@
    question, the run ends.
 4. If no safe moment comes, the command is stopped, and my script is told so.
 5. Apart from the passphrase and its pieces, I get all of the command's output, even through a log
-   filter, and its exit status.
+   filter. I get its exit status too.
 6. A signal that I send to the wrapper reaches the command.
 7. A passphrase file that other users can get at is refused.
-8. A cancelled run costs me no tries, within the limits that README.md gives.
+8. A cancelled run costs me no tries.
 
 ## Other rules
 - A passphrase is refused if it's blank, is over 4,095 bytes or has a control character other than
