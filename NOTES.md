@@ -1,17 +1,15 @@
 # Notes
 
 ## Open questions
-- **Should the passphrase still be typed after TERM, INT, HUP or QUIT, if the command carries on?**
-  We say yes, since a command may ignore HUP, and the run only counts as cancelled once it ends. So
-  one that takes its time over ending, with the prompt showing, can still be given its one try.
+None.
 
 ## Rules that must always hold
-1. My passphrase is never in the transcript, however the command splits it up.
-2. It's typed only while the prompt that I described is showing and echo is off.
-3. It's typed at most once, and nothing else is ever typed. If I'm asked again, or there's an open
-   question, the run ends.
+1. None of my passphrases is ever in the transcript, however the command splits it up.
+2. A passphrase is typed only while its own prompt is showing and echo is off.
+3. It's never typed again unless I was shown that it worked, and nothing else is ever typed. If I'm
+   asked again without that, or there's an open question, the run ends.
 4. If no safe moment comes, the command is stopped, and my script is told so.
-5. Apart from the passphrase and its pieces, I get all of the command's output, even through a log
+5. Apart from the passphrases and their pieces, I get all of the command's output, even through a log
    filter. I get its exit status too.
 6. A signal that I send to the wrapper reaches the command.
 7. A passphrase file that other users can get at is refused.
@@ -20,21 +18,43 @@
 ## Other rules
 - A passphrase is refused if it's blank, is over 4,095 bytes or has a control character other than
   Tab, since a terminal wouldn't deliver it intact. It's also refused if it would come from a terminal.
+- There can be up to 8 prompts, numbered from 1 in the order of their `-p`. With one `-f`, or none,
+  prompt n gets line n, and later lines are ignored. With an `-f` for each, it gets the first line of
+  file n. All are read and checked before the command starts, and each gets the timeout to arrive.
+  Any refusal, a missing line, a ninth `-p` or another count of `-f` gives 125.
 - On standard input, an unnamed pipe or a socket is accepted whatever its owner and mode.
 - The prompt is matched against the cursor's whole line as a terminal would draw it, including any
   text that was left there, or if that's blank, the last line on the screen that has any text. Lines
   don't wrap, every character is one column wide, the screen keeps its first height, and scrolling
   regions aren't followed. A line of over 65,536 characters is never the prompt.
-- If the prompt is showing with echo off but the command never seems to read, the passphrase is
-  typed when the timeout is up, since the command may be checking for input between sleeps.
-- An *open question* is text on the cursor's own line, printed since the passphrase was typed, that
+- The prompts may come in any order, or never. After an answer, only text that's printed since then
+  can be a prompt. The timeout for a safe moment is for the first answer, and 124 means that nothing
+  at all was typed.
+- If a prompt is showing with echo off but the command never seems to read, it's answered when the
+  timeout is up, since the command may be checking for input between sleeps. After the first answer,
+  that's once nothing has changed for the timeout.
+- A line that matches two prompts gets nothing, even if they've been answered or the run has been
+  cancelled. At the moment that would have got an answer, the command is stopped with 125.
+- After the first answer, a prompt that could be answered but has echo on counts as an open question,
+  whatever its text. So does a line that matches two prompts with echo on.
+- A line that matches `--again-after`, and no prompt, lets the prompt that was answered last be
+  answered once more, whenever it next comes. It's matched as a prompt is, when LF or CR ends it, on
+  the text that has been printed since that answer. A blank line never counts, and several lines
+  allow no more than one does.
+- Once TERM, INT, HUP or QUIT has been passed along, nothing more is typed. If the command carries
+  on, it's stopped at the moment that would have got an answer: with 124 if nothing has been typed,
+  and otherwise 122.
+- An *open question* is text on the cursor's own line, printed since the latest answer, that
   has a `?` or ends with `:`, ignoring spaces. Unless the command is known to be busy, it ends the
   run with 122: once it has settled if the terminal reads lines with echo off, and otherwise once
-  nothing has changed for the timeout. My own prompt gives 123 instead.
+  nothing has changed for the timeout. A prompt that has had its answer gives 123 instead, and with
+  several prompts the message has its number.
 - With no open question, the run still ends with 122 once nothing has changed for the timeout, if the
   command is known to be reading the terminal. That covers a passphrase that was discarded. Where
   /proc can't tell, a terminal that reads lines with echo off counts as being read.
-- The mask is eight `*`, or another character if the passphrase has a `*`.
+- The mask is eight of the first of `*#x-~` that none of the passphrases has, or else of SUB.
+- Each passphrase is masked from the start, whether or not it's typed, just as if it were the only
+  one. Masks that would overlap become one, so a passphrase that contains another gets one mask.
 - A passphrase of eight letters or more is also masked with quotes, backslashes or punctuation that
   it lacks between its letters, or with any text between pieces of four letters or more, which can
   be about 250 bytes apart. Here a letter is any of its bytes but a space, a tab, a quote or a
