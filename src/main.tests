@@ -2,6 +2,7 @@
 // run it on real terminals.
 import exec { Script, ScriptStep }
 import tasks
+import unix { SignalKind }
 import server/scenarios { CommandResult, HostProcess, run_command, start_command }
 
 with scenarios
@@ -143,6 +144,37 @@ test "with no safe moment, nothing is typed and the command is stopped" {
     expect typist.wait_for_exit(2s) == 124
     expect typist.stderr() == "typist: stopped signer: the prompt {reason}, so nothing was typed\n"
     expect typed() == "" and Exec.signals.first() == :term
+  })
+}
+
+test "a command that carries on after a cancel is stopped when it would have been answered" {
+  kind = each(SignalKind.term, :int, :hup, :quit, :usr1)
+  steps: List<ScriptStep> = [:sleep(5s), :stdout(prompt), :read_to_end]
+  with_script(Script { steps, ignores_signals: true }, typist => {
+    set_echo(false)
+    pause(1s)
+    typist.signal(kind)
+    pause(4s + 190ms)
+    expect not Exec.signals[1..].has(:term)
+    pause(50ms)
+    expect typed() == if kind is :usr1 { "hunter2\n" } else { "" }
+    if kind is :usr1 { return }
+    expect Exec.signals == [kind, :cont, :term, :cont]
+    expect typist.wait_for_exit(3s) == 124
+    expect typist.stderr() == "typist: stopped signer: the run was canceled, so nothing was typed\n"
+  })
+}
+
+test "nothing is typed after a cancel, however near it comes to the safe moment" {
+  steps: List<ScriptStep> = [:sleep(1s), :stdout(prompt), :read_to_end]
+  with_script(Script { steps, ignores_signals: true }, typist => {
+    set_echo(false)
+    pause(1s + 1ms * each(195..215))
+    typist.signal(:hup)
+    while Exec.signals.is_empty() { pause(10us) }
+    keys = typed()
+    expect typist.wait_for_exit(40s) == if keys == "" { 124 } else { 122 }
+    expect typed() == keys
   })
 }
 

@@ -18,6 +18,7 @@ pub table Stop | exit_code: u8 | message: LogLine {
   no_prompt    | 124           | "the prompt wasn't showing in time, so nothing was typed"
   echo_on      | 124           | "the prompt was showing with echo on, so nothing was typed"
   never_still  | 124           | "the prompt didn't settle in time, so nothing was typed"
+  canceled     | 124           | "the run was canceled, so nothing was typed"
   asked_again  | 123           | "the passphrase was asked for again, so it was probably rejected"
   unanswered   | 122           | "the command was waiting for more input after the passphrase"
 }
@@ -25,18 +26,24 @@ pub table Stop | exit_code: u8 | message: LogLine {
 pub type Move = wait | answer | stop(Stop)
 
 // What to do before the passphrase has been typed. `is_overdue` means that the timeout has passed.
-pub fn before_answer(view: View, is_overdue: Bool) -> Move {
+pub fn before_answer(view: View, is_overdue: Bool, is_canceled: Bool) -> Move {
   claim if result is :answer { view.shows_prompt and view.is_echo_off and view.has_settled }
+  claim if is_canceled { result is not :answer }
 
-  // A safe moment is taken, at the timeout if not before.
+  // A safe moment is taken, at the timeout if not before. In a canceled run it's the end instead.
   claim if view.shows_prompt and view.is_echo_off and view.has_settled {
-    (result is :answer) == (view.activity is not :busy or is_overdue)
+    (result is :answer | :stop(:canceled)) == (view.activity is not :busy or is_overdue)
   }
 
-  // It neither waits past the timeout nor gives up before it.
-  claim if is_overdue { result is not :wait } else { result is not :stop(_) }
+  claim if result is :stop(:canceled) { is_canceled and view.shows_prompt }
 
-  if view.is_asking(is_overdue) { return :answer }
+  // Otherwise it neither waits past the timeout nor gives up before it.
+  claim if is_overdue { result is not :wait } else { result is :wait | :answer | :stop(:canceled) }
+
+  if view.is_asking(is_overdue) {
+    return if is_canceled { :stop(:canceled) } else { :answer }
+  }
+
   if not is_overdue { return :wait }
   if not view.shows_prompt { return :stop(:no_prompt) }
   :stop(if view.is_echo_off { :never_still } else { :echo_on })
@@ -45,7 +52,7 @@ pub fn before_answer(view: View, is_overdue: Bool) -> Move {
 // Whether to stop the command after the passphrase has been typed.
 pub fn after_answer(view: View) -> Stop? {
   // A moment that would have got an answer the first time ends the run.
-  claim if before_answer(view, view.is_silent) is :answer { result == :asked_again }
+  claim if before_answer(view, view.is_silent, false) is :answer { result == :asked_again }
 
   // A command that's known to be waiting for input isn't left to hang.
   claim if view.is_silent and view.activity is :reading { result is not none }

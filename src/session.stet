@@ -109,6 +109,9 @@ fn Session.follow(edit self, child: Child, passphrase: Passphrase) -> Stop? {
 fn Session.attend(edit self, child: Child, passphrase: Passphrase) -> Stop? {
   claim if succeeds and result is none { Child.has_ended returned true }
 
+  // Nothing is typed once the run has been canceled.
+  claim before Child.type_line(_, _, _) { last Windup.is_canceled returned false }
+
   // Unless the command ends first, it gets the passphrase or is stopped with 124.
   claim if succeeds and result is some(reason) {
     (reason.exit_code == 124) == (Child.type_line never called)
@@ -124,7 +127,10 @@ fn Session.attend(edit self, child: Child, passphrase: Passphrase) -> Stop? {
 
     view = @look(child)
     if child.has_ended() { return none }
-    match policy.before_answer(view, Clock.monotonic() >= deadline) {
+
+    // Nothing waits between this and the write, so no signal can be passed along in between.
+    is_canceled = Windup.is_canceled()
+    match policy.before_answer(view, Clock.monotonic() >= deadline, is_canceled) {
       :wait => {}
       :answer => break
       :stop(reason) => return reason

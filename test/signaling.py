@@ -62,6 +62,13 @@ def test_canceled_run_costs_no_tries():
     expect(os.path.exists("tries"), False)
 
 
+def test_command_that_carries_on_after_a_cancel_gets_nothing():
+    for kind in "TERM", "INT", "HUP", "QUIT":
+        typist = start(shell(f"""trap signaled=yes {kind}; kill -{kind} $PPID; until [ $signaled ]; do :; done
+            read -rsp "Passphrase: " p; echo answered"""))
+        expect((kind, typist.stdout.read(), typist.wait(20)), (kind, b"Passphrase: ", 124))
+
+
 def survivors(pids):
     """Kills those that are still running, and returns them."""
     running = [pid for pid in pids if os.path.exists(f"/proc/{pid}/exe")]
