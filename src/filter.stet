@@ -67,4 +67,11 @@ pub fn Filter.push(edit self, byte: u8, edit out: List<u8>) -> Bool {
   false
 }
 
+// Whether `byte` would complete the secret, if it came next.
+pub fn Filter.is_completed_by(self, byte: u8) -> Bool {
+  claim result == (@held + [byte] == @secret)
+
+  @held.size == @secret.size - 1 and @secret[@held.size] == byte
+}
+
 pub fn Filter.holds_most(self) -> Bool { @held.size > @secret.size / 2 }

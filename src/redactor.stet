@@ -114,7 +114,7 @@ fn push_as_file(edit filter: PieceFilter, bytes: [u8]) -> List<u8> {
 }
 
 // A mask isn't blank, so that the text on either side of one never joins up.
-fn is_blank(byte: u8) -> Bool { (byte <= ' ' or byte == 0x7f) and byte != substitute }
+pub fn is_blank(byte: u8) -> Bool { (byte <= ' ' or byte == 0x7f) and byte != substitute }
 
 // A mask that the passphrase had in it could join its neighbors to spell the passphrase.
 fn mask_for(secret: [u8]) -> u8 {

@@ -1,0 +1,127 @@
+import ./passphrase { Passphrase }
+import ./pieces { max_held_gaps }
+import ./redactor { Redactor }
+
+fn overlaid(secrets: [Str], chunks: [Str]) -> Text {
+  var overlay = Overlay(secrets.map(secret => copy secret.bytes), '*'), out = List<u8>()
+  for chunk in chunks { out.append(overlay.push(chunk)) }
+  out.append(overlay.finish())
+  out.utf8_lossy()
+}
+
+// Checks the output with the two passphrases in each order, and cut at each place.
+fn expect_overlaid(first: Str, second: Str, output: Str, expected: Str) {
+  for cut in 0..=output.size {
+    expect overlaid([first, second], [output[..cut], output[cut..]]) == expected
+    expect overlaid([second, first], [output[..cut], output[cut..]]) == expected
+  }
+}
+
+test "one that contains another gets one mask, however it's split" {
+  inner = each("open", "sesame", "sesame 42", "e", "open sesame 42", "opensesame42")
+  (output, expected) = each(
+    ("<open sesame 42>", "<********>"),
+    ("<open\u{1b}[1mses\name 42>", "<********>"),
+    (`<open\ sesame\ 42>`, "<********>"),
+    ("<open\nlog: sesame 42>", "<********\nlog: ********>"),
+    ("\u{1b}]0;open sesame 42\u{7}", "\u{1b}]0;********\u{7}"),
+    ("<open sesame\n", "<********\n"),
+  )
+
+  expect_overlaid(inner, "open sesame 42", output, expected)
+}
+
+test "the shorter one is masked by itself too" {
+  expect_overlaid("sesame", "open sesame 42", "open sesame or else", "open ******** or else")
+}
+
+test "two that share words are both hidden whole" {
+  (first, second) =
+    each(("correct horse 2026", "correct horse 2027"), ("my store pass", "my key pass"))
+  gap = each(" ", `\ `)
+  output = "old={first.replace(" ", gap)} new={second.replace(" ", gap)}."
+  expect_overlaid(first, second, output, "old=******** new=********.")
+}
+
+test "two that overlap share a mask, and two that only touch don't" {
+  expect_overlaid("abcdef", "defghi", "<abcdefghi>", "<********>")
+  expect_overlaid("abcdef", "defghi", "<abcdefdefghi>", "<****************>")
+}
+
+test "one between the pieces of another is hidden whole" {
+  output = "<correct, with horse1, is horse>"
+  expect_overlaid("correct horse", "horse1", output, "<********, with ********, is horse>")
+}
+
+test "only what may be the start of one is held back" {
+  var overlay = Overlay([copy "hunter2".bytes, copy "sesame".bytes], '*')
+  expect overlay.push("PIN: ") == "PIN: ".bytes
+  expect overlay.push("a hu") == "a ".bytes
+  expect overlay.push("ge se") == "huge ".bytes
+}
+
+test "an endless gap isn't held, and doesn't get either through" {
+  var overlay = Overlay([copy "hunter2".bytes, copy "nterval".bytes], '*')
+  gap = "\n".repeat(max_held_gaps + 1)
+  (rest, expected) = each(("er2.", "********."), ("erval.", "hu********."), ("ed.", "hunted."))
+  expect overlay.push("hunt" + gap) == gap.bytes
+  expect overlay.cells.size == 4
+  expect overlay.push(rest) == expected.bytes
+}
+
+table Token | text: Str {
+  start     | "corr"
+  middle    | "ect h"
+  end       | "orse 42"
+  most      | "correct horse 4"
+  whole     | "correct horse 42"
+  letter    | "c"
+  quote     | "'"
+  color     | "\u{1b}[1m"
+  title     | "\u{1b}]0;"
+  bell      | "\u{7}"
+  label     | "\ndebug: "
+  far       | "----------------------------------------------------------------------------------"
+}
+
+test "each is hidden just as if it were the only one" (tokens: List<Token>) {
+  chunks = tokens.map(token => token.text)
+  var redactor = Redactor(Passphrase("correct horse 42"))
+  alone = redactor.push(chunks.join("")) + redactor.finish()
+  other = each("zzz", "debugger is running late", "correct horse 42")
+  expect overlaid(["correct horse 42", other], chunks) == alone.utf8_lossy()
+}
+
+// With three letters, the passphrases often occur, and overlap themselves and each other.
+type Letter = a | b | c
+
+fn spell(letters: [Letter]) -> Text { letters.map(each => each.name).join("") }
+
+// Finds each passphrase from the left, and gives a mask to each byte that starts one of those
+// occurrences and isn't inside another.
+fn model(secrets: [Str], text: Str) -> Text {
+  var starts = Set<Int>(), insides = Set<Int>(), out = ""
+  for secret in secrets {
+    var at = 0
+    while text[at..].find_bytes(secret) is some(offset) {
+      starts.add(at + offset)
+      for inside in 1..secret.size { insides.add(at + offset + inside) }
+      at += offset + secret.size
+    }
+  }
+
+  for at in 0..text.size {
+    if not insides.has(at) {
+      out += if starts.has(at) { "********" } else { text[at..=at] }
+    }
+  }
+
+  out
+}
+
+test "it matches a simple model" (drawn: List<(Letter, List<Letter>)>, chunks: List<List<Letter>>) {
+  secrets = drawn.first_items(8).map(((first, rest)) => first.name + spell(rest.first_items(4)))
+  texts = chunks.map(chunk => spell(chunk)) + ["."]
+  names = secrets.map(secret => secret[..])
+  expect overlaid(names, texts.map(text => text[..])) == model(names, texts.join(""))
+}

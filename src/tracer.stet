@@ -1,0 +1,132 @@
+// Runs one passphrase's three passes (see redactor.stet), to learn which bytes of the output they
+// would hide if it were the only passphrase.
+import ./filter { mask_size }
+import ./pieces { Piece, PieceFilter }
+import ./redactor { is_blank }
+import ./scattered { ScatterFilter }
+
+// A byte on its way through the passes, with its position in the output. Each byte of a mask has
+// the place where that mask starts.
+pub data Spot { byte: u8, is_gap: Bool, place: Int }
+
+// The places of the bytes that one mask replaces, of which `start` is the earliest.
+pub data Mask { start: Int, places: List<Int> }
+
+pub type Tracer { on_screen: PiecePass, among_text: ScatterPass, in_file: PiecePass }
+
+pub fn Tracer.new(secret: [u8], mask: u8) -> Tracer {
+  letters = secret.filter(byte => not is_blank(byte))
+  Tracer {
+    on_screen: PiecePass { filter: PieceFilter(letters, mask) },
+    among_text: ScatterPass { filter: ScatterFilter(secret, mask) },
+    in_file: PiecePass { filter: PieceFilter(letters, mask) },
+  }
+}
+
+// Takes the output's next bytes, with their gaps as a terminal would read them. Adds the masks that
+// it finds to `masks`.
+pub fn Tracer.push(edit self, spots: [Spot], edit masks: List<Mask>) {
+  passed = @among_text.push(@on_screen.push(spots, edit masks), edit masks)
+  _ = @in_file.push(as_file(passed), edit masks)
+}
+
+// Ends the output, and adds the last masks to `masks`.
+pub fn Tracer.finish(take self, edit masks: List<Mask>) {
+  var among_text = @among_text, in_file = @in_file
+  passed = among_text.push(@on_screen.finish(edit masks), edit masks)
+  _ = in_file.push(as_file(passed + among_text.finish(edit masks)), edit masks)
+  _ = in_file.finish(edit masks)
+}
+
+// The places that a later mask could still include.
+pub fn Tracer.held(self) -> List<Int> {
+  (@in_file.held + @among_text.held + @on_screen.held).map(spot => spot.place)
+}
+
+fn as_file(spots: [Spot]) -> List<Spot> {
+  spots.map(spot => Spot { ..spot, is_gap: is_blank(spot.byte) })
+}
+
+// Adds a mask for `spots` to `masks`, and returns what the next pass gets in their place.
+fn hide(spots: [Spot], byte: u8, edit masks: List<Mask>) -> List<Spot> {
+  places = spots.map(spot => spot.place)
+  start = places.min() else panic("a mask replaces something")
+  masks.push(Mask { start, places })
+  List.filled(mask_size, Spot { byte, is_gap: false, place: start })
+}
+
+// In each kind of pass, `held` has a spot for each byte that the filter holds.
+type PiecePass { filter: PieceFilter, held: List<Spot> = [] }
+type ScatterPass { filter: ScatterFilter, held: List<Spot> = [] }
+
+fn PiecePass.push(edit self, spots: [Spot], edit masks: List<Mask>) -> List<Spot> {
+  var out = List<Spot>(), bytes = List<u8>()
+  for spot in spots {
+    is_last = not spot.is_gap and @filter.letters.is_completed_by(spot.byte)
+    bytes.clear()
+    @filter.push(Piece { byte: spot.byte, is_gap: spot.is_gap }, edit bytes)
+    if @held.is_empty() and @filter.held.is_empty() and not is_last {
+      out.push(spot)
+      continue
+    }
+
+    @held.push(spot)
+    if is_last {
+      out.append(hide(@held, @filter.letters.mask, edit masks))
+      @held.clear()
+    } else if bytes.size > 0 {
+      @release(edit out)
+    }
+  }
+
+  out
+}
+
+// The filter keeps its latest letters and its latest gaps. Those needn't be together, since it lets
+// a long gap go ahead.
+fn PiecePass.release(edit self, edit out: List<Spot>) {
+  gaps = @held.count(spot => spot.is_gap)
+  var spare_letters = @held.size - gaps - @filter.letters.held.size
+  var spare_gaps = @held.size - @filter.held.size - spare_letters
+  @held.retain(spot => {
+    edit spare = if spot.is_gap { spare_gaps } else { spare_letters }
+    if spare == 0 { return true }
+    spare -= 1
+    out.push(spot)
+    false
+  })
+}
+
+fn PiecePass.finish(take self, edit masks: List<Mask>) -> List<Spot> {
+  if not @filter.letters.holds_most() { return @held }
+  last = @held.find_last_where(spot => not spot.is_gap) else panic("a letter is held")
+  hide(@held[..=last], @filter.letters.mask, edit masks) + @held[last + 1..]
+}
+
+fn ScatterPass.push(edit self, spots: [Spot], edit masks: List<Mask>) -> List<Spot> {
+  @held.extend(spots)
+  shown = @filter.push_all(spots.map(spot => spot.byte))
+  @release(shown.size, edit masks)
+}
+
+fn ScatterPass.finish(edit self, edit masks: List<Mask>) -> List<Spot> {
+  shown = @filter.finish()
+  released = @release(shown.size, edit masks)
+  released + @held
+}
+
+// The spots for the `size` bytes that the filter has just returned.
+fn ScatterPass.release(edit self, size: Int, edit masks: List<Mask>) -> List<Spot> {
+  var out = List<Spot>(), used = 0
+  for cut in @filter.latest_cuts {
+    start = used + cut.at - out.size
+    out.extend(@held[used..start])
+    used = start + cut.size
+    out.append(hide(@held[start..used], @filter.target.mask, edit masks))
+  }
+
+  end = used + size - out.size
+  out.extend(@held[used..end])
+  @held.remove_range(0, end)
+  out
+}
