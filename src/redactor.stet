@@ -99,7 +99,7 @@ pub fn Redactor.finish(take self) -> List<u8> {
   out
 }
 
-fn push_as_file(edit filter: PieceFilter, bytes: [u8]) -> List<u8> {
+pub fn push_as_file(edit filter: PieceFilter, bytes: [u8]) -> List<u8> {
   claim filter.letters.secret == old filter.letters.secret
   claim filter.letters.mask == old filter.letters.mask
   claim filter.given == old filter.given + bytes.map(byte => Piece { byte, is_gap: is_blank(byte) })
@@ -117,7 +117,7 @@ fn push_as_file(edit filter: PieceFilter, bytes: [u8]) -> List<u8> {
 pub fn is_blank(byte: u8) -> Bool { (byte <= ' ' or byte == 0x7f) and byte != substitute }
 
 // A mask that the passphrase had in it could join its neighbors to spell the passphrase.
-fn mask_for(secret: [u8]) -> u8 {
+pub fn mask_for(secret: [u8]) -> u8 {
   for mask in "*#x-~".bytes {
     if not secret.has(mask) { return mask }
   }

@@ -1,0 +1,35 @@
+// Hides all of a run's passphrases in the command's output.
+import ./backstop { Backstop }
+import ./overlay { Overlay }
+import ./passphrase { Passphrase }
+import ./redactor { Redactor, mask_for }
+
+// One passphrase has no masks to merge, so it's spared the cost of following each byte.
+type Passes = one(Redactor) | several(Overlay, Backstop)
+
+// It's unique, since a copy wouldn't know what the other had let through.
+pub unique type Censor { passes: Passes }
+
+pub fn Censor.new(passphrases: [Passphrase]) -> Censor {
+  if passphrases is [only] { return Censor { passes: :one(Redactor(only)) } }
+
+  secrets = passphrases.map(passphrase => copy passphrase.expose())
+  mask = mask_for(secrets.flat_map(secret => secret))
+  Censor { passes: :several(Overlay(secrets, mask), Backstop(secrets, mask)) }
+}
+
+// Takes the next chunk of output, and returns what's now safe to show.
+pub fn Censor.push(edit self, chunk: [u8]) -> List<u8> {
+  match edit @passes {
+    :one(redactor) => redactor.push(chunk)
+    :several(overlay, backstop) => backstop.push(overlay.push(chunk))
+  }
+}
+
+// Ends the output, and returns the rest of what's safe to show.
+pub fn Censor.finish(take self) -> List<u8> {
+  match take @passes {
+    :one(redactor) => redactor.finish()
+    :several(overlay, backstop) => backstop.finish(overlay.finish())
+  }
+}
