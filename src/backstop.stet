@@ -1,10 +1,15 @@
 // Has the last word when there are several passphrases, as the redactor's last pass does for one.
 // It reads the output as a file, once for each passphrase. The overlay should leave it nothing to
 // do, but it's simple enough to prove that no passphrase gets through.
-import ./pieces { PieceFilter }
+import ./pieces { PieceFilter, bytes_of }
 import ./redactor { is_blank, push_as_file }
 
 pub type Backstop { filters: List<PieceFilter> }
+
+// All that it has returned.
+pub spec fn Backstop.shown(self) -> [u8] {
+  if @filters.last() is some(filter) { bytes_of(filter.shown) } else { [] }
+}
 
 pub fn Backstop.new(secrets: [List<u8>], mask: u8) -> Backstop {
   Backstop {

@@ -8,14 +8,33 @@ import ./redactor { Redactor, mask_for }
 type Passes = one(Redactor) | several(Overlay, Backstop)
 
 // It's unique, since a copy wouldn't know what the other had let through.
-pub unique type Censor { passes: Passes }
+pub unique type Censor { passes: Passes, pub readonly secrets: ProofOnly<List<List<u8>>> }
+
+// All the output that it has been given, and all that it has returned.
+pub spec fn Censor.given(self) -> [u8] {
+  match @passes {
+    :one(redactor) => redactor.given()
+    :several(overlay, _) => overlay.given()
+  }
+}
+
+pub spec fn Censor.shown(self) -> [u8] {
+  match @passes {
+    :one(redactor) => redactor.shown()
+    :several(_, backstop) => backstop.shown()
+  }
+}
 
 pub fn Censor.new(passphrases: [Passphrase]) -> Censor {
-  if passphrases is [only] { return Censor { passes: :one(Redactor(only)) } }
-
   secrets = passphrases.map(passphrase => copy passphrase.expose())
   mask = mask_for(secrets.flat_map(secret => secret))
-  Censor { passes: :several(Overlay(secrets, mask), Backstop(secrets, mask)) }
+  passes: Passes = if passphrases is [only] {
+    :one(Redactor(only))
+  } else {
+    :several(Overlay(secrets, mask), Backstop(secrets, mask))
+  }
+
+  Censor { passes, secrets: proof_only(secrets) }
 }
 
 // Takes the next chunk of output, and returns what's now safe to show.

@@ -8,57 +8,68 @@ import sockets
 import system
 import tasks
 import unix
+import ./censor
 import ./child { Child, Ending, NotStarted, TerminalFailed }
 import ./leader
 import ./passphrase { Passphrase }
 import ./policy
-import ./redactor
 import ./screen
 import ./session
 import ./signals
 import ./source
 import ./windup { Progress, Windup }
 
-// In a whole run there's at most one write to the command's terminal: the passphrase and Enter.
-claim before Net.write(_, _) { not Net.write called }
-claim never uses Net.write except [Net.write]  // This rules out its other forms.
-
-claim before Net.write(_, keys) {
-  any source.read_passphrase(_, _) returned secret {
-    keys == secret.expose() + ['\n'] or keys == secret.expose() + ['\r']
-  }
-}
-
-// It's made only if the latest look found the user's prompt showing, and echo off.
-claim before Net.write(_, _) { last Exec.modes returned :ok(modes) and not modes.has(:echo) }
-
+// With one prompt, there's at most one write to the command's terminal in a whole run.
 claim before Net.write(_, _) {
   any cli.read<Options>(_, _, _, _, _) returned options {
-    last screen.Screen.shows(_, options.prompt) returned true
+    options.prompts.size > 1 or not Net.write called
   }
 }
 
-// That look also found no output waiting to be read, and was judged a safe moment.
+claim never uses Net.write except [Net.write]  // This rules out its other forms.
+
+// Each write is a passphrase and Enter, and the latest look found its own prompt showing, and no
+// other.
+claim before Net.write(_, keys) {
+  any cli.read<Options>(_, _, _, _, _) returned options {
+    any source.read_passphrases(_, _, _) returned secrets {
+      last screen.Screen.matching(_, options.prompts) returned [prompt]
+        and secrets.get(prompt) is some(secret)
+        and (keys == secret.expose() + ['\n'] or keys == secret.expose() + ['\r'])
+    }
+  }
+}
+
+// That look also found echo off and no output waiting to be read, and was judged a safe moment.
+claim before Net.write(_, _) { last Exec.modes returned :ok(modes) and not modes.has(:echo) }
+
 claim before Net.write(_, _) {
   last Child.pending_output returned unread and unread.is_empty()
 }
 
-claim before Net.write(_, _) { last policy.before_answer returned :answer }
+claim before Net.write(_, _) {
+  if Net.write called {
+    last policy.after_answer returned :answer(_)
+  } else {
+    last policy.before_answer returned :answer(_)
+  }
+}
 
-// All that's relayed has come straight from the redactor.
+// All that's relayed has come straight from the censor.
 claim before io.write_stdout(bytes) {
-  last redactor.Redactor.push returned bytes or last redactor.Redactor.finish returned bytes
+  last censor.Censor.push returned bytes or last censor.Censor.finish returned bytes
 }
 
 // Nothing else is printed, apart from --help.
 claim never uses Stdout except [io.write_stdout, cli.read, cli.report]
 
-// There's one redactor, and it hides the one passphrase that was read.
-claim before source.read_passphrase(_, _) { not source.read_passphrase called }
+// There's one censor, and it hides all the passphrases that were read.
+claim before source.read_passphrases(_, _, _) { not source.read_passphrases called }
 
-claim before redactor.Redactor.new(hidden) {
-  not redactor.Redactor.new called
-    and any source.read_passphrase(_, _) returned secret { hidden.expose() == secret.expose() }
+claim before censor.Censor.new(hidden) {
+  not censor.Censor.new called and any source.read_passphrases(_, _, _) returned secrets {
+    hidden.map(each => each.expose()) == secrets.map(each => each.expose())
+  }
 }
 
 // A signal always goes to the command's whole process group. The leader also passes its own up.
@@ -70,26 +81,33 @@ const own_failure: u8 = 125
 const cannot_run: u8 = 126
 const not_found: u8 = 127
 
-// Runs a command on a pseudo-terminal, and types its passphrase once, when the prompt is showing
-// and echo is off. The passphrase is the first line of standard input, or of a private file.
+const max_prompts = 8
+
+// Runs a command on a pseudo-terminal, and types each prompt's passphrase once, when that prompt is
+// showing and echo is off. Prompt n gets line n of standard input or of one private file, or else
+// the first line of file n.
 data Options {
-  prompt: Prompt,              // the prompt's whole line, where * is any text and ? any character
-  passphrase_file: cli.File?,  // read the passphrase from this file or pipe
-  timeout: Duration = 30s,     // how long to wait for the prompt, or at a question that follows it
-  settle: Duration = 200ms,    // how long the prompt has to be still before it's answered
+  prompts: Prompts,                  // a prompt's whole line: * is any text, and ? any character
+  passphrase_files: List<cli.File>,  // read from this file or pipe, or give one for each prompt
+  timeout: Duration = 30s,           // how long to wait for a first prompt, or at a later question
+  settle: Duration = 200ms,          // how long a prompt has to be still before it's answered
   command: cli.Setting,
   arguments: cli.Rest,
-} where 0s <= settle < timeout, "--settle has to be at least zero, and shorter than --timeout"
+}
+  where 0s <= settle < timeout, "--settle has to be at least zero, and shorter than --timeout",
+    passphrase_files.size <= 1 or passphrase_files.size == prompts.size,
+    "--passphrase-file has to be given once, or once for each --prompt"
 
 Options is cli.Cli {
-  prompt as "-p --prompt PATTERN",
-  passphrase_file as "-f --passphrase-file FILE",
+  prompts as "-p --prompt PATTERN",
+  passphrase_files as "-f --passphrase-file FILE",
   timeout as "-t --timeout TIME",
   settle as "--settle TIME",
   command as "COMMAND",
   arguments as "ARGUMENT"
 }
 
+type Prompts = List<Prompt> where 1 <= it.size <= max_prompts, "has to be given 1 to 8 times"
 type Prompt = Text where not it.is_blank() and not it.contains("\n"), "has to be one line of text"
 
 fn main() -> u8 {
@@ -106,7 +124,8 @@ fn main() -> u8 {
     return own_failure
   }
 
-  secret = source.read_passphrase(options.passphrase_file?.path(), options.timeout) catch e {
+  paths = options.passphrase_files.map(file => file.path())
+  secrets = source.read_passphrases(paths, options.prompts.size, options.timeout) catch e {
     return match e {
       passphrase.Problem(problem) => io.report(own_failure, "typist: {problem.message}")
       source.Refusal(refusal) => io.report(own_failure, "typist: {refusal.message}")
@@ -116,7 +135,7 @@ fn main() -> u8 {
 
   // Signals are caught from before the command starts, so that none falls in between.
   with Windup = Progress {} {
-    sockets.receive_signals(signals.passed_along, queue => supervise(options, secret, queue))
+    sockets.receive_signals(signals.passed_along, queue => supervise(options, secrets, queue))
   }
 }
 
@@ -133,12 +152,13 @@ fn lead(program: Str, arguments: [Text]) -> u8 {
   if leader.run(program, arguments) is some(ending) { exit_code(ending) } else { own_failure }
 }
 
-fn supervise(options: Options, secret: Passphrase, queue: sockets.SignalQueue) -> u8 {
+fn supervise(options: Options, secrets: [Passphrase], queue: sockets.SignalQueue) -> u8 {
   // The status is the command's own if it ended by itself, and otherwise it's never success.
   claim every session.run returned outcome {
     match outcome {
       :ended(:exited(code)) => result == code
       :ended(:killed(signal)) => result == 128 + signal
+      :stopped(:ambiguous) => result == 125
       :stopped(_) => 122 <= result <= 124
     }
   }
@@ -150,9 +170,9 @@ fn supervise(options: Options, secret: Passphrase, queue: sockets.SignalQueue) -
     return report_not_started(program, e)
   }
 
-  plan = session.Plan { prompt: options.prompt, timeout: options.timeout, settle: options.settle }
+  plan = session.Plan { prompts: options.prompts, timeout: options.timeout, settle: options.settle }
   outcome = tasks.cancel_when(
-    () => session.run(running, secret, plan),
+    () => session.run(running, secrets, plan),
     () => signals.pass_along(queue, running),
   ) catch e {
     return match e {
@@ -163,7 +183,10 @@ fn supervise(options: Options, secret: Passphrase, queue: sockets.SignalQueue) -
 
   match outcome {
     :ended(ending) => exit_code(ending)
-    :stopped(stop) => io.report(stop.exit_code, "typist: stopped {program}: {stop.message}")
+    :stopped(stop) => {
+      reason = stop.message(plan.prompts.size)
+      io.report(policy.exit_code(stop), "typist: stopped {program}: {reason}")
+    }
   }
 }
 

@@ -8,6 +8,7 @@ import server/scenarios { CommandResult, HostProcess, run_command, start_command
 with scenarios
 
 const prompt = "Passphrase: "
+const lines = "hunter2\n4711\nignored\n"
 const pid = 4_000_001  // The fake gives this to its first child.
 
 fn with_signer(steps: List<ScriptStep>, scene: fn(HostProcess)) {
@@ -19,7 +20,7 @@ fn with_script(script: Script, scene: fn(HostProcess), options: Str = "") {
     // The script plays the terminal's leader and the command as one process.
     steps: List<ScriptStep> = [:stderr("{pid}\n")] + script.steps
     Exec.register("/proc/self/exe", Script { ..script, steps }, ["signer"])
-    typist = start_command("-p Passphrase: {options} signer", piped_input: "hunter2\n".bytes)
+    typist = start_command("-p Passphrase: {options} signer", piped_input: lines.bytes)
 
     // The scene keeps the same time as the script, which becomes_true is too coarse for.
     for _ in 0..1000 {
@@ -281,6 +282,91 @@ test "after the answer, the command can work in silence for as long as it likes"
     set_echo(true)
     expect typist.wait_for_exit(11m) == 7
   })
+}
+
+// With these options, prompt 2 is "PIN:", whose passphrase is 4711, and "PIN 2:" matches two.
+const several = "-p PIN*: -p *2:"
+
+// What a command may show, with the prompt that it is and the keys that answer it.
+table Ask   | text: Str        | number: Int | keys: Str {
+  first     | "\nPassphrase: " | 1           | "hunter2\n"
+  second    | "\nPIN: "        | 2           | "4711\n"
+  third     | "\nKey 2: "      | 3           | "ignored\n"
+  ambiguous | "\nPIN 2: "      | 0           | ""
+}
+
+type Asks = List<Ask> where it.size <= 8
+
+test "each prompt gets its own passphrase once, in any order and at any time" (asks: Asks) {
+  var steps = List<ScriptStep>()
+  for ask in asks {
+    steps.extend([:stdout(ask.text), :sleep(1s), :stdout("\n..."), :sleep(1m)])
+  }
+
+  with_script(Script { steps: steps + [:sleep(1s)], code: 7 }, typist => {
+    var due = Set.of([1, 2, 3]), keys = ""
+    for ask in asks {
+      set_echo(false)
+      pause(500ms)
+      is_due = due.has(ask.number)
+      _ = due.swap_remove(ask.number)
+      if is_due { keys += ask.keys }
+      expect typed() == keys
+      if not is_due {
+        (code, words) = if ask is :ambiguous {
+          (125, "more than one prompt")
+        } else {
+          (123, "prompt {ask.number} ")
+        }
+
+        expect typist.exit_code() == code and typist.stderr().contains(words)
+        return
+      }
+
+      set_echo(true)
+      pause(1m + 500ms)
+    }
+
+    expect typist.wait_for_exit(2s) == 7 and typed() == keys
+  }, options: several)
+}
+
+test "a later prompt with echo on gets nothing, and ends the run at the timeout" {
+  question = each("PIN: ", "PIN:\n", "PIN 2: ")
+  steps: List<ScriptStep> = [:stdout(prompt), :read_until("\n"), :sleep(1s), :stdout(question)]
+  with_script(Script { steps: steps + [:read_to_end] }, typist => {
+    set_echo(false)
+    pause(500ms)
+    set_echo(true)
+    expect typist.wait_for_exit(30s) is none
+    expect typist.wait_for_exit(2s) == 122 and typed() == "hunter2\n"
+  }, options: several)
+}
+
+test "a line that matches two prompts, with echo on, is no safe moment" {
+  with_script(Script { steps: [:stdout("PIN 2: "), :read_to_end] }, typist => {
+    expect typist.wait_for_exit(29s) is none
+    expect typist.wait_for_exit(2s) == 124 and typed() == ""
+  }, options: several)
+}
+
+test "a prompt that was printed before the latest answer gets nothing" {
+  steps: List<ScriptStep> = [:stdout("PIN:\n{prompt}"), :read_until("\n"), :stdout("\u{1b}[A")]
+  with_script(Script { steps: steps + [:read_to_end] }, typist => {
+    set_echo(false)
+    expect typist.wait_for_exit(32s) == 122 and typed() == "hunter2\n"
+  }, options: several)
+}
+
+test "after a cancel, a later prompt gets nothing" {
+  (question, code) = each(("PIN: ", 122), (prompt, 123), ("PIN 2: ", 125))
+  steps: List<ScriptStep> = [:stdout(prompt), :read_until("\n"), :sleep(1s), :stdout(question)]
+  with_script(Script { steps: steps + [:read_to_end], ignores_signals: true }, typist => {
+    set_echo(false)
+    pause(500ms)
+    typist.signal(:term)
+    expect typist.wait_for_exit(4s) == code and typed() == "hunter2\n"
+  }, options: several)
 }
 
 test "what was held back is relayed when the command ends, unless it's most of the passphrase" {

@@ -21,6 +21,9 @@ pub type Overlay {
   size: Int = 0,
 }
 
+// All the output that it has been given.
+pub spec fn Overlay.given(self) -> [u8] { @scanner.seen }
+
 pub fn Overlay.new(secrets: [List<u8>], mask: u8) -> Overlay {
   Overlay { tracers: secrets.map(secret => Tracer(secret, mask)), mask }
 }

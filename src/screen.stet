@@ -42,6 +42,16 @@ pub fn Screen.shows(self, prompt: Str) -> Bool {
   @lines.last_where(line => line.has_text()) is some(last) and last.matches(prompt)
 }
 
+// The positions in `prompts` of those that are showing.
+pub fn Screen.matching(self, prompts: [Text]) -> List<Int> {
+  var matched = List<Int>()
+  for at, prompt in prompts {
+    if @shows(prompt) { matched.push(at) }
+  }
+
+  matched
+}
+
 // Whether the cursor's own line has a `?`, or ends with `:` apart from spaces.
 pub fn Screen.shows_question(self) -> Bool {
   cells = @lines[@row].cells

@@ -8,6 +8,7 @@ import ./policy { Stop, View }
 import ./redactor { gives_away }
 import ./screen { Screen }
 import ./transcript { Transcript }
+import ./turns { Turns }
 import ./windup { Windup }
 
 // A terminal doesn't say when its settings change, so they're looked at regularly.
@@ -20,7 +21,7 @@ const time_to_finish = 2s
 // This is far more than a terminal buffers, so any more is from a process that was left behind.
 const max_leftover_bytes = 1 << 20
 
-pub data Plan { prompt: Text, timeout: Duration, settle: Duration }
+pub data Plan { prompts: List<Text>, timeout: Duration, settle: Duration }
 pub type Outcome = ended(Ending) | stopped(Stop)
 
 // `changed_at` is when the output or the terminal's modes last changed.
@@ -28,12 +29,13 @@ type Session {
   plan: Plan,
   transcript: Transcript,
   screen: Screen,
+  turns: Turns,
   modes: exec.TerminalModes = exec.TerminalModes {},
   changed_at: MonotonicTime,
   last_activity: Activity? = none,
 }
   // No output reaches the transcript without the screen seeing it, so no question is missed.
-  claim @screen.given() == @transcript.redactor.given()
+  claim @screen.given() == @transcript.censor.given()
 
 spec fn is_relayed(output: [u8]) -> Bool { output.is_empty() or Transcript.add(_, output) called }
 
@@ -49,10 +51,12 @@ spec fn relays_what_comes_late() -> Bool {
   after Child.late_output returned some(output) { is_relayed(output) }
 }
 
-pub fn run(child: Child, passphrase: Passphrase, plan: Plan) -> Outcome {
-  // The whole transcript, as it was written, doesn't give the passphrase away.
+// Each prompt in the plan has the passphrase at the same position.
+pub fn run(child: Child, passphrases: [Passphrase], plan: Plan) -> Outcome {
+  // The whole transcript, as it was written, doesn't give any passphrase away.
   claim if succeeds {
-    io.printed() is some(all) and not gives_away(all, passphrase.expose())
+    io.printed() is some(all)
+      and every passphrase in passphrases { not gives_away(all, passphrase.expose()) }
   }
 
   // Whatever goes wrong, a command that hasn't ended is stopped. The caller is told if it was.
@@ -77,44 +81,46 @@ pub fn run(child: Child, passphrase: Passphrase, plan: Plan) -> Outcome {
   (_, rows) = window_size()
   var session = Session {
     plan,
-    transcript: Transcript(passphrase),
+    transcript: Transcript(passphrases),
     screen: Screen(rows),
+    turns: Turns(plan.prompts.size),
     changed_at: Clock.monotonic(),
   }
 
-  stop = session.follow(child, passphrase) catch e {
+  stop = session.follow(child, passphrases) catch e {
     _ = child.stop()
     fail e
   }
 
   if stop is not none or Windup.is_canceled() { session.relay(child.stop()) }
-  prove io.printed() == session.transcript.redactor.shown()
+  prove io.printed() == session.transcript.censor.shown()
   session.finish(child)
   if stop is some(reason) { :stopped(reason) } else { :ended(child.ending()) }
 }
 
 // Attends to the command and, if it ends by itself, to what it leaves behind.
-fn Session.follow(edit self, child: Child, passphrase: Passphrase) -> Stop? {
+fn Session.follow(edit self, child: Child, passphrases: [Passphrase]) -> Stop? {
   claim if succeeds and result is none { Child.has_ended returned true }
   claim if succeeds {
     @transcript.continues(old @transcript) and relays_what_it_reads() and relays_what_comes_late()
   }
 
-  stop = @attend(child, passphrase)
+  stop = @attend(child, passphrases)
   if stop is none { @linger(child) }
   stop
 }
 
 // Returns why the command has to be stopped, or none once it has ended by itself.
-fn Session.attend(edit self, child: Child, passphrase: Passphrase) -> Stop? {
+fn Session.attend(edit self, child: Child, passphrases: [Passphrase]) -> Stop? {
   claim if succeeds and result is none { Child.has_ended returned true }
 
   // Nothing is typed once the run has been canceled.
   claim before Child.type_line(_, _, _) { last Windup.is_canceled returned false }
 
-  // Unless the command ends first, it gets the passphrase or is stopped with 124.
-  claim if succeeds and result is some(reason) {
-    (reason.exit_code == 124) == (Child.type_line never called)
+  // Unless the command ends first, it gets a passphrase, or is stopped with 124 or at a line that
+  // matches two prompts. After a passphrase it's never 124.
+  claim if succeeds and result is some(reason) and reason is not :ambiguous {
+    (policy.exit_code(reason) == 124) == (Child.type_line never called)
   }
 
   claim if succeeds {
@@ -130,25 +136,24 @@ fn Session.attend(edit self, child: Child, passphrase: Passphrase) -> Stop? {
 
     // Nothing waits between this and the write, so no signal can be passed along in between.
     is_canceled = Windup.is_canceled()
-    match policy.before_answer(view, Clock.monotonic() >= deadline, is_canceled) {
+    move = if @turns.latest is none {
+      policy.before_answer(view, Clock.monotonic() >= deadline, is_canceled)
+    } else {
+      policy.after_answer(view, is_canceled)
+    }
+
+    match move {
       :wait => {}
-      :answer => break
+      :answer(prompt) => {
+        // The turn is spent even if the passphrase seems to have been discarded. That can't be told
+        // from a rejection, and a second try could be the one that locks the key.
+        @turns.spend(prompt)
+        child.type_line(passphrases[prompt].expose(), @modes)
+        @screen.clear()  // So only what's printed from now on can be a prompt or a question.
+        @changed_at = Clock.monotonic()
+      }
       :stop(reason) => return reason
     }
-  }
-
-  // It's never typed again, even if it seems to have been discarded. That can't be told from a
-  // rejection, and a second try could be the one that locks the key.
-  child.type_line(passphrase.expose(), @modes)
-  @screen.clear()  // So only what's printed from now on can be a question.
-  @changed_at = Clock.monotonic()
-
-  loop {
-    invariant @transcript.continues(old @transcript) and relays_what_it_reads()
-
-    view = @look(child)
-    if child.has_ended() { return none }
-    if policy.after_answer(view) is some(reason) { return reason }
   }
 }
 
@@ -219,7 +224,7 @@ fn Session.look(edit self, child: Child) -> View {
 
   prove if is_still { looked_at - @changed_at == still_for }
   View {
-    shows_prompt: @screen.shows(@plan.prompt),
+    line: @turns.judge(@screen.matching(@plan.prompts)),
     shows_question: @screen.shows_question(),
     is_echo_off: not modes.has(:echo),
     reads_lines: modes.has(:icanon),
@@ -231,7 +236,7 @@ fn Session.look(edit self, child: Child) -> View {
 
 // Whether what's showing may have to be acted on as soon as it has settled.
 fn Session.is_urgent(self) -> Bool {
-  @screen.shows(@plan.prompt)
+  @plan.prompts.any(prompt => @screen.shows(prompt))
     or (@modes.has(:icanon) and not @modes.has(:echo) and @screen.shows_question())
 }
 

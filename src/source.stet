@@ -1,4 +1,4 @@
-// Reads the passphrase from a pipe or a private file.
+// Reads the passphrases from pipes or private files.
 import io
 import system
 import tasks
@@ -10,6 +10,7 @@ pub table Refusal    | message: LogLine {
   not_a_pipe_or_file | "the passphrase has to come from a pipe or a private file"
   not_private        | "the passphrase's file has to be yours, and closed to others (chmod 600)"
   never_came         | "the passphrase didn't arrive in time"
+  missing_line       | "there are fewer lines than prompts, and each needs a passphrase"
 }
 
 // It's a file or a pipe, it's mine or root's, and its group and others have no permissions on it.
@@ -21,8 +22,16 @@ spec fn is_mine(file: unix.Metadata) -> Bool {
   any Process.user returned me { is_private(file.kind, file.mode, file.user, me) }
 }
 
-// Takes the first line of the file, or else of standard input. It doesn't wait for a pipe to close.
-pub fn read_passphrase(path: Path?, timeout: Duration) -> Passphrase {
+// Takes the first line of each file if there are several, and otherwise `count` lines of the one
+// file, or of standard input.
+pub fn read_passphrases(paths: [Path], count: Int, timeout: Duration) -> List<Passphrase> {
+  if paths.size <= 1 { return read_lines(paths.first(), count, timeout) }
+  paths.flat_map(path => read_lines(path, 1, timeout))
+}
+
+// Takes the first lines of the file, or else of standard input. It doesn't wait for a pipe to
+// close.
+fn read_lines(path: Path?, count: Int, timeout: Duration) -> List<Passphrase> {
   // A file isn't even read unless it's private.
   claim before io.Reader.read_line(_, _) {
     if path is not none or io.open_stdin returned some(_) {
@@ -33,20 +42,30 @@ pub fn read_passphrase(path: Path?, timeout: Duration) -> Passphrase {
   }
 
   claim if succeeds {
-    any io.Reader.read_line returned some(line) { result.expose() == line }
+    every found in result {
+      any io.Reader.read_line returned some(line) { found.expose() == line }
+    }
   }
 
-  var reader = open(path)
+  var reader = open(path), found = List<Passphrase>()
+  for at in 0..count {
+    line = next_line(edit reader, timeout)
+    if line is none and at > 0 { fail Refusal.missing_line }
+    found.push(Passphrase(line else []))
+  }
+
+  found
+}
+
+fn next_line(edit reader: io.Reader, timeout: Duration) -> List<u8>? {
   max_line_bytes = passphrase.max_bytes + "\r\n".size
-  line = tasks.limit_waits(timeout, () => reader.read_line(max_line_bytes)) catch e {
+  tasks.limit_waits(timeout, () => reader.read_line(max_line_bytes)) catch e {
     match e.reason {
       :too_large => fail passphrase.Problem.too_long
       :busy | :canceled => fail Refusal.never_came
       else => fail e
     }
   }
-
-  Passphrase(line else [])
 }
 
 fn open(path: Path?) -> io.Reader {

@@ -1,37 +1,40 @@
-// The only way to standard output, so that all of it goes through the redactor.
+// The only way to standard output, so that all of it goes through the censor.
 import io
+import ./censor { Censor }
 import ./passphrase { Passphrase }
-import ./redactor { Redactor, gives_away }
+import ./redactor { gives_away }
 
-pub type Transcript { pub readonly redactor: Redactor }
+pub type Transcript { pub readonly censor: Censor }
 
-pub fn Transcript.new(passphrase: Passphrase) -> Transcript {
-  Transcript { redactor: Redactor(passphrase) }
+pub fn Transcript.new(passphrases: [Passphrase]) -> Transcript {
+  Transcript { censor: Censor(passphrases) }
 }
 
 // Whether the calling function has printed just what this transcript has gained since `earlier`.
 pub spec fn Transcript.continues(self, earlier: Transcript) -> Bool {
-  @redactor.secret == earlier.redactor.secret
+  @censor.secrets == earlier.censor.secrets
     and io.printed() is some(printed)
-    and @redactor.shown() == earlier.redactor.shown() + printed
+    and @censor.shown() == earlier.censor.shown() + printed
 }
 
-// Whether what the calling function has printed keeps the passphrase hidden, after this transcript.
+// Whether what the calling function has printed keeps each passphrase hidden, after this
+// transcript.
 pub spec fn Transcript.ends_safely(self) -> Bool {
-  io.printed() is some(printed) and not gives_away(@redactor.shown() + printed, @redactor.secret)
+  io.printed() is some(printed)
+    and every secret in @censor.secrets { not gives_away(@censor.shown() + printed, secret) }
 }
 
 pub fn Transcript.add(edit self, output: [u8]) {
-  claim @redactor.given() == old @redactor.given() + output
+  claim @censor.given() == old @censor.given() + output
   claim if succeeds { @continues(old self) }
 
-  write(@redactor.push(output))
+  write(@censor.push(output))
 }
 
 pub fn Transcript.finish(take self) {
   claim if succeeds { (old self).ends_safely() }
 
-  write(@redactor.finish())
+  write(@censor.finish())
 }
 
 fn write(bytes: [u8]) {

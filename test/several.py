@@ -1,0 +1,110 @@
+#!/usr/bin/env python3
+"""Runs that have several prompts."""
+import os
+import subprocess
+from harness import PROGRAM, expect, python, run_tests, shell
+
+
+def run(prompts, lines, command, options=()):
+    """Returns the exit code, the transcript and the wrapper's own messages."""
+    arguments = [word for prompt in prompts for word in ("-p", prompt)]
+    done = subprocess.run([PROGRAM, *arguments, *options, *command], input=lines, capture_output=True,
+                          timeout=50)
+    return done.returncode, done.stdout, done.stderr.decode()
+
+
+def stopped(result, code, transcript, reason):
+    expect(result[:2], (code, transcript))
+    assert reason in result[2], result[2]
+
+
+def files(name, *contents):
+    """Makes a private file with each of the contents, and returns the options that name them."""
+    for number, content in enumerate(contents):
+        with open(os.open(f"{name}{number}", os.O_WRONLY | os.O_CREAT, 0o600), "wb") as file:
+            file.write(content)
+    return [word for number in range(len(contents)) for word in ("-f", f"{name}{number}")]
+
+
+def test_prompts_in_any_order_or_never():
+    script = shell('''read -rsp "Key password for a: " k; echo; read -rsp "Store password: " s; echo
+        echo "${#s} ${#k}"; echo "a=$s b=$k c=4711-0815"''')
+    prompts = "Store password:", "Key password for *:", "PIN:"
+    lines = b"open sesame\nst*r gazer\n4711-0815\n"
+    for piped, options in (
+        (lines, []),
+        (b"", files("all", lines)),
+        (b"", files("each", b"open sesame\nignored\n", b"st*r gazer\r\n\x03", b"4711-0815")),
+    ):
+        expect(run(prompts, piped, script, options),
+               (0, b"Key password for a: \nStore password: \n11 10\na=######## b=######## c=########\n", ""))
+
+
+def test_passphrases_that_are_equal_or_contain_each_other():
+    result = run(["Old:", "New:", "Again:"], b"sesame\nopen sesame 42\nopen sesame 42\nignored\n", shell('''
+        read -rsp "Old: " a; echo; read -rsp "New: " b; echo; read -rsp "Again: " c; echo
+        [ "$b" = "$c" ] && echo "changed $a to $b."'''))
+    expect(result, (0, b"Old: \nNew: \nAgain: \nchanged ******** to ********.\n", ""))
+
+
+def test_line_that_matches_two_prompts():
+    result = run(["Enter*passphrase:", "Enter new*:"], b"open sesame\nhunter2\n", shell(
+        'read -rsp "Enter old passphrase: " p; echo; read -rsp "Enter new passphrase: " p; echo; echo changed'))
+    stopped(result, 125, b"Enter old passphrase: \nEnter new passphrase: ", "more than one prompt")
+
+
+def test_later_prompt_with_echo_on():
+    result = run(["A:", "B:"], b"one\ntwo\n", shell('read -rsp "A: " p; read -rp "B: " p; echo answered'), ["-t", "3s"])
+    stopped(result, 122, b"A: B: ", "waiting")
+
+
+def test_later_prompt_long_before_a_flush():
+    for before_flush in "", "echo(False)":
+        result = run(["A:", "B:"], b"one\ntwo\n", python(f"""
+            ask("A: "); {before_flush}
+            say("B: "); time.sleep(1); say(str(ask("") == b"two"))
+        """))
+        expect(result, (0, b"A: \nB: \nTrue", ""))
+
+
+def test_later_prompt_from_a_command_that_checks_for_input_between_sleeps():
+    result = run(["A:", "B:"], b"one\ntwo\n", python("""
+        ask("A: "); echo(False); say("B: ")
+        while not select.select([0], [], [], 0)[0]: time.sleep(0.05)
+        say(str(line() == b"two"))
+    """), ["-t", "3s"])
+    expect(result, (0, b"A: \nB: True", ""))
+
+
+def test_most_prompts_with_the_longest_passphrases():
+    secrets = [bytes(ord("a") + at * at % 23 for at in range(4094)) + b"%d" % n for n in range(8)]
+    result = run([f"Key {n}:" for n in range(8)], b"\n".join(secrets), python("""
+        for n in reversed(range(8)):
+            answer = ask(f"Key {n}: "); say(f"{answer[-1:] == b'%d' % n} ")
+            for at in range(0, len(answer), 80): say(answer[at:at + 80] + b"\\n")
+            say("." * 300 + "\\n")
+        say(bytes(range(256)) * 8000)
+    """))
+    shown = b"".join(b"Key %d: \nTrue ********\n%s\n" % (n, b"." * 300) for n in reversed(range(8)))
+    expect(result, (0, shown + bytes(range(256)) * 8000, ""))
+
+
+def test_refusals_come_before_the_command_starts():
+    shared = files("shared", b"one", b"two")
+    os.chmod("shared1", 0o640)
+    for count, lines, options, reason in (
+        (2, b"open sesame\n", [], "fewer lines"),
+        (2, b"", files("short", b"one"), "fewer lines"),
+        (3, b"one\n\nthree\n", [], "blank"),
+        (2, b"", files("empty", b"one\ntwo\n", b""), "blank"),
+        (2, b"one\nt\x03o\n", [], "control character"),
+        (2, b"one\n" + b"a" * 4096, [], "longer than"),
+        (2, b"", shared, "closed to others"),
+        (9, b"one\n" * 9, [], "1 to 8"),
+        (1, b"", files("extra", b"one", b"two"), "once for each"),
+        (3, b"", files("too_few", b"one\ntwo\nthree", b"two"), "once for each"),
+    ):
+        stopped(run([f"Key {n}:" for n in range(count)], lines, ["echo", "started"], options), 125, b"", reason)
+
+
+run_tests(globals())
