@@ -19,10 +19,11 @@ import ./signals
 import ./source
 import ./windup { Progress, Windup }
 
-// With one prompt, there's at most one write to the command's terminal in a whole run.
+// With one prompt and no --again-after, there's at most one write to the command's terminal in a
+// whole run.
 claim before Net.write(_, _) {
   any cli.read<Options>(_, _, _, _, _) returned options {
-    options.prompts.size > 1 or not Net.write called
+    options.prompts.size > 1 or options.again_after is not none or not Net.write called
   }
 }
 
@@ -87,10 +88,11 @@ const max_prompts = 8
 // showing and echo is off. Prompt n gets line n of standard input or of one private file, or else
 // the first line of file n.
 data Options {
-  prompts: Prompts,                  // a prompt's whole line: * is any text, and ? any character
+  prompts: Prompts,  // a prompt's whole line: * is any text, and ? any character
   passphrase_files: List<cli.File>,  // read from this file or pipe, or give one for each prompt
-  timeout: Duration = 30s,           // how long to wait for a first prompt, or at a later question
-  settle: Duration = 200ms,          // how long a prompt has to be still before it's answered
+  again_after: Prompt?,  // a line that shows that an answer worked, so it may be repeated
+  timeout: Duration = 30s,  // how long to wait for a first prompt, or at a later question
+  settle: Duration = 200ms,  // how long a prompt has to be still before it's answered
   command: cli.Setting,
   arguments: cli.Rest,
 }
@@ -101,6 +103,7 @@ data Options {
 Options is cli.Cli {
   prompts as "-p --prompt PATTERN",
   passphrase_files as "-f --passphrase-file FILE",
+  again_after as "--again-after PATTERN",
   timeout as "-t --timeout TIME",
   settle as "--settle TIME",
   command as "COMMAND",
@@ -170,7 +173,13 @@ fn supervise(options: Options, secrets: [Passphrase], queue: sockets.SignalQueue
     return report_not_started(program, e)
   }
 
-  plan = session.Plan { prompts: options.prompts, timeout: options.timeout, settle: options.settle }
+  plan = session.Plan {
+    prompts: options.prompts,
+    again_after: options.again_after,
+    timeout: options.timeout,
+    settle: options.settle,
+  }
+
   outcome = tasks.cancel_when(
     () => session.run(running, secrets, plan),
     () => signals.pass_along(queue, running),

@@ -295,40 +295,88 @@ table Ask   | text: Str        | number: Int | keys: Str {
   ambiguous | "\nPIN 2: "      | 0           | ""
 }
 
-type Asks = List<Ask> where it.size <= 8
+// What it may print ahead of a prompt.
+table Report | text: Str                  | shows_success: Bool {
+  nothing    | ""                         | false
+  rejected   | "\nnot signed"             | false
+  a_prompt   | "\nsigned 2:"              | false
+  signed     | "\nsigned a"               | true
+  twice      | "\nsigned a\rsigned b\r\n" | true
+}
 
-test "each prompt gets its own passphrase once, in any order and at any time" (asks: Asks) {
+type Asks = List<(Report, Ask)> where it.size <= 8
+
+test "each prompt gets its own passphrase once, and again only after a success" (
+  asks: Asks,
+  allows_again: Bool,
+) {
   var steps = List<ScriptStep>()
-  for ask in asks {
-    steps.extend([:stdout(ask.text), :sleep(1s), :stdout("\n..."), :sleep(1m)])
+  for (report, ask) in asks {
+    steps.extend([:stdout(report.text + ask.text), :sleep(1s), :stdout("\n..."), :sleep(1m)])
   }
 
-  with_script(Script { steps: steps + [:sleep(1s)], code: 7 }, typist => {
-    var due = Set.of([1, 2, 3]), keys = ""
-    for ask in asks {
-      set_echo(false)
-      pause(500ms)
-      is_due = due.has(ask.number)
-      _ = due.swap_remove(ask.number)
-      if is_due { keys += ask.keys }
-      expect typed() == keys
-      if not is_due {
-        (code, words) = if ask is :ambiguous {
-          (125, "more than one prompt")
-        } else {
-          (123, "prompt {ask.number} ")
+  with_script(
+    Script { steps: steps + [:sleep(1s)], code: 7 },
+    typist => {
+      var due = Set.of([1, 2, 3]), latest: Int? = none, keys = ""
+      for (report, ask) in asks {
+        if allows_again and report.shows_success and latest is some(number) { due.add(number) }
+        set_echo(false)
+        pause(500ms)
+        is_due = due.has(ask.number)
+        _ = due.swap_remove(ask.number)
+        if is_due { keys += ask.keys }
+        expect typed() == keys
+        if not is_due {
+          (code, words) = if ask is :ambiguous {
+            (125, "more than one prompt")
+          } else {
+            (123, "prompt {ask.number} ")
+          }
+
+          expect typist.exit_code() == code and typist.stderr().contains(words)
+          return
         }
 
-        expect typist.exit_code() == code and typist.stderr().contains(words)
-        return
+        latest = ask.number
+        set_echo(true)
+        pause(1m + 500ms)
       }
 
-      set_echo(true)
-      pause(1m + 500ms)
-    }
+      expect typist.wait_for_exit(2s) == 7 and typed() == keys
+    },
+    options: if allows_again { "{several} --again-after signed*" } else { several },
+  )
+}
 
-    expect typist.wait_for_exit(2s) == 7 and typed() == keys
-  }, options: several)
+test "a success lasts until its prompt next comes, whatever is answered meanwhile" {
+  var steps = List<ScriptStep>()
+  for text in [prompt, "\nsigned\nPIN: ", "\n{prompt}", "\n{prompt}"] {
+    steps.extend([:stdout(text), :sleep(1s)])
+  }
+
+  with_script(
+    Script { steps },
+    typist => {
+      set_echo(false)
+      expect typist.wait_for_exit(5s) == 123 and typed() == "hunter2\n4711\nhunter2\n"
+    },
+    options: "{several} --again-after signed",
+  )
+}
+
+test "a line that was printed before the answer, wholly or in part, shows no success" {
+  (before, after) = each(
+    ("signed\n{prompt}", ""),
+    ("\nsigned\u{1b}[A\u{1b}[G{prompt}", "\n"),
+    ("\nsig\u{1b}[A\u{1b}[G{prompt}", "\n\u{1b}[3Cned"),
+  )
+
+  steps: List<ScriptStep> = [:stdout(before), :sleep(1s), :stdout("{after}\n{prompt}"), :sleep(1s)]
+  with_script(Script { steps }, typist => {
+    set_echo(false)
+    expect typist.wait_for_exit(3s) == 123 and typed() == "hunter2\n"
+  }, options: "--again-after signed")
 }
 
 test "a later prompt with echo on gets nothing, and ends the run at the timeout" {
@@ -388,7 +436,13 @@ test "without /proc, the leader is started by this program's name" {
 }
 
 test "a wrong command line is the wrapper's own failure" {
-  arguments = each("signer", "-p x", "-p ' ' signer", "-p x -t 1s --settle 1s signer")
+  arguments = each(
+    "signer",
+    "-p x",
+    "-p ' ' signer",
+    "-p x -t 1s --settle 1s signer",
+    "-p x --again-after ' ' signer",
+  )
   scenarios.run(main, autostart: false, () => {
     expect run_command(arguments, input: "hunter2")
       is CommandResult { exit_code: 125, stdout: "", .. }

@@ -11,6 +11,9 @@ type Line { cells: List<u32> = [] }
 
 const blank: u32 = ' '
 
+// Describes a line that shows that an answer worked: it matches `pattern`, and none of `prompts`.
+pub data Success { pattern: Text, prompts: List<Text> }
+
 // The cursor's `row` and `column` count from 0. `covered` is what a full-screen program is hiding.
 pub type Screen {
   scanner: escapes.Scanner = escapes.Scanner(),
@@ -19,17 +22,19 @@ pub type Screen {
   column: Int = 0,
   saved_cursor: (Int, Int) = (0, 0),
   covered: List<Line>? = none,
+  pub readonly success: Success?,
+  has_new_success: Bool = false,
 }
   // No output moves the cursor off the screen.
   claim 0 <= @row < @lines.size and 0 <= @column <= max_columns
   claim if @covered is some(lines) { lines.size == @lines.size }
 
 // The output could start on any row, so it gets room to move either way.
-pub fn Screen.new(rows: Int = 24) -> Screen {
+pub fn Screen.new(rows: Int = 24, take success: Success? = none) -> Screen {
   require rows > 0
   claim result.given().size == 0
 
-  Screen { lines: List.filled(rows, Line {}), row: rows / 2 }
+  Screen { lines: List.filled(rows, Line {}), row: rows / 2, success }
 }
 
 // All the output that it has been given.
@@ -62,7 +67,9 @@ pub fn Screen.push(edit self, output: [u8]) {
   claim @given() == old @given() + output
 
   for byte in output {
-    match (@scanner.next(byte), byte) {
+    role = @scanner.next(byte)
+    if role is :control and byte is '\n' | '\r' { @end_line() }
+    match (role, byte) {
       (:text, _) | (:control, '\t') => @add(byte)
       (:control, '\n' | 0x0b | 0x0c) | (:escape, 'E') => @move_to(@next_row(), 0)
       (:control, '\r') => @column = 0
@@ -82,10 +89,19 @@ pub fn Screen.push(edit self, output: [u8]) {
   }
 }
 
+// Whether a line that shows success has ended since the last call.
+pub fn Screen.take_success(edit self) -> Bool { replace(edit @has_new_success, false) }
+
 // Forgets the text, so that a prompt has to be printed again to be showing.
 pub fn Screen.clear(edit self) {
   @erase_rows(0, @lines.size)
   @covered = none
+}
+
+fn Screen.end_line(edit self) {
+  if @success is some(success) and not @has_new_success {
+    @has_new_success = @lines[@row].shows_success(success)
+  }
 }
 
 fn Screen.add(edit self, byte: u8) {
@@ -190,6 +206,10 @@ fn Line.matches(self, prompt: Str) -> Bool {
   }
 
   glob.matches_wildcard(prompt.trim(), text.trim())
+}
+
+fn Line.shows_success(self, success: Success) -> Bool {
+  @has_text() and @matches(success.pattern) and not success.prompts.any(prompt => @matches(prompt))
 }
 
 fn Line.erase(edit self, from: Int, to: Int) {

@@ -111,6 +111,38 @@ test "no earlier output hides a prompt on a line of its own" (earlier: List<u8>)
   expect screen.shows("Passphrase:")
 }
 
+// Gives the output a byte at a time, with "Passphrase*" as the prompt.
+fn shows_success(pattern: Str, output: Str) -> Bool {
+  var screen = Screen(success: Success { pattern, prompts: ["PIN:", "Passphrase*"] })
+  for byte in output.bytes { screen.push([byte]) }
+  screen.take_success()
+}
+
+test "a line shows success once a line feed or a carriage return ends it, whatever follows" {
+  line = each("signed a", "  \u{1b}[1msigned\u{1b}[0m a ", "working\r\u{1b}[Ksigned a")
+  rest = each("", "\n".repeat(30), "\u{1b}[K", "\u{1b}c", "error\n")
+  expect shows_success("signed *", line + each("\n", "\r") + rest)
+}
+
+test "a line that's unfinished, different or hidden doesn't" {
+  output = each(
+    "signed a",
+    "signed a\u{c}\n",
+    "signed a\u{1b}]0;\r\u{7}",
+    "not signed a\n",
+    "signed\na\n",
+    "signed a\u{1b}[2K\n",
+    "\u{1b}]0;signed a\u{7}\n",
+  )
+
+  expect not shows_success("signed *", output)
+}
+
+test "nor does a blank line, or one that matches any prompt" {
+  expect not shows_success("*", each("\n", " \r\n", "PIN: \n", "Passphrase accepted\r"))
+  expect shows_success("*", "ok\n")
+}
+
 table Question | text: Str {
   expected     | "Passphrase:"
   longer_start | "New Passphrase:"

@@ -6,7 +6,7 @@ import ./child { Child, Ending, window_size }
 import ./passphrase { Passphrase }
 import ./policy { Stop, View }
 import ./redactor { gives_away }
-import ./screen { Screen }
+import ./screen { Screen, Success }
 import ./transcript { Transcript }
 import ./turns { Turns }
 import ./windup { Windup }
@@ -21,7 +21,7 @@ const time_to_finish = 2s
 // This is far more than a terminal buffers, so any more is from a process that was left behind.
 const max_leftover_bytes = 1 << 20
 
-pub data Plan { prompts: List<Text>, timeout: Duration, settle: Duration }
+pub data Plan { prompts: List<Text>, again_after: Text?, timeout: Duration, settle: Duration }
 pub type Outcome = ended(Ending) | stopped(Stop)
 
 // `changed_at` is when the output or the terminal's modes last changed.
@@ -82,7 +82,10 @@ pub fn run(child: Child, passphrases: [Passphrase], plan: Plan) -> Outcome {
   var session = Session {
     plan,
     transcript: Transcript(passphrases),
-    screen: Screen(rows),
+    screen: Screen(rows, plan.again_after.map(pattern => Success {
+      pattern,
+      prompts: plan.prompts,
+    })),
     turns: Turns(plan.prompts.size),
     changed_at: Clock.monotonic(),
   }
@@ -221,6 +224,9 @@ fn Session.look(edit self, child: Child) -> View {
     @modes = modes
     @changed_at = Clock.monotonic()
   }
+
+  // This follows the last relay, so that a line from before an answer can't count for it.
+  if @screen.take_success() { @turns.renew() }
 
   prove if is_still { looked_at - @changed_at == still_for }
   View {

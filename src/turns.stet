@@ -23,3 +23,8 @@ pub fn Turns.spend(edit self, prompt: Int) {
   @is_due[prompt] = false
   @latest = prompt
 }
+
+// Call this when a line has shown that the latest answer worked.
+pub fn Turns.renew(edit self) {
+  if @latest is some(prompt) { @is_due[prompt] = true }
+}

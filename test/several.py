@@ -1,5 +1,5 @@
 #!/usr/bin/env python3
-"""Runs that have several prompts."""
+"""Runs that have several prompts, or ask again after a success."""
 import os
 import subprocess
 from harness import PROGRAM, expect, python, run_tests, shell
@@ -74,6 +74,36 @@ def test_later_prompt_from_a_command_that_checks_for_input_between_sleeps():
         say(str(line() == b"two"))
     """), ["-t", "3s"])
     expect(result, (0, b"A: \nB: True", ""))
+
+
+def test_asking_again_after_each_success():
+    result = run(["Enter passphrase:"], b"open sesame\n", shell(r"""for n in 1 2 3; do
+        printf "Rebasing ($n/3)\r"; read -rsp "Enter passphrase: " p; echo; echo ${#p}; done; exit 5
+    """), ["--again-after", "Rebasing (*)"])
+    expect(result, (5, b"".join(b"Rebasing (%d/3)\rEnter passphrase: \n11\n" % n for n in (1, 2, 3)), ""))
+
+
+def test_several_successes_allow_one_answer():
+    result = run(["Passphrase:"], b"open sesame\n", shell("""
+        read -rsp "Passphrase: " p; echo; echo "signed a"; echo "signed b"
+        read -rsp "Passphrase: " p; echo; echo "not signed c"; read -rsp "Passphrase: " p; echo; echo LOCKED
+    """), ["--again-after", "signed *"])
+    stopped(result, 123, b"Passphrase: \nsigned a\nsigned b\nPassphrase: \nnot signed c\nPassphrase: ", "again")
+
+
+def test_success_is_only_for_the_latest_answer():
+    result = run(["Key B:", "Key A:"], b"open sesame\nhunter2\n", shell("""for n in 1 2; do
+        read -rsp "Key A: " p; echo; echo rejected; read -rsp "Key B: " p; echo; echo signed; done
+    """), ["--again-after", "signed"])
+    stopped(result, 123, b"Key A: \nrejected\nKey B: \nsigned\nKey A: ", "prompt 2")
+
+
+def test_success_allows_nothing_after_a_cancel():
+    result = run(["Passphrase:"], b"open sesame\n", shell("""trap "" TERM
+        read -rsp "Passphrase: " p; echo; echo signed; kill -TERM $PPID; sleep 0.5
+        read -rsp "Passphrase: " p; echo; echo signed
+    """), ["--again-after", "signed"])
+    stopped(result, 122, b"Passphrase: \nsigned\nPassphrase: ", "canceled")
 
 
 def test_most_prompts_with_the_longest_passphrases():

@@ -25,3 +25,15 @@ echo wrong | "$PROGRAM" -p 'Enter passphrase*:' ssh-keygen -Y sign -f key -n fil
 ssh-keygen -Y check-novalidate -n file -s release.tar.sig < release.tar
 grep -q 'Enter passphrase' transcript
 if grep -q sesame transcript; then exit 1; fi
+
+# Changes its passphrase.
+printf '%s\n' 'open sesame' 'open sesame 42' 'open sesame 42' > change.txt
+"$PROGRAM" -p 'Enter old passphrase:' -p 'Enter new passphrase*:' -p 'Enter same passphrase again:' \
+  -f change.txt ssh-keygen -p -f key > transcript
+ssh-keygen -y -P 'open sesame 42' -f key > /dev/null
+
+# Signs several files, which asks for each.
+touch a b c
+echo 'open sesame 42' | "$PROGRAM" -p 'Enter passphrase*:' --again-after 'Write signature to *' \
+  sh -c 'for file in a b c; do ssh-keygen -Y sign -f key -n file $file; done' > transcript
+for file in a b c; do ssh-keygen -Y check-novalidate -n file -s $file.sig < $file; done
