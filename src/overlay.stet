@@ -76,4 +76,9 @@ fn release(edit cells: List<Cell>, masks: [Mask], mask_byte: u8) -> List<u8> {
   out
 }
 
-fn position(cells: [Cell], place: Int) -> Int { cells.partition_point(cell => cell.place < place) }
+fn position(cells: [Cell], place: Int) -> Int {
+  // The latest cells have none missing between them, so there's seldom a need to search.
+  guess = cells.size - 1 - (cells[cells.size - 1].place - place)
+  if cells.get(guess)?.place == place { return guess }
+  cells.partition_point(cell => cell.place < place)
+}
