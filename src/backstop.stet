@@ -1,37 +1,86 @@
 // Has the last word when there are several passphrases, as the redactor's last pass does for one.
-// It reads the output as a file, once for each passphrase. The overlay should leave it nothing to
-// do, but it's simple enough to prove that no passphrase gets through.
-import ./pieces { PieceFilter, bytes_of }
-import ./redactor { is_blank, push_as_file }
+// It's a sieve for each passphrase, one after another. The overlay should leave it nothing to do,
+// but it's simple enough to prove that no passphrase gets through.
+import ./redactor { squeezed }
+import ./sieve { Sieve, sifts }
 
-pub type Backstop { filters: List<PieceFilter> }
+// `sieve` is for the last of `secrets`, and `earlier` for the others.
+pub type Backstop {
+  earlier: Box<Backstop>?,
+  sieve: Sieve,
+  pub readonly secrets: ProofOnly<List<List<u8>>>,
+}
+  claim @secrets.size > 0 and @sieve.filter.letters.secret == squeezed(@secrets[@secrets.size - 1])
+  claim every secret in @secrets { not squeezed(secret).has(@mask()) }
+  claim every secret in @secrets { secret.size <= Size.max_items() }
+  claim if @earlier is some(earlier) {
+    earlier.secrets == @secrets[..@secrets.size - 1] and earlier.shown() == @sieve.given()
+  } else {
+    @secrets.size == 1
+  }
+
+spec fn Backstop.mask(self) -> u8 { @sieve.filter.letters.mask }
 
 // All that it has returned.
-pub spec fn Backstop.shown(self) -> [u8] {
-  if @filters.last() is some(filter) { bytes_of(filter.shown) } else { [] }
+pub spec fn Backstop.shown(self) -> [u8] { @sieve.shown() }
+
+pub spec fn lacks_all(text: [u8], secrets: [[u8]]) -> Bool {
+  every secret in secrets { not squeezed(text).contains(squeezed(secret)) }
 }
 
 pub fn Backstop.new(secrets: [List<u8>], mask: u8) -> Backstop {
+  require secrets.size > 0
+  claim result.secrets == secrets and result.mask() == mask and result.shown().size == 0
+
+  others = secrets[..secrets.size - 1]
   Backstop {
-    filters: secrets.map(secret => PieceFilter(secret.filter(byte => not is_blank(byte)), mask)),
+    earlier: if others.is_empty() { none } else { Box.of(Backstop(others, mask)) },
+    sieve: Sieve(secrets[others.size], mask),
+    secrets: proof_only(secrets),
   }
 }
 
 // Takes the next bytes, and returns what's now safe to show.
 pub fn Backstop.push(edit self, take bytes: List<u8>) -> List<u8> {
-  var passed = bytes
-  for edit filter in @filters { passed = push_as_file(edit filter, passed) }
-  passed
+  claim @secrets == old @secrets and @shown() == old @shown() + result
+  claim lacks_all(@shown(), @secrets)
+
+  passed = if edit @earlier is some(earlier) { earlier.push(bytes) } else { bytes }
+  out = @sieve.push(passed)
+  proof sifts_all(@secrets, @mask(), @sieve.given(), @sieve.shown())
+  out
 }
 
 // Takes the last bytes, and returns the rest of what's safe to show.
 pub fn Backstop.finish(take self, take bytes: List<u8>) -> List<u8> {
-  var passed = bytes
-  for next in take @filters {
-    var filter = next
-    passed = push_as_file(edit filter, passed)
-    pieces.add_bytes(filter.finish(), edit passed)
-  }
+  claim lacks_all(old @shown() + result, old @secrets)
 
-  passed
+  var sieve = @sieve
+  passed = if take @earlier is some(earlier) { earlier.finish(bytes) } else { bytes }
+  out = sieve.push(passed)
+  spec before = sieve
+  rest = sieve.finish()
+  proof sifts_all(old @secrets, old @mask(), before.given(), before.shown() + rest)
+  out + rest
+}
+
+proof fn sifts_all(secrets: [[u8]], mask: u8, given: [u8], shown: [u8]) {
+  require secrets.size > 0, sifts(squeezed(secrets[secrets.size - 1]), mask, given, shown)
+  require every secret in secrets { not squeezed(secret).has(mask) }
+  require lacks_all(given, secrets[..secrets.size - 1])
+  require every secret in secrets { secret.size <= Size.max_items() }
+  claim lacks_all(shown, secrets)
+
+  prove every secret in secrets[..secrets.size - 1] {
+    not squeezed(shown).contains(squeezed(secret))
+  } by {
+    keeps_out(squeezed(secrets[secrets.size - 1]), mask, given, shown, squeezed(secret))
+  }
+}
+
+proof fn keeps_out(letters: [u8], mask: u8, given: [u8], shown: [u8], part: [u8]) {
+  require sifts(letters, mask, given, shown), not part.has(mask)
+  claim part.size > Size.max_items()
+    or squeezed(given).contains(part)
+    or not squeezed(shown).contains(part)
 }

@@ -1,14 +1,22 @@
 // Hides all of a run's passphrases in the command's output.
-import ./backstop { Backstop }
+import ./backstop { Backstop, lacks_all }
 import ./overlay { Overlay }
 import ./passphrase { Passphrase }
-import ./redactor { Redactor, mask_for }
+import ./redactor { Redactor, gives_away, mask_for, squeezing_keeps_parts }
 
 // One passphrase has no masks to merge, so it's spared the cost of following each byte.
 type Passes = one(Redactor) | several(Overlay, Backstop)
 
 // It's unique, since a copy wouldn't know what the other had let through.
 pub unique type Censor { passes: Passes, pub readonly secrets: ProofOnly<List<List<u8>>> }
+  claim match @passes {
+    :one(redactor) => @secrets == [redactor.secret]
+    :several(_, backstop) => @secrets == backstop.secrets
+  }
+
+pub spec fn hides_all(text: [u8], secrets: [[u8]]) -> Bool {
+  every secret in secrets { not gives_away(text, secret) }
+}
 
 // All the output that it has been given, and all that it has returned.
 pub spec fn Censor.given(self) -> [u8] {
@@ -26,6 +34,9 @@ pub spec fn Censor.shown(self) -> [u8] {
 }
 
 pub fn Censor.new(passphrases: [Passphrase]) -> Censor {
+  claim result.secrets == passphrases.map(passphrase => passphrase.expose())
+  claim result.given().size == 0 and result.shown().size == 0
+
   secrets = passphrases.map(passphrase => copy passphrase.expose())
   mask = mask_for(secrets.flat_map(secret => secret))
   passes: Passes = if passphrases is [only] {
@@ -39,16 +50,38 @@ pub fn Censor.new(passphrases: [Passphrase]) -> Censor {
 
 // Takes the next chunk of output, and returns what's now safe to show.
 pub fn Censor.push(edit self, chunk: [u8]) -> List<u8> {
-  match edit @passes {
+  claim @secrets == old @secrets
+  claim @given() == old @given() + chunk and @shown() == old @shown() + result
+  claim hides_all(@shown(), @secrets)
+
+  out = match edit @passes {
     :one(redactor) => redactor.push(chunk)
     :several(overlay, backstop) => backstop.push(overlay.push(chunk))
   }
+
+  proof is_hidden(@shown(), @secrets)
+  out
 }
 
 // Ends the output, and returns the rest of what's safe to show.
 pub fn Censor.finish(take self) -> List<u8> {
-  match take @passes {
+  claim hides_all(old @shown() + result, old @secrets)
+
+  out = match take @passes {
     :one(redactor) => redactor.finish()
     :several(overlay, backstop) => backstop.finish(overlay.finish())
+  }
+
+  proof is_hidden(old @shown() + out, old @secrets)
+  out
+}
+
+proof fn is_hidden(text: [u8], secrets: [[u8]]) {
+  claim if lacks_all(text, secrets) { hides_all(text, secrets) }
+
+  prove every secret in secrets {
+    not text.contains(secret) or redactor.squeezed(text).contains(redactor.squeezed(secret))
+  } by {
+    squeezing_keeps_parts(text, secret)
   }
 }

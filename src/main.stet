@@ -17,6 +17,7 @@ import ./screen
 import ./session
 import ./signals
 import ./source
+import ./turns
 import ./windup { Progress, Windup }
 
 // With one prompt and no --again-after, there's at most one write to the command's terminal in a
@@ -39,6 +40,21 @@ claim before Net.write(_, keys) {
         and (keys == secret.expose() + ['\n'] or keys == secret.expose() + ['\r'])
     }
   }
+}
+
+// Each write spends a turn of that prompt's. There's one set of turns, and only a line that shows
+// success, and that was found since the latest answer, gives one back.
+claim before Net.write(_, _) {
+  last screen.Screen.matching returned [prompt]
+    and last turns.Turns.spend(_, prompt) returned _
+    and after Net.write returned _ { turns.Turns.spend called }
+}
+
+claim before turns.Turns.new(_) { not turns.Turns.new called }
+
+claim before turns.Turns.renew(_) {
+  last screen.Screen.take_success returned true
+    and after Net.write returned _ { screen.Screen.take_success returned true }
 }
 
 // That look also found echo off and no output waiting to be read, and was judged a safe moment.

@@ -25,11 +25,15 @@ pub type Overlay {
 pub spec fn Overlay.given(self) -> [u8] { @scanner.seen }
 
 pub fn Overlay.new(secrets: [List<u8>], mask: u8) -> Overlay {
+  claim result.given().size == 0
+
   Overlay { tracers: secrets.map(secret => Tracer(secret, mask)), mask }
 }
 
 // Takes the next chunk of output, and returns what's now safe to show.
 pub fn Overlay.push(edit self, chunk: [u8]) -> List<u8> {
+  claim @given() == old @given() + chunk
+
   var spots = List<Spot>(), masks = List<Mask>()
   for byte in chunk {
     is_gap = @scanner.next(byte) is not :text or byte == ' '

@@ -115,6 +115,7 @@ pub fn PieceFilter.finish(take self) -> List<Piece> {
   }
 
   claim if (old @letters.held).size * 2 <= (old @letters.secret).size { result == old @held }
+  claim result == old @held or letters_of(result) == List.filled(mask_size, old @letters.mask)
 
   if not @letters.holds_most() { return @held }
   last = @held.find_last_where(piece => not piece.is_gap) else panic("a letter is held")

@@ -99,7 +99,7 @@ pub fn Redactor.finish(take self) -> List<u8> {
   out
 }
 
-pub fn push_as_file(edit filter: PieceFilter, bytes: [u8]) -> List<u8> {
+fn push_as_file(edit filter: PieceFilter, bytes: [u8]) -> List<u8> {
   claim filter.letters.secret == old filter.letters.secret
   claim filter.letters.mask == old filter.letters.mask
   claim filter.given == old filter.given + bytes.map(byte => Piece { byte, is_gap: is_blank(byte) })
@@ -134,12 +134,12 @@ proof fn is_hidden(shown: [Piece], secret: [u8]) {
   squeezing_keeps_parts(bytes_of(shown), secret)
 }
 
-proof fn squeezes_to_letters(stream: [Piece]) {
+pub proof fn squeezes_to_letters(stream: [Piece]) {
   require every piece in stream { piece.is_gap == is_blank(piece.byte) }
   claim squeezed(bytes_of(stream)) == letters_of(stream)
 }
 
-proof fn squeezing_keeps_parts(text: [u8], part: [u8]) {
+pub proof fn squeezing_keeps_parts(text: [u8], part: [u8]) {
   claim if text.contains(part) { squeezed(text).contains(squeezed(part)) }
 
   if text.find_bytes(part) is some(at) {

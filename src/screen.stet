@@ -28,6 +28,7 @@ pub type Screen {
   // No output moves the cursor off the screen.
   claim 0 <= @row < @lines.size and 0 <= @column <= max_columns
   claim if @covered is some(lines) { lines.size == @lines.size }
+  claim @success is not none or not @has_new_success
 
 // The output could start on any row, so it gets room to move either way.
 pub fn Screen.new(rows: Int = 24, take success: Success? = none) -> Screen {
@@ -49,6 +50,8 @@ pub fn Screen.shows(self, prompt: Str) -> Bool {
 
 // The positions in `prompts` of those that are showing.
 pub fn Screen.matching(self, prompts: [Text]) -> List<Int> {
+  claim result == range_list(0, prompts.size).filter(at => @shows(prompts[at]))
+
   var matched = List<Int>()
   for at, prompt in prompts {
     if @shows(prompt) { matched.push(at) }

@@ -36,6 +36,8 @@ type Session {
 }
   // No output reaches the transcript without the screen seeing it, so no question is missed.
   claim @screen.given() == @transcript.censor.given()
+  claim @turns.is_due.size == @plan.prompts.size
+  claim (@screen.success is none) == (@plan.again_after is none)
 
 spec fn is_relayed(output: [u8]) -> Bool { output.is_empty() or Transcript.add(_, output) called }
 
@@ -103,6 +105,7 @@ pub fn run(child: Child, passphrases: [Passphrase], plan: Plan) -> Outcome {
 
 // Attends to the command and, if it ends by itself, to what it leaves behind.
 fn Session.follow(edit self, child: Child, passphrases: [Passphrase]) -> Stop? {
+  proved require @turns.latest is none
   claim if succeeds and result is none { Child.has_ended returned true }
   claim if succeeds {
     @transcript.continues(old @transcript) and relays_what_it_reads() and relays_what_comes_late()
@@ -115,6 +118,7 @@ fn Session.follow(edit self, child: Child, passphrases: [Passphrase]) -> Stop? {
 
 // Returns why the command has to be stopped, or none once it has ended by itself.
 fn Session.attend(edit self, child: Child, passphrases: [Passphrase]) -> Stop? {
+  proved require @turns.latest is none
   claim if succeeds and result is none { Child.has_ended returned true }
 
   // Nothing is typed once the run has been canceled.
@@ -133,6 +137,11 @@ fn Session.attend(edit self, child: Child, passphrases: [Passphrase]) -> Stop? {
   deadline = Clock.monotonic() + @plan.timeout
   loop {
     invariant @transcript.continues(old @transcript) and relays_what_it_reads()
+    invariant (@turns.latest is none) == (Child.type_line never called)
+    invariant (@turns.latest is none) == (Net.write never called)
+    invariant if @plan.again_after is none and @turns.latest is some(prompt) {
+      not @turns.is_due[prompt]
+    }
 
     view = @look(child)
     if child.has_ended() { return none }
@@ -186,6 +195,14 @@ fn Session.linger(edit self, child: Child) {
 fn Session.look(edit self, child: Child) -> View {
   claim if succeeds {
     @transcript.continues(old @transcript) and relays_what_it_reads()
+  }
+
+  // Only a success can make a prompt due again.
+  claim @turns.latest == old @turns.latest
+  claim if @plan.again_after is none { @turns.is_due == old @turns.is_due }
+  claim if succeeds and result.line is :spent(_) { @turns.latest is not none }
+  claim if succeeds and result.line is :due(prompt) {
+    0 <= prompt < @turns.is_due.size and @turns.is_due[prompt]
   }
 
   // The command only counts as waiting if the look before found that too.

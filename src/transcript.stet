@@ -1,8 +1,7 @@
 // The only way to standard output, so that all of it goes through the censor.
 import io
-import ./censor { Censor }
+import ./censor { Censor, hides_all }
 import ./passphrase { Passphrase }
-import ./redactor { gives_away }
 
 pub type Transcript { pub readonly censor: Censor }
 
@@ -20,8 +19,7 @@ pub spec fn Transcript.continues(self, earlier: Transcript) -> Bool {
 // Whether what the calling function has printed keeps each passphrase hidden, after this
 // transcript.
 pub spec fn Transcript.ends_safely(self) -> Bool {
-  io.printed() is some(printed)
-    and every secret in @censor.secrets { not gives_away(@censor.shown() + printed, secret) }
+  io.printed() is some(printed) and hides_all(@censor.shown() + printed, @censor.secrets)
 }
 
 pub fn Transcript.add(edit self, output: [u8]) {
