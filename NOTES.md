@@ -54,7 +54,8 @@ None.
   /proc can't tell, a terminal that reads lines with echo off counts as being read.
 - The mask is eight of the first of `*#x-~` that none of the passphrases has, or else of SUB.
 - Each passphrase is masked from the start, whether or not it's typed, just as if it were the only
-  one. Masks that would overlap become one, so a passphrase that contains another gets one mask.
+  one. Masks that would overlap become one, so a passphrase that contains another gets one mask. Two
+  that are printed one after the other get one each, even if the first is the start of the second.
 - A passphrase of eight letters or more is also masked with quotes, backslashes or punctuation that
   it lacks between its letters, or with any text between pieces of four letters or more, which can
   be about 250 bytes apart. Here a letter is any of its bytes but a space, a tab, a quote or a

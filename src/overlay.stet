@@ -59,7 +59,13 @@ pub fn Overlay.finish(take self) -> List<u8> {
 
 // Applies the masks, takes out the cells that aren't held, and returns what to show for those.
 fn release(edit cells: List<Cell>, masks: [Mask], mask_byte: u8) -> List<u8> {
-  for mask in masks {
+  for mask in masks.sorted_by(mask => mask.redrawn is not none) {
+    // What looks like an earlier drawing of one passphrase may be the whole of another.
+    if mask.redrawn is some(letters)
+        and letters.all(place => cells[position(cells, place)].fate is not :shown) {
+      continue
+    }
+
     for place in mask.places {
       edit fate = cells[position(cells, place)].fate
       fate = if place == mask.start and fate is not :covered { :starts_mask } else { :covered }

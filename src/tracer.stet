@@ -1,6 +1,7 @@
 // Runs one passphrase's three passes (see redactor.stet), to learn which bytes of the output they
 // would hide if it were the only passphrase.
 import ./filter { mask_size }
+import ./outline { Target }
 import ./pieces { Piece, PieceFilter }
 import ./redactor { is_blank }
 import ./scattered { ScatterFilter }
@@ -9,8 +10,10 @@ import ./scattered { ScatterFilter }
 // the place where that mask starts.
 pub data Spot { byte: u8, is_gap: Bool, place: Int }
 
-// The places of the bytes that one mask replaces, of which `start` is the earliest.
-pub data Mask { start: Int, places: List<Int> }
+// The places of the bytes that one mask replaces, of which `start` is the earliest. If it only
+// stretches a mask back over a line that seems to have been redrawn, `redrawn` has the letters that
+// it adds.
+pub data Mask { start: Int, places: List<Int>, redrawn: List<Int>? }
 
 pub type Tracer { on_screen: PiecePass, among_text: ScatterPass, in_file: PiecePass }
 
@@ -40,18 +43,25 @@ pub fn Tracer.finish(take self, edit masks: List<Mask>) {
 
 // The places that a later mask could still include.
 pub fn Tracer.held(self) -> List<Int> {
-  (@in_file.held + @among_text.held + @on_screen.held).map(spot => spot.place)
+  places_of(@in_file.held) + places_of(@among_text.held) + places_of(@on_screen.held)
 }
+
+fn places_of(spots: [Spot]) -> List<Int> { spots.map(spot => spot.place) }
 
 fn as_file(spots: [Spot]) -> List<Spot> {
   spots.map(spot => Spot { ..spot, is_gap: is_blank(spot.byte) })
 }
 
 // Adds a mask for `spots` to `masks`, and returns what the next pass gets in their place.
-fn hide(spots: [Spot], byte: u8, edit masks: List<Mask>) -> List<Spot> {
-  places = spots.map(spot => spot.place)
+fn hide(
+  spots: [Spot],
+  byte: u8,
+  edit masks: List<Mask>,
+  take redrawn: List<Int>? = none,
+) -> List<Spot> {
+  places = places_of(spots)
   start = places.min() else panic("a mask replaces something")
-  masks.push(Mask { start, places })
+  masks.push(Mask { start, places, redrawn })
   List.filled(mask_size, Spot { byte, is_gap: false, place: start })
 }
 
@@ -122,11 +132,17 @@ fn ScatterPass.release(edit self, size: Int, edit masks: List<Mask>) -> List<Spo
     start = used + cut.at - out.size
     out.extend(@held[used..start])
     used = start + cut.size
-    out.append(hide(@held[start..used], @filter.target.mask, edit masks))
+    piece = @held[start..used]
+    out.append(hide(piece, @filter.target.mask, edit masks, redrawn_letters(piece, @filter.target)))
   }
 
   end = used + size - out.size
   out.extend(@held[used..end])
   @held.remove_range(0, end)
   out
+}
+
+fn redrawn_letters(piece: [Spot], target: Target) -> List<Int>? {
+  if piece.last()?.byte != target.mask { return none }
+  places_of(piece.filter(spot => target.letters.has(spot.byte)))
 }
