@@ -2,7 +2,7 @@
 // It's a sieve for each passphrase, one after another. The overlay should leave it nothing to do,
 // but it's simple enough to prove that no passphrase gets through.
 import ./redactor { squeezed }
-import ./sieve { Sieve, sifts }
+import ./sieve { Sieve }
 
 // `sieve` is for the last of `secrets`, and `earlier` for the others.
 pub type Backstop {
@@ -12,6 +12,7 @@ pub type Backstop {
 }
   claim @secrets.size > 0 and @sieve.filter.letters.secret == squeezed(@secrets[@secrets.size - 1])
   claim every secret in @secrets { not squeezed(secret).has(@mask()) }
+  // What a sieve is proved not to spell only ranges over lists that code could hold.
   claim every secret in @secrets { secret.size <= Size.max_items() }
   claim if @earlier is some(earlier) {
     earlier.secrets == @secrets[..@secrets.size - 1] and earlier.shown() == @sieve.given()
@@ -46,9 +47,7 @@ pub fn Backstop.push(edit self, take bytes: List<u8>) -> List<u8> {
   claim lacks_all(@shown(), @secrets)
 
   passed = if edit @earlier is some(earlier) { earlier.push(bytes) } else { bytes }
-  out = @sieve.push(passed)
-  proof sifts_all(@secrets, @mask(), @sieve.given(), @sieve.shown())
-  out
+  @sieve.push(passed)
 }
 
 // Takes the last bytes, and returns the rest of what's safe to show.
@@ -58,29 +57,5 @@ pub fn Backstop.finish(take self, take bytes: List<u8>) -> List<u8> {
   var sieve = @sieve
   passed = if take @earlier is some(earlier) { earlier.finish(bytes) } else { bytes }
   out = sieve.push(passed)
-  spec before = sieve
-  rest = sieve.finish()
-  proof sifts_all(old @secrets, old @mask(), before.given(), before.shown() + rest)
-  out + rest
-}
-
-proof fn sifts_all(secrets: [[u8]], mask: u8, given: [u8], shown: [u8]) {
-  require secrets.size > 0, sifts(squeezed(secrets[secrets.size - 1]), mask, given, shown)
-  require every secret in secrets { not squeezed(secret).has(mask) }
-  require lacks_all(given, secrets[..secrets.size - 1])
-  require every secret in secrets { secret.size <= Size.max_items() }
-  claim lacks_all(shown, secrets)
-
-  prove every secret in secrets[..secrets.size - 1] {
-    not squeezed(shown).contains(squeezed(secret))
-  } by {
-    keeps_out(squeezed(secrets[secrets.size - 1]), mask, given, shown, squeezed(secret))
-  }
-}
-
-proof fn keeps_out(letters: [u8], mask: u8, given: [u8], shown: [u8], part: [u8]) {
-  require sifts(letters, mask, given, shown), not part.has(mask)
-  claim part.size > Size.max_items()
-    or squeezed(given).contains(part)
-    or not squeezed(shown).contains(part)
+  out + sieve.finish()
 }

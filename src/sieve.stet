@@ -27,7 +27,7 @@ pub spec fn Sieve.given(self) -> [u8] { bytes_of(@filter.given) }
 pub spec fn Sieve.shown(self) -> [u8] { bytes_of(@filter.shown) }
 
 // Whether `shown` lacks `letters`, and any others without the mask that `given` lacks.
-pub spec fn sifts(letters: [u8], mask: u8, given: [u8], shown: [u8]) -> Bool {
+spec fn sifts(letters: [u8], mask: u8, given: [u8], shown: [u8]) -> Bool {
   not squeezed(shown).contains(letters) and every part: [u8] {
     part.has(mask) or squeezed(given).contains(part) or not squeezed(shown).contains(part)
   }
@@ -50,13 +50,7 @@ pub fn Sieve.push(edit self, bytes: [u8]) -> List<u8> {
 
   var out = List<u8>()
   for byte in bytes { @push_byte(byte, edit out) }
-  proof squeezes_to_letters(@filter.given)
   proof squeezes_to_letters(@filter.shown)
-  prove every part: [u8] {
-    not @filter.letters.shown.contains(part)
-      or (@filter.letters.shown + @filter.letters.held).contains(part)
-  }
-
   out
 }
 
@@ -100,11 +94,8 @@ pub fn Sieve.finish(take self) -> List<u8> {
   var out = List<u8>()
   rest = @filter.finish()
   pieces.add_bytes(rest, edit out)
-  proof squeezes_to_letters(before.given)
   proof squeezes_to_letters(before.shown + rest)
   spec kept = letters_of(before.shown + rest)
-  prove kept == before.letters.shown + before.letters.held
-    or kept == before.letters.shown + List.filled(mask_size, before.letters.mask)
   prove every part: [u8] {
     part.has(before.letters.mask) or accounts_for(letters_of(before.given), kept, part)
   } by {
@@ -128,18 +119,11 @@ proof fn after_letter(given: [u8], kept: [u8], byte: u8, part: [u8]) {
   }
 
   ends_after_letter(given, byte, part)
-  ends_after_letter(kept, byte, part)
-  contains_after_letter(given, byte, part)
-  contains_after_letter(kept, byte, part)
 }
 
 proof fn ends_after_letter(text: [u8], byte: u8, part: [u8]) {
   claim (text + [byte]).ends_with(part)
     == (part.size == 0 or (part[part.size - 1] == byte and text.ends_with(part[..part.size - 1])))
-}
-
-proof fn contains_after_letter(text: [u8], byte: u8, part: [u8]) {
-  claim (text + [byte]).contains(part) == (text.contains(part) or (text + [byte]).ends_with(part))
 }
 
 proof fn after_mask(given: [u8], shown: [u8], held: [u8], more: [u8], mask: u8, part: [u8]) {
