@@ -1,7 +1,10 @@
 # Notes
 
 ## Open questions
-None.
+- Does rule 10 have to hold when the transcript can't be written? That's only found out at a write,
+  and `--plain` holds a line back until it ends. So a prompt on the first line is answered before the
+  run ends with 125, and a command that leaves nothing to write keeps its own status. For now, rule 10
+  is taken to be about runs whose transcript is being read.
 
 ## Rules that must always hold
 1. None of my passphrases is ever in the transcript, however the command splits it up.
@@ -10,10 +13,13 @@ None.
    asked again without that, or there's an open question, the run ends.
 4. If no safe moment comes, the command is stopped, and my script is told so.
 5. Apart from the passphrases and their pieces, I get all of the command's output, even through a log
-   filter. I get its exit status too.
+   filter. I get its exit status too. With `--plain`, what that leaves out is missing as well.
 6. A signal that I send to the wrapper reaches the command.
 7. A passphrase file that other users can get at is refused.
 8. A cancelled run costs me no tries.
+9. With `--plain`, line feeds and tabs are the only ASCII control characters of the command's that
+   reach the transcript.
+10. `--plain` never changes what's typed, or the exit status.
 
 ## Other rules
 - A passphrase is refused if it's blank, is over 4,095 bytes or has a control character other than
@@ -70,6 +76,12 @@ None.
   letters, up to 256 bytes more. If the output ends after more than half of the passphrase, that
   much is masked. If over 64 KB of spaces and escape sequences pile up behind what's held, they're
   relayed ahead of it.
+- With `--plain`, a passphrase is looked for in the plain lines, so one that's only spelled once the
+  backspaces have been applied is masked. What's left there of any text that would have been masked
+  without `--plain` is masked too, unless over 64 KB of spaces and escape sequences came inside it.
+  A backspace takes away a character of the command's, and never one of a mask. A mask of SUB stays.
+- For `--plain`, a character is one UTF-8 code point, or else one byte. An escape sequence that's left
+  open ends at the next line feed. A tab, a backspace or a CR inside a title is part of the title.
 - The command's output and errors both go to standard output, with no CR added to its lines.
   typist's own messages go to standard error, and never quote the command's output.
 - The command gets neither typist's standard input, its other descriptors nor variables that start
