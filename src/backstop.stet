@@ -1,6 +1,6 @@
-// Has the last word when there are several passphrases, as the redactor's last pass does for one.
-// It's a sieve for each passphrase, one after another. The overlay should leave it nothing to do,
-// but it's simple enough to prove that no passphrase gets through.
+// Has the last word when there are several passphrases or plain lines, as the redactor's last pass
+// does otherwise. It's a sieve for each passphrase, one after another. The overlay should leave it
+// nothing to do, but it's simple enough to prove that no passphrase gets through.
 import ./redactor { squeezed }
 import ./sieve { Sieve }
 

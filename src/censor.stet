@@ -1,17 +1,19 @@
-// Hides all of a run's passphrases in the command's output.
+// Hides all of a run's passphrases in the command's output, and makes it plain if that's asked for.
 import ./backstop { Backstop, lacks_all }
 import ./overlay { Overlay }
 import ./passphrase { Passphrase }
+import ./plain { PlainLines }
 import ./redactor { Redactor, gives_away, mask_for, squeezing_keeps_parts }
 
-// One passphrase has no masks to merge, so it's spared the cost of following each byte.
-type Passes = one(Redactor) | several(Overlay, Backstop)
+// One passphrase has no masks to merge, so it's spared the cost of following each byte. Plain
+// lines are made before they're masked, since a backspace can join up a passphrase.
+type Passes = one(Redactor) | several(Overlay, Backstop) | plain(PlainLines, Overlay, Backstop)
 
 // It's unique, since a copy wouldn't know what the other had let through.
 pub unique type Censor { passes: Passes, pub readonly secrets: ProofOnly<List<List<u8>>> }
   claim match @passes {
     :one(redactor) => @secrets == [redactor.secret]
-    :several(_, backstop) => @secrets == backstop.secrets
+    :several(_, backstop) | :plain(_, _, backstop) => @secrets == backstop.secrets
   }
 
 pub spec fn hides_all(text: [u8], secrets: [[u8]]) -> Bool {
@@ -23,23 +25,26 @@ pub spec fn Censor.given(self) -> [u8] {
   match @passes {
     :one(redactor) => redactor.given()
     :several(overlay, _) => overlay.given()
+    :plain(lines, _, _) => lines.given()
   }
 }
 
 pub spec fn Censor.shown(self) -> [u8] {
   match @passes {
     :one(redactor) => redactor.shown()
-    :several(_, backstop) => backstop.shown()
+    :several(_, backstop) | :plain(_, _, backstop) => backstop.shown()
   }
 }
 
-pub fn Censor.new(passphrases: [Passphrase]) -> Censor {
+pub fn Censor.new(passphrases: [Passphrase], is_plain: Bool = false) -> Censor {
   claim result.secrets == passphrases.map(passphrase => passphrase.expose())
   claim result.given().size == 0 and result.shown().size == 0
 
   secrets = passphrases.map(passphrase => copy passphrase.expose())
   mask = mask_for(secrets.flat_map(secret => secret))
-  passes: Passes = if passphrases is [only] {
+  passes: Passes = if is_plain {
+    :plain(PlainLines(), Overlay(secrets, mask), Backstop(secrets, mask))
+  } else if passphrases is [only] {
     :one(Redactor(only))
   } else {
     :several(Overlay(secrets, mask), Backstop(secrets, mask))
@@ -57,6 +62,7 @@ pub fn Censor.push(edit self, chunk: [u8]) -> List<u8> {
   out = match edit @passes {
     :one(redactor) => redactor.push(chunk)
     :several(overlay, backstop) => backstop.push(overlay.push(chunk))
+    :plain(lines, overlay, backstop) => backstop.push(overlay.push(lines.push(chunk)))
   }
 
   proof is_hidden(@shown(), @secrets)
@@ -70,6 +76,11 @@ pub fn Censor.finish(take self) -> List<u8> {
   out = match take @passes {
     :one(redactor) => redactor.finish()
     :several(overlay, backstop) => backstop.finish(overlay.finish())
+    :plain(lines, overlay, backstop) => {
+      var last_pass = overlay
+      passed = last_pass.push(lines.finish())
+      backstop.finish(passed + last_pass.finish())
+    }
   }
 
   proof is_hidden(old @shown() + out, old @secrets)

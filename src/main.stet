@@ -83,7 +83,7 @@ claim never uses Stdout except [io.write_stdout, cli.read, cli.report]
 // There's one censor, and it hides all the passphrases that were read.
 claim before source.read_passphrases(_, _, _) { not source.read_passphrases called }
 
-claim before censor.Censor.new(hidden) {
+claim before censor.Censor.new(hidden, _) {
   not censor.Censor.new called and any source.read_passphrases(_, _, _) returned secrets {
     hidden.map(each => each.expose()) == secrets.map(each => each.expose())
   }
@@ -109,6 +109,7 @@ data Options {
   again_after: Prompt?,  // a line that shows that an answer worked, so it may be repeated
   timeout: Duration = 30s,  // how long to wait for a first prompt, or at a later question
   settle: Duration = 200ms,  // how long a prompt has to be still before it's answered
+  plain: Bool,  // write plain lines, with no escape sequences or control characters
   command: cli.Setting,
   arguments: cli.Rest,
 }
@@ -122,6 +123,7 @@ Options is cli.Cli {
   again_after as "--again-after PATTERN",
   timeout as "-t --timeout TIME",
   settle as "--settle TIME",
+  plain as "--plain",
   command as "COMMAND",
   arguments as "ARGUMENT"
 }
@@ -194,6 +196,7 @@ fn supervise(options: Options, secrets: [Passphrase], queue: sockets.SignalQueue
     again_after: options.again_after,
     timeout: options.timeout,
     settle: options.settle,
+    is_plain: options.plain,
   }
 
   outcome = tasks.cancel_when(

@@ -11,8 +11,12 @@ const prompt = "Passphrase: "
 const lines = "hunter2\n4711\nignored\n"
 const pid = 4_000_001  // The fake gives this to its first child.
 
-fn with_signer(steps: List<ScriptStep>, scene: fn(HostProcess)) {
-  with_script(Script { steps, code: 7 }, scene)
+fn with_signer(steps: List<ScriptStep>, scene: fn(HostProcess), is_plain: Bool = false) {
+  with_script(Script { steps, code: 7 }, scene, options: plain_option(is_plain))
+}
+
+fn plain_option(is_plain: Bool) -> Str {
+  if is_plain { "--plain" } else { "" }
 }
 
 fn with_script(script: Script, scene: fn(HostProcess), options: Str = "") {
@@ -108,7 +112,7 @@ fn Spell.length(self) -> Duration {
 
 fn Spell.is_hidden_and_settles(self) -> Bool { not @echoes and @is_long }
 
-test "it types in the first safe spell, and in no other" (spells: Spells) {
+test "it types in the first safe spell, and in no other" (spells: Spells, is_plain: Bool) {
   var steps = List<ScriptStep>()
   for spell in spells {
     steps.push(:stdout(if spell.is_prompt { "\n{prompt}" } else { "\nPIN: " }))
@@ -128,7 +132,7 @@ test "it types in the first safe spell, and in no other" (spells: Spells) {
       if is_over { return }
       pause(20ms)
     }
-  })
+  }, is_plain)
 }
 
 test "with no safe moment, nothing is typed and the command is stopped" {
@@ -264,7 +268,7 @@ test "an open question ends the run: soon if it's a hidden line, and otherwise a
     }
 
     expect typed() == "hunter2\n"
-  })
+  }, is_plain: each(false, true))
 }
 
 test "the timeout starts again when the passphrase is typed" {
@@ -309,12 +313,14 @@ type Asks = List<(Report, Ask)> where it.size <= 8
 test "each prompt gets its own passphrase once, and again only after a success" (
   asks: Asks,
   allows_again: Bool,
+  is_plain: Bool,
 ) {
   var steps = List<ScriptStep>()
   for (report, ask) in asks {
     steps.extend([:stdout(report.text + ask.text), :sleep(1s), :stdout("\n..."), :sleep(1m)])
   }
 
+  options = "{several} {plain_option(is_plain)}"
   with_script(
     Script { steps: steps + [:sleep(1s)], code: 7 },
     typist => {
@@ -345,7 +351,7 @@ test "each prompt gets its own passphrase once, and again only after a success" 
 
       expect typist.wait_for_exit(2s) == 7 and typed() == keys
     },
-    options: if allows_again { "{several} --again-after signed*" } else { several },
+    options: if allows_again { "{options} --again-after signed*" } else { options },
   )
 }
 
@@ -425,6 +431,29 @@ test "what was held back is relayed when the command ends, unless it's most of t
   })
 }
 
+test "with --plain, the prompt is still the line as a terminal would draw it" {
+  (output, keys, code, transcript) = each(
+    ("Passphrase: \u{1b}[2K", "", 124, "Passphrase:\n"),
+    ("a longer line of text\r{prompt}", "", 124, "a longer line of text\nPassphrase:\n"),
+    ("Working\u{1b}[G{prompt}", "hunter2\n", 7, "WorkingPassphrase:\n"),
+  )
+
+  with_signer([:stdout(output), :read_until("\n")], typist => {
+    set_echo(false)
+    expect typist.wait_for_exit(31s) == code
+    expect typed() == keys and typist.stdout() == transcript
+  }, is_plain: true)
+}
+
+test "with --plain, a line is relayed as soon as it ends" {
+  with_signer([:stdout("10%\r20%"), :sleep(2s), :stdout("\n"), :sleep(2s)], typist => {
+    pause(1s)
+    expect typist.stdout() == "10%\n"
+    pause(2s)
+    expect typist.stdout() == "10%\n20%\n"
+  }, is_plain: true)
+}
+
 test "without /proc, the leader is started by this program's name" {
   scenarios.run(main, autostart: false, () => {
     Exec.only_scripts = true
@@ -442,6 +471,7 @@ test "a wrong command line is the wrapper's own failure" {
     "-p ' ' signer",
     "-p x -t 1s --settle 1s signer",
     "-p x --again-after ' ' signer",
+    "-p x --plain=yes signer",
   )
   scenarios.run(main, autostart: false, () => {
     expect run_command(arguments, input: "hunter2")

@@ -21,7 +21,14 @@ const time_to_finish = 2s
 // This is far more than a terminal buffers, so any more is from a process that was left behind.
 const max_leftover_bytes = 1 << 20
 
-pub data Plan { prompts: List<Text>, again_after: Text?, timeout: Duration, settle: Duration }
+pub data Plan {
+  prompts: List<Text>,
+  again_after: Text?,
+  timeout: Duration,
+  settle: Duration,
+  is_plain: Bool,
+}
+
 pub type Outcome = ended(Ending) | stopped(Stop)
 
 // `changed_at` is when the output or the terminal's modes last changed.
@@ -83,7 +90,7 @@ pub fn run(child: Child, passphrases: [Passphrase], plan: Plan) -> Outcome {
   (_, rows) = window_size()
   var session = Session {
     plan,
-    transcript: Transcript(passphrases),
+    transcript: Transcript(passphrases, plan.is_plain),
     screen: Screen(rows, plan.again_after.map(pattern => Success {
       pattern,
       prompts: plan.prompts,

@@ -5,8 +5,8 @@ import ./passphrase { Passphrase }
 
 pub type Transcript { pub readonly censor: Censor }
 
-pub fn Transcript.new(passphrases: [Passphrase]) -> Transcript {
-  Transcript { censor: Censor(passphrases) }
+pub fn Transcript.new(passphrases: [Passphrase], is_plain: Bool) -> Transcript {
+  Transcript { censor: Censor(passphrases, is_plain) }
 }
 
 // Whether the calling function has printed just what this transcript has gained since `earlier`.
