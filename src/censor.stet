@@ -2,18 +2,17 @@
 import ./backstop { Backstop, lacks_all }
 import ./overlay { Overlay }
 import ./passphrase { Passphrase }
-import ./plain { PlainLines }
+import ./plain_overlay { PlainOverlay }
 import ./redactor { Redactor, gives_away, mask_for, squeezing_keeps_parts }
 
-// One passphrase has no masks to merge, so it's spared the cost of following each byte. Plain
-// lines are made before they're masked, since a backspace can join up a passphrase.
-type Passes = one(Redactor) | several(Overlay, Backstop) | plain(PlainLines, Overlay, Backstop)
+// One passphrase has no masks to merge, so it's spared the cost of following each byte.
+type Passes = one(Redactor) | several(Overlay, Backstop) | plain(PlainOverlay, Backstop)
 
 // It's unique, since a copy wouldn't know what the other had let through.
 pub unique type Censor { passes: Passes, pub readonly secrets: ProofOnly<List<List<u8>>> }
   claim match @passes {
     :one(redactor) => @secrets == [redactor.secret]
-    :several(_, backstop) | :plain(_, _, backstop) => @secrets == backstop.secrets
+    :several(_, backstop) | :plain(_, backstop) => @secrets == backstop.secrets
   }
 
 pub spec fn hides_all(text: [u8], secrets: [[u8]]) -> Bool {
@@ -25,14 +24,14 @@ pub spec fn Censor.given(self) -> [u8] {
   match @passes {
     :one(redactor) => redactor.given()
     :several(overlay, _) => overlay.given()
-    :plain(lines, _, _) => lines.given()
+    :plain(overlay, _) => overlay.given()
   }
 }
 
 pub spec fn Censor.shown(self) -> [u8] {
   match @passes {
     :one(redactor) => redactor.shown()
-    :several(_, backstop) | :plain(_, _, backstop) => backstop.shown()
+    :several(_, backstop) | :plain(_, backstop) => backstop.shown()
   }
 }
 
@@ -43,7 +42,7 @@ pub fn Censor.new(passphrases: [Passphrase], is_plain: Bool = false) -> Censor {
   secrets = passphrases.map(passphrase => copy passphrase.expose())
   mask = mask_for(secrets.flat_map(secret => secret))
   passes: Passes = if is_plain {
-    :plain(PlainLines(), Overlay(secrets, mask), Backstop(secrets, mask))
+    :plain(PlainOverlay(secrets, mask), Backstop(secrets, mask))
   } else if passphrases is [only] {
     :one(Redactor(only))
   } else {
@@ -62,7 +61,7 @@ pub fn Censor.push(edit self, chunk: [u8]) -> List<u8> {
   out = match edit @passes {
     :one(redactor) => redactor.push(chunk)
     :several(overlay, backstop) => backstop.push(overlay.push(chunk))
-    :plain(lines, overlay, backstop) => backstop.push(overlay.push(lines.push(chunk)))
+    :plain(overlay, backstop) => backstop.push(overlay.push(chunk))
   }
 
   proof is_hidden(@shown(), @secrets)
@@ -76,11 +75,7 @@ pub fn Censor.finish(take self) -> List<u8> {
   out = match take @passes {
     :one(redactor) => redactor.finish()
     :several(overlay, backstop) => backstop.finish(overlay.finish())
-    :plain(lines, overlay, backstop) => {
-      var last_pass = overlay
-      passed = last_pass.push(lines.finish())
-      backstop.finish(passed + last_pass.finish())
-    }
+    :plain(overlay, backstop) => backstop.finish(overlay.finish())
   }
 
   proof is_hidden(old @shown() + out, old @secrets)

@@ -78,3 +78,57 @@ test "a passphrase is masked across the parts of a long plain line" {
   start = ".".repeat(each(65_529..=65_536))
   expect censored(["hunter2"], "{start}hunter2.", true) == "{start}********.\n"
 }
+
+test "what plain lines leave of a passphrase is masked" {
+  (output, expected) = each(
+    ("<hunter2\u{8}>", "<********>\n"),
+    ("<hun\u{8}ter2>", "<********>\n"),
+    ("<\u{1b}hunter2 ok>", "<******** ok>\n"),
+    ("<\u{1b}[hunter2 ok>", "<******** ok>\n"),
+    ("<\u{1b}]0;h\nunter2 ok>", "<\n******** ok>\n"),
+    ("<hunter2\u{8}hunter2>", "<****************>\n"),
+    ("got \u{1b}[hunter", "got ********\n"),
+  )
+
+  expect_plain("hunter2", output, expected)
+}
+
+test "a piece in plain lines is masked when the other piece was in a title" {
+  output = each("<\u{1b}]0;correct \u{7}horse 42>", "<correct horse\u{1b}]0; 42\u{7}>")
+  expect_plain("correct horse 42", output, "<********>\n")
+}
+
+test "a false start keeps its place in plain lines, however long the escape sequences after it" {
+  gap = each("\u{1b}[0m".repeat(40_000), "\u{1b}]0;{".".repeat(160_000)}\u{7}")
+  var censor = Censor([Passphrase("hunter2")], is_plain: true), shown = List<u8>()
+  for chunk in "bash{gap} hu{gap}nter2.".bytes.chunks(4096) { shown.append(censor.push(chunk)) }
+  expect (shown + censor.finish()).utf8_lossy() == "bash ********.\n"
+}
+
+table Print  | text: Str {
+  start      | "open"
+  rest       | " sesame"
+  most       | " sesam"
+  last       | "e"
+  other      | "42"
+  backspace  | "\u{8}"
+  feed       | "\n"
+  carriage   | "\r"
+  substitute | "\u{1a}"
+  escape     | "\u{1b}["
+  title      | "\u{1b}]0;"
+  bell       | "\u{7}"
+}
+
+test "plain lines have no passphrase and no control character, however the output is cut" (
+  prints: List<Print>,
+) {
+  secrets = ["open sesame", "me42"]
+  var censor = Censor(secrets.map(secret => Passphrase(secret)), is_plain: true), shown = List<u8>()
+  for print in prints { shown.append(censor.push(print.text)) }
+  shown.append(censor.finish())
+  letters = shown.filter(byte => byte is not ' ' | '\n')
+  expect letters.all(byte => byte > ' ')
+  expect not letters.contains("opensesame") and not letters.contains("me42")
+  expect shown == censored(secrets, prints.map(print => print.text).join(""), true).bytes
+}

@@ -9,8 +9,17 @@ import ./tracer { Mask, Spot, Tracer }
 // A byte that starts one mask but is inside another is `covered`.
 type Fate = shown | starts_mask | covered
 
+// A byte of the output. It's marked if a mask would have replaced it.
+pub data Marked { byte: u8, is_marked: Bool = false }
+
 // A byte of the output, at its position there.
-type Cell { byte: u8, place: Int, fate: Fate = :shown, is_held: Bool = false }
+type Cell {
+  byte: u8,
+  place: Int,
+  fate: Fate = :shown,
+  is_held: Bool = false,
+  is_marked: Bool = false,
+}
 
 // `cells` has the bytes that some tracer may yet hide, in order, and `size` counts all the output.
 pub type Overlay {
@@ -19,6 +28,8 @@ pub type Overlay {
   mask: u8,
   cells: List<Cell> = [],
   size: Int = 0,
+  marked_size: Int = 0,        // how many bytes `mark` has returned
+  ends_in_mask: Bool = false,  // the latest cell to be released was hidden
 }
 
 // All the output that it has been given.
@@ -34,6 +45,41 @@ pub fn Overlay.new(secrets: [List<u8>], mask: u8) -> Overlay {
 pub fn Overlay.push(edit self, chunk: [u8]) -> List<u8> {
   claim @given() == old @given() + chunk
 
+  @search(chunk)
+  @release()
+}
+
+// This is like `push`, but also masks the marked bytes that turn out to be in no passphrase.
+pub fn Overlay.push_marked(edit self, chunk: [Marked]) -> List<u8> {
+  start = @cells.size
+  @search(chunk.map(each => each.byte))
+  for at, each in chunk { @cells[start + at].is_marked = each.is_marked }
+  @release()
+}
+
+// Ends the output, and returns the rest of what's safe to show.
+pub fn Overlay.finish(take self) -> List<u8> {
+  @end_search()
+  @release()
+}
+
+// This is in place of `push`. It returns the output as it is, with marks where that would put
+// masks.
+pub fn Overlay.mark(edit self, chunk: [u8]) -> List<Marked> {
+  claim @given() == old @given() + chunk
+
+  @search(chunk)
+  @release_marked()
+}
+
+// Ends the output that `mark` was given, and returns the rest of it.
+pub fn Overlay.finish_marking(take self) -> List<Marked> {
+  @end_search()
+  @release_marked()
+}
+
+// Adds a cell for each byte, and works out which cells are masked and which are held.
+fn Overlay.search(edit self, chunk: [u8]) {
   var spots = List<Spot>(), masks = List<Mask>()
   for byte in chunk {
     is_gap = @scanner.next(byte) is not :text or byte == ' '
@@ -47,18 +93,16 @@ pub fn Overlay.push(edit self, chunk: [u8]) -> List<u8> {
     for place in tracer.held() { @cells[position(@cells, place)].is_held = true }
   }
 
-  release(edit @cells, masks, @mask)
+  apply(edit @cells, masks)
 }
 
-// Ends the output, and returns the rest of what's safe to show.
-pub fn Overlay.finish(take self) -> List<u8> {
-  var masks = List<Mask>(), cells = @cells
-  for tracer in take @tracers { tracer.finish(edit masks) }
-  release(edit cells, masks, @mask)
+fn Overlay.end_search(edit self) {
+  var masks = List<Mask>()
+  for tracer in take replace(edit @tracers, []) { tracer.finish(edit masks) }
+  apply(edit @cells, masks)
 }
 
-// Applies the masks, takes out the cells that aren't held, and returns what to show for those.
-fn release(edit cells: List<Cell>, masks: [Mask], mask_byte: u8) -> List<u8> {
+fn apply(edit cells: [Cell], masks: [Mask]) {
   for mask in masks.sorted_by(mask => mask.redrawn is not none) {
     // What looks like an earlier drawing of one passphrase may be the whole of another.
     if mask.redrawn is some(letters)
@@ -71,18 +115,44 @@ fn release(edit cells: List<Cell>, masks: [Mask], mask_byte: u8) -> List<u8> {
       fate = if place == mask.start and fate is not :covered { :starts_mask } else { :covered }
     }
   }
+}
 
+// Takes out the cells that aren't held, and returns what to show for those.
+fn Overlay.release(edit self) -> List<u8> {
   var out = List<u8>()
-  for cell in cells {
+  for cell in @cells {
+    if cell.is_held { continue }
     match cell.fate {
-      :shown if not cell.is_held => out.push(cell.byte)
-      :starts_mask if not cell.is_held => out.grow_by(mask_size, mask_byte)
-      :shown | :starts_mask | :covered => {}
+      :shown if not cell.is_marked => out.push(cell.byte)
+      :shown => if not @ends_in_mask { out.grow_by(mask_size, @mask) }
+      :starts_mask => out.grow_by(mask_size, @mask)
+      :covered => {}
+    }
+
+    @ends_in_mask = cell.is_marked or cell.fate is not :shown
+  }
+
+  @cells.retain(cell => cell.is_held)
+  for edit cell in @cells { cell.is_held = false }
+  out
+}
+
+// Returns the bytes up to the first that's held. The order matters to whatever reads them next, so
+// where a long gap is let through, the held letters before it go too, with the marks that they
+// have.
+fn Overlay.release_marked(edit self) -> List<Marked> {
+  let_through = @cells.find_last_where(cell => not cell.is_held and cell.fate is :shown) else 0
+  end = @cells[let_through..].first_where(cell => cell.is_held)?.place else @size
+  var out = List<Marked>()
+  for cell in @cells {
+    if @marked_size <= cell.place < end {
+      out.push(Marked { byte: cell.byte, is_marked: cell.fate is not :shown })
     }
   }
 
-  cells.retain(cell => cell.is_held)
-  for edit cell in cells { cell.is_held = false }
+  @marked_size = max(@marked_size, end)
+  @cells.retain(cell => cell.is_held or cell.place >= @marked_size)
+  for edit cell in @cells { cell.is_held = false }
   out
 }
 

@@ -121,6 +121,26 @@ test "no letter shows that either would hide by itself" (tokens: List<Token>) {
   expect shown.count("debug") == chunks.join("").count("debug")
 }
 
+test "marking keeps every byte in its place, and leaves unmarked just what would be shown" (
+  tokens: List<Token>,
+) {
+  secrets = ["correct horse 42", each("zzz", "ect horse", "horse 42 correct")]
+  chunks = tokens.map(token => token.text)
+  var overlay = Overlay(secrets.map(secret => copy secret.bytes), '*'), out = List<Marked>()
+  for chunk in chunks { out.append(overlay.mark(chunk)) }
+  out.append(overlay.finish_marking())
+  expect out.map(each => each.byte) == chunks.join("").bytes
+  expect out.filter(each => not each.is_marked).map(each => each.byte)
+    == overlaid(secrets, chunks).replace("*", "").bytes
+}
+
+test "marking holds neither an endless gap nor endless passphrases" {
+  output = each("hunt" + "\n".repeat(max_held_gaps + 1), "hunter2".repeat(1000))
+  var overlay = Overlay([copy "hunter2".bytes], '*')
+  expect overlay.mark(output).map(each => each.byte) == output.bytes
+  expect overlay.cells.size <= 4
+}
+
 // With three letters, the passphrases often occur, and overlap themselves and each other.
 type Letter = a | b | c
 

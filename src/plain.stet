@@ -1,5 +1,6 @@
-// Turns a terminal's output into plain lines, for --plain.
+// Turns a terminal's output into plain lines, for --plain. Each byte that stays keeps its mark.
 import ./escapes
+import ./overlay { Marked }
 
 const backspace: u8 = 8
 
@@ -10,28 +11,25 @@ const max_char_bytes = 4
 // `held` is the part of the current line that hasn't been written.
 pub type PlainLines {
   scanner: escapes.Scanner = escapes.Scanner(),
-  held: List<u8> = [],
+  held: List<Marked> = [],
   has_earlier_part: Bool = false,
   has_line_since_feed: Bool = false,  // a CR has ended one that was written
 }
 
 pub fn PlainLines.new() -> PlainLines { PlainLines {} }
 
-// All the output that it has been given.
-pub spec fn PlainLines.given(self) -> [u8] { @scanner.seen }
-
 // Takes the next chunk of output, and returns the lines that it ends.
-pub fn PlainLines.push(edit self, chunk: [u8]) -> List<u8> {
-  var out = List<u8>()
-  for byte in chunk {
-    match (@scanner.next(byte), byte) {
-      (:text, _) | (:control, '\t') => @add(byte, edit out)
+pub fn PlainLines.push(edit self, chunk: [Marked]) -> List<Marked> {
+  var out = List<Marked>()
+  for each in chunk {
+    match (@scanner.next(each.byte), each.byte) {
+      (:text, _) | (:control, '\t') => @add(each, edit out)
       (:control, '\n') => {
         @end_line(edit out, keeps_empty: not @has_line_since_feed)
         @has_line_since_feed = false
       }
       (:control, '\r') => @end_line(edit out, keeps_empty: false)
-      (:control, _) if byte == backspace => @held.truncate(start_of_last_char(@held))
+      (:control, _) if each.byte == backspace => @held.truncate(start_of_last_char(@held))
       (:control | :in_sequence | :escape | :command(_), _) => {}
     }
   }
@@ -40,39 +38,41 @@ pub fn PlainLines.push(edit self, chunk: [u8]) -> List<u8> {
 }
 
 // Ends the output, and returns its last line.
-pub fn PlainLines.finish(take self) -> List<u8> {
-  var out = List<u8>()
+pub fn PlainLines.finish(take self) -> List<Marked> {
+  var out = List<Marked>()
   @end_line(edit out, keeps_empty: false)
   out
 }
 
-fn PlainLines.add(edit self, byte: u8, edit out: List<u8>) {
+fn PlainLines.add(edit self, next: Marked, edit out: List<Marked>) {
   // A part never ends inside a character, since a backspace would then take only some of it.
-  room = if byte is 0x80..=0xbf { max_line_bytes + max_char_bytes - 1 } else { max_line_bytes }
+  room = if next.byte is 0x80..=0xbf { max_line_bytes + max_char_bytes - 1 } else { max_line_bytes }
   if @held.size >= room {
     out.extend(@held)
     @held.clear()
     @has_earlier_part = true
   }
 
-  @held.push(byte)
+  @held.push(next)
 }
 
-fn PlainLines.end_line(edit self, edit out: List<u8>, keeps_empty: Bool) {
-  while @held.last() == ' ' { _ = @held.pop() }
+fn PlainLines.end_line(edit self, edit out: List<Marked>, keeps_empty: Bool) {
+  while @held.last()?.byte == ' ' { _ = @held.pop() }
   if @held.is_empty() and not @has_earlier_part and not keeps_empty { return }
   out.extend(@held)
-  out.push('\n')
+  out.push(Marked { byte: '\n' })
   @held.clear()
   @has_earlier_part = false
   @has_line_since_feed = true
 }
 
 // A byte that isn't part of a UTF-8 character counts as one by itself.
-fn start_of_last_char(line: [u8]) -> Size {
-  for size in 2..=min(max_char_bytes, line.size) {
-    start = line.size - size
-    if line.decode_char(start) is some((_, width)) and width == size { return start }
+fn start_of_last_char(line: [Marked]) -> Size {
+  end = line.last_items(max_char_bytes).map(each => each.byte)
+  for size in 2..=end.size {
+    if end.decode_char(end.size - size) is some((_, width)) and width == size {
+      return line.size - size
+    }
   }
 
   max(line.size - 1, 0)

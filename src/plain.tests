@@ -1,7 +1,7 @@
 fn plain_bytes(chunks: [[u8]]) -> List<u8> {
-  var lines = PlainLines(), out = List<u8>()
-  for chunk in chunks { out.append(lines.push(chunk)) }
-  out + lines.finish()
+  var lines = PlainLines(), out = List<Marked>()
+  for chunk in chunks { out.append(lines.push(chunk.map(byte => Marked { byte }))) }
+  (out + lines.finish()).map(each => each.byte)
 }
 
 fn plain(output: Str) -> Text { plain_bytes([output.bytes]).utf8_lossy() }
@@ -46,7 +46,7 @@ test "a longer line has one break, at its end, and no character is cut in two" {
 test "an endless line isn't held" {
   var lines = PlainLines()
   byte: u8 = each('a', ' ', 0x80)
-  expect lines.push(List.filled(200_000, byte)).size > 200_000 - 65_540
+  expect lines.push(List.filled(200_000, Marked { byte })).size > 200_000 - 65_540
 }
 
 table Token | text: Str             | is_character: Bool {

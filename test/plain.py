@@ -43,6 +43,11 @@ def test_pauses():
     expect(plain(script), (0, b"one two\nend\n", ""))
 
 
+def test_passphrase_that_is_joined_up_or_loses_a_letter():
+    script = r'''read -rsp 'Passphrase: ' p; printf '\n%sx\b%s\n%s\b.\n\033[%s ok' "${p:0:3}" "${p:3}" "$p" "$p" '''
+    expect(plain(script), (0, b"Passphrase:\n********\n********.\n******** ok\n", ""))
+
+
 def test_nothing_changes_without_it():
     expect(run(shell(r"printf '\033[1ma\033[0m |\b/  \r\nlast '")), (0, b"\033[1ma\033[0m |\b/  \r\nlast ", ""))
 

@@ -1,0 +1,37 @@
+// Makes the output plain, and hides the passphrases in it. They're looked for both before and
+// after. Only afterward wouldn't do, since a backspace or an open escape sequence can take a letter
+// out of one, and the rest of it would show. Nor would only before, since a backspace can join one
+// up. The first search just marks what it finds, so that no mask is erased or taken for part of an
+// escape sequence, and none keeps the second search from finding a longer passphrase.
+import ./overlay { Overlay }
+import ./plain { PlainLines }
+
+pub type PlainOverlay { before: Overlay, lines: PlainLines, after: Overlay }
+
+// All the output that it has been given.
+pub spec fn PlainOverlay.given(self) -> [u8] { @before.given() }
+
+pub fn PlainOverlay.new(secrets: [List<u8>], mask: u8) -> PlainOverlay {
+  claim result.given().size == 0
+
+  PlainOverlay {
+    before: Overlay(secrets, mask),
+    lines: PlainLines(),
+    after: Overlay(secrets, mask),
+  }
+}
+
+// Takes the next chunk of output, and returns what's now safe to show.
+pub fn PlainOverlay.push(edit self, chunk: [u8]) -> List<u8> {
+  claim @given() == old @given() + chunk
+
+  @after.push_marked(@lines.push(@before.mark(chunk)))
+}
+
+// Ends the output, and returns the rest of what's safe to show.
+pub fn PlainOverlay.finish(take self) -> List<u8> {
+  var lines = @lines, after = @after
+  rest = lines.push(@before.finish_marking())
+  out = after.push_marked(rest + lines.finish())
+  out + after.finish()
+}
