@@ -454,6 +454,15 @@ test "with --plain, a line is relayed as soon as it ends" {
   }, is_plain: true)
 }
 
+test "with --plain, the line that's showing isn't lost if the command's terminal stops working" {
+  with_signer([:stdout(prompt), :read_to_end], typist => {
+    pause(1s)
+    Exec.modes.answer_next(:failed(:invalid))
+    expect typist.wait_for_exit(5s) == 125
+    expect typed() == "" and typist.stdout() == "Passphrase:\n"
+  }, is_plain: true)
+}
+
 test "without /proc, the leader is started by this program's name" {
   scenarios.run(main, autostart: false, () => {
     Exec.only_scripts = true

@@ -2,7 +2,7 @@
 import exec
 import io
 import ./activity { Activity }
-import ./child { Child, Ending, window_size }
+import ./child { Child, Ending, TerminalFailed, window_size }
 import ./passphrase { Passphrase }
 import ./policy { Stop, View }
 import ./redactor { gives_away }
@@ -101,6 +101,9 @@ pub fn run(child: Child, passphrases: [Passphrase], plan: Plan) -> Outcome {
 
   stop = session.follow(child, passphrases) catch e {
     _ = child.stop()
+
+    // A plain transcript is still holding the line that was showing.
+    if plan.is_plain and e is TerminalFailed(_) { session.transcript.finish() }
     fail e
   }
 
