@@ -1,6 +1,7 @@
 // Has the last word when there are several passphrases or plain lines, as the redactor's last pass
 // does otherwise. It's a sieve for each passphrase, one after another. The overlay should leave it
 // nothing to do, but it's simple enough to prove that no passphrase gets through.
+import ./plain { is_plain_or_masked }
 import ./redactor { squeezed }
 import ./sieve { Sieve }
 
@@ -25,6 +26,13 @@ spec fn Backstop.mask(self) -> u8 { @sieve.filter.letters.mask }
 // All that it has returned.
 pub spec fn Backstop.shown(self) -> [u8] { @sieve.shown() }
 
+// Whether all that it has been given is plain, and so is its mask.
+pub spec fn Backstop.is_plain(self) -> Bool {
+  is_plain_or_masked(@sieve.given())
+    and is_plain_or_masked([@mask()])
+    and if @earlier is some(earlier) { earlier.is_plain() } else { true }
+}
+
 pub spec fn lacks_all(text: [u8], secrets: [[u8]]) -> Bool {
   every secret in secrets { not squeezed(text).contains(squeezed(secret)) }
 }
@@ -32,6 +40,7 @@ pub spec fn lacks_all(text: [u8], secrets: [[u8]]) -> Bool {
 pub fn Backstop.new(secrets: [List<u8>], mask: u8) -> Backstop {
   require secrets.size > 0
   claim result.secrets == secrets and result.mask() == mask and result.shown().size == 0
+  claim result.is_plain()
 
   others = secrets[..secrets.size - 1]
   Backstop {
@@ -45,6 +54,9 @@ pub fn Backstop.new(secrets: [List<u8>], mask: u8) -> Backstop {
 pub fn Backstop.push(edit self, take bytes: List<u8>) -> List<u8> {
   claim @secrets == old @secrets and @shown() == old @shown() + result
   claim lacks_all(@shown(), @secrets)
+  claim if old @is_plain() and is_plain_or_masked(old bytes) {
+    @is_plain() and is_plain_or_masked(result)
+  }
 
   passed = if edit @earlier is some(earlier) { earlier.push(bytes) } else { bytes }
   @sieve.push(passed)
@@ -53,6 +65,7 @@ pub fn Backstop.push(edit self, take bytes: List<u8>) -> List<u8> {
 // Takes the last bytes, and returns the rest of what's safe to show.
 pub fn Backstop.finish(take self, take bytes: List<u8>) -> List<u8> {
   claim lacks_all(old @shown() + result, old @secrets)
+  claim if old @is_plain() and is_plain_or_masked(old bytes) { is_plain_or_masked(result) }
 
   var sieve = @sieve
   passed = if take @earlier is some(earlier) { earlier.finish(bytes) } else { bytes }

@@ -2,6 +2,7 @@
 import ./backstop { Backstop, lacks_all }
 import ./overlay { Overlay }
 import ./passphrase { Passphrase }
+import ./plain { is_plain_or_masked }
 import ./plain_overlay { PlainOverlay }
 import ./redactor { Redactor, gives_away, mask_for, squeezing_keeps_parts }
 
@@ -14,10 +15,15 @@ pub unique type Censor { passes: Passes, pub readonly secrets: ProofOnly<List<Li
     :one(redactor) => @secrets == [redactor.secret]
     :several(_, backstop) | :plain(_, backstop) => @secrets == backstop.secrets
   }
+  claim if @passes is :plain(_, backstop) {
+    backstop.is_plain() and is_plain_or_masked(backstop.shown())
+  }
 
 pub spec fn hides_all(text: [u8], secrets: [[u8]]) -> Bool {
   every secret in secrets { not gives_away(text, secret) }
 }
+
+pub spec fn Censor.is_plain(self) -> Bool { @passes is :plain(_, _) }
 
 // All the output that it has been given, and all that it has returned.
 pub spec fn Censor.given(self) -> [u8] {
@@ -38,6 +44,7 @@ pub spec fn Censor.shown(self) -> [u8] {
 pub fn Censor.new(passphrases: [Passphrase], is_plain: Bool = false) -> Censor {
   claim result.secrets == passphrases.map(passphrase => passphrase.expose())
   claim result.given().size == 0 and result.shown().size == 0
+  claim result.is_plain() == is_plain
 
   secrets = passphrases.map(passphrase => copy passphrase.expose())
   mask = mask_for(secrets.flat_map(secret => secret))
@@ -54,9 +61,10 @@ pub fn Censor.new(passphrases: [Passphrase], is_plain: Bool = false) -> Censor {
 
 // Takes the next chunk of output, and returns what's now safe to show.
 pub fn Censor.push(edit self, chunk: [u8]) -> List<u8> {
-  claim @secrets == old @secrets
+  claim @secrets == old @secrets and @is_plain() == old @is_plain()
   claim @given() == old @given() + chunk and @shown() == old @shown() + result
   claim hides_all(@shown(), @secrets)
+  claim if @is_plain() { is_plain_or_masked(result) }
 
   out = match edit @passes {
     :one(redactor) => redactor.push(chunk)
@@ -71,6 +79,7 @@ pub fn Censor.push(edit self, chunk: [u8]) -> List<u8> {
 // Ends the output, and returns the rest of what's safe to show.
 pub fn Censor.finish(take self) -> List<u8> {
   claim hides_all(old @shown() + result, old @secrets)
+  claim if old @is_plain() { is_plain_or_masked(old @shown() + result) }
 
   out = match take @passes {
     :one(redactor) => redactor.finish()

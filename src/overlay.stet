@@ -25,18 +25,19 @@ type Cell {
 pub type Overlay {
   scanner: escapes.Scanner = escapes.Scanner(),
   tracers: List<Tracer>,
-  mask: u8,
+  pub readonly mask: u8,
   cells: List<Cell> = [],
   size: Int = 0,
   marked_size: Int = 0,        // how many bytes `mark` has returned
   ends_in_mask: Bool = false,  // the latest cell to be released was hidden
 }
+  claim every cell in @cells { @given().has(cell.byte) }
 
 // All the output that it has been given.
 pub spec fn Overlay.given(self) -> [u8] { @scanner.seen }
 
 pub fn Overlay.new(secrets: [List<u8>], mask: u8) -> Overlay {
-  claim result.given().size == 0
+  claim result.given().size == 0 and result.mask == mask
 
   Overlay { tracers: secrets.map(secret => Tracer(secret, mask)), mask }
 }
@@ -51,6 +52,9 @@ pub fn Overlay.push(edit self, chunk: [u8]) -> List<u8> {
 
 // This is like `push`, but also masks the marked bytes that turn out to be in no passphrase.
 pub fn Overlay.push_marked(edit self, chunk: [Marked]) -> List<u8> {
+  claim @given() == old @given() + chunk.map(each => each.byte) and @mask == old @mask
+  claim every byte in result { byte == @mask or @given().has(byte) }
+
   start = @cells.size
   @search(chunk.map(each => each.byte))
   for at, each in chunk { @cells[start + at].is_marked = each.is_marked }
@@ -59,6 +63,8 @@ pub fn Overlay.push_marked(edit self, chunk: [Marked]) -> List<u8> {
 
 // Ends the output, and returns the rest of what's safe to show.
 pub fn Overlay.finish(take self) -> List<u8> {
+  claim every byte in result { byte == old @mask or (old @given()).has(byte) }
+
   @end_search()
   @release()
 }
@@ -80,6 +86,8 @@ pub fn Overlay.finish_marking(take self) -> List<Marked> {
 
 // Adds a cell for each byte, and works out which cells are masked and which are held.
 fn Overlay.search(edit self, chunk: [u8]) {
+  claim @given() == old @given() + chunk
+
   var spots = List<Spot>(), masks = List<Mask>()
   for byte in chunk {
     is_gap = @scanner.next(byte) is not :text or byte == ' '
@@ -103,6 +111,8 @@ fn Overlay.end_search(edit self) {
 }
 
 fn apply(edit cells: [Cell], masks: [Mask]) {
+  claim every at in 0..cells.size { cells[at].byte == (old cells)[at].byte }
+
   for mask in masks.sorted_by(mask => mask.redrawn is not none) {
     // What looks like an earlier drawing of one passphrase may be the whole of another.
     if mask.redrawn is some(letters)
@@ -119,6 +129,8 @@ fn apply(edit cells: [Cell], masks: [Mask]) {
 
 // Takes out the cells that aren't held, and returns what to show for those.
 fn Overlay.release(edit self) -> List<u8> {
+  claim every byte in result { byte == @mask or @given().has(byte) }
+
   var out = List<u8>()
   for cell in @cells {
     if cell.is_held { continue }

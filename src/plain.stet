@@ -8,6 +8,14 @@ const backspace: u8 = 8
 const max_line_bytes = 64 << 10
 const max_char_bytes = 4
 
+// Whether `byte` is a line feed, a tab or no ASCII control character.
+pub spec fn is_plain(byte: u8) -> Bool { byte is '\n' | '\t' or (byte >= 32 and byte != 127) }
+
+// A mask can be SUB, so that's allowed here.
+pub spec fn is_plain_or_masked(text: [u8]) -> Bool {
+  every byte in text { is_plain(byte) or byte == 26 }
+}
+
 // `held` is the part of the current line that hasn't been written.
 pub type PlainLines {
   scanner: escapes.Scanner = escapes.Scanner(),
@@ -15,11 +23,14 @@ pub type PlainLines {
   has_earlier_part: Bool = false,
   has_line_since_feed: Bool = false,  // a CR has ended one that was written
 }
+  claim every each in @held { is_plain(each.byte) }
 
 pub fn PlainLines.new() -> PlainLines { PlainLines {} }
 
 // Takes the next chunk of output, and returns the lines that it ends.
 pub fn PlainLines.push(edit self, chunk: [Marked]) -> List<Marked> {
+  claim every each in result { is_plain(each.byte) }
+
   var out = List<Marked>()
   for each in chunk {
     match (@scanner.next(each.byte), each.byte) {
@@ -39,12 +50,16 @@ pub fn PlainLines.push(edit self, chunk: [Marked]) -> List<Marked> {
 
 // Ends the output, and returns its last line.
 pub fn PlainLines.finish(take self) -> List<Marked> {
+  claim every each in result { is_plain(each.byte) }
+
   var out = List<Marked>()
   @end_line(edit out, keeps_empty: false)
   out
 }
 
 fn PlainLines.add(edit self, next: Marked, edit out: List<Marked>) {
+  proved require is_plain(next.byte)
+
   // A part never ends inside a character, since a backspace would then take only some of it.
   room = if next.byte is 0x80..=0xbf { max_line_bytes + max_char_bytes - 1 } else { max_line_bytes }
   if @held.size >= room {

@@ -4,6 +4,7 @@ import io
 import ./activity { Activity }
 import ./child { Child, Ending, TerminalFailed, window_size }
 import ./passphrase { Passphrase }
+import ./plain { is_plain_or_masked }
 import ./policy { Stop, View }
 import ./redactor { gives_away }
 import ./screen { Screen, Success }
@@ -67,6 +68,9 @@ pub fn run(child: Child, passphrases: [Passphrase], plan: Plan) -> Outcome {
     io.printed() is some(all)
       and every passphrase in passphrases { not gives_away(all, passphrase.expose()) }
   }
+
+  // A plain one has no ASCII control character but line feeds, tabs and SUB, which can be the mask.
+  claim if succeeds and plan.is_plain { io.printed() is some(all) and is_plain_or_masked(all) }
 
   // Whatever goes wrong, a command that hasn't ended is stopped. The caller is told if it was.
   claim Child.stop called or Child.has_ended returned true

@@ -47,6 +47,7 @@ pub fn Sieve.push(edit self, bytes: [u8]) -> List<u8> {
   claim @filter.letters.mask == old @filter.letters.mask
   claim @given() == old @given() + bytes and @shown() == old @shown() + result
   claim sifts(@filter.letters.secret, @filter.letters.mask, @given(), @shown())
+  claim every byte in @shown() { byte == @filter.letters.mask or @given().has(byte) }
 
   var out = List<u8>()
   for byte in bytes { @push_byte(byte, edit out) }
@@ -89,6 +90,8 @@ pub fn Sieve.finish(take self) -> List<u8> {
     old @given(),
     old @shown() + result,
   )
+
+  claim every byte in result { byte == old @filter.letters.mask or (old @given()).has(byte) }
 
   spec before = @filter
   var out = List<u8>()

@@ -2,6 +2,7 @@
 import io
 import ./censor { Censor, hides_all }
 import ./passphrase { Passphrase }
+import ./plain { is_plain_or_masked }
 
 pub type Transcript { pub readonly censor: Censor }
 
@@ -12,14 +13,17 @@ pub fn Transcript.new(passphrases: [Passphrase], is_plain: Bool) -> Transcript {
 // Whether the calling function has printed just what this transcript has gained since `earlier`.
 pub spec fn Transcript.continues(self, earlier: Transcript) -> Bool {
   @censor.secrets == earlier.censor.secrets
+    and @censor.is_plain() == earlier.censor.is_plain()
     and io.printed() is some(printed)
     and @censor.shown() == earlier.censor.shown() + printed
 }
 
 // Whether what the calling function has printed keeps each passphrase hidden, after this
-// transcript.
+// transcript, and keeps a plain one plain.
 pub spec fn Transcript.ends_safely(self) -> Bool {
-  io.printed() is some(printed) and hides_all(@censor.shown() + printed, @censor.secrets)
+  io.printed() is some(printed)
+    and hides_all(@censor.shown() + printed, @censor.secrets)
+    and (not @censor.is_plain() or is_plain_or_masked(@censor.shown() + printed))
 }
 
 pub fn Transcript.add(edit self, output: [u8]) {
