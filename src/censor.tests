@@ -93,6 +93,11 @@ test "what plain lines leave of a passphrase is masked" {
   expect_plain("hunter2", output, expected)
 }
 
+test "what's left of a passphrase gets its mask when it's held behind a whole one" {
+  output = "open\u{8}open sesame\r sesame\n sesame"
+  expect_plain("open sesame", output, "****************\n********\n sesame\n")
+}
+
 test "a piece in plain lines is masked when the other piece was in a title" {
   output = each("<\u{1b}]0;correct \u{7}horse 42>", "<correct horse\u{1b}]0; 42\u{7}>")
   expect_plain("correct horse 42", output, "<********>\n")

@@ -29,7 +29,7 @@ pub type Overlay {
   cells: List<Cell> = [],
   size: Int = 0,
   marked_size: Int = 0,        // how many bytes `mark` has returned
-  ends_in_mask: Bool = false,  // the latest cell to be released was hidden
+  ends_in_mask: Bool = false,  // what was shown last is a mask
 }
   claim every cell in @cells { @given().has(cell.byte) }
 
@@ -133,15 +133,16 @@ fn Overlay.release(edit self) -> List<u8> {
 
   var out = List<u8>()
   for cell in @cells {
-    if cell.is_held { continue }
-    match cell.fate {
-      :shown if not cell.is_marked => out.push(cell.byte)
-      :shown => if not @ends_in_mask { out.grow_by(mask_size, @mask) }
-      :starts_mask => out.grow_by(mask_size, @mask)
-      :covered => {}
+    // A covered cell can go ahead of held ones, so it says nothing about what was shown last.
+    if cell.is_held or cell.fate is :covered { continue }
+    is_hidden = cell.is_marked or cell.fate is :starts_mask
+    if not is_hidden {
+      out.push(cell.byte)
+    } else if cell.fate is :starts_mask or not @ends_in_mask {
+      out.grow_by(mask_size, @mask)
     }
 
-    @ends_in_mask = cell.is_marked or cell.fate is not :shown
+    @ends_in_mask = is_hidden
   }
 
   @cells.retain(cell => cell.is_held)
