@@ -73,3 +73,93 @@ README.md or NOTES.md names each of these.
   letter after a sequence that CAN has cancelled, so `ESC [ 3 CAN text` gives `ext`.
 - If a passphrase in pieces ends with three of the same letter, the last can show: `open sesame1000`,
   a word to each labeled line, ends as `got: ********0`.
+
+## 2027-01-06, a second review, at e704682
+The code is the same as above, and this looks where that review didn't. All of it was seen in the
+built program. `ask` and `run` are as above, and the passphrase is `open sesame` unless one is given.
+
+### What was tried
+- Some 30,000 starts, up to 64 at a time on 4 cores, jobs that are left behind, and large outputs
+  during a stop or a cancel.
+- keytool, zip, unzip, ssh-add, `ssh-keygen -p`, systemd-ask-password, `git credential`, make, Node's
+  readline and a curses form.
+- What the command inherits (variables, limits, PATH and 100,000 arguments), odd names for `-f`, low
+  limits, SIGCHLD ignored, and a working folder or a typist that has been deleted.
+- A transcript on a pipe, a socket and a terminal, each also non-blocking or stalled.
+- Passphrases printed back by `ls`, `od`, `tr` and HTML or URL escaping.
+
+Nothing panicked, and no passphrase was typed twice.
+
+### Bugs, worst first
+**1. A job that a script starts with `nohup` or `setsid`, just before it ends, never runs.** That's a
+usual way for a deployment script to start its server:
+
+    run 'ask; nohup sh -c "sleep 0.3; touch up" >log 2>&1 & echo started'
+
+- Right: `up` is made. NOTES.md says that what's left is hung up on, but that's what `nohup` and
+  `setsid` are there to survive. They do, 20 times in 20, if the script ends with `sleep 0.1`, or is
+  run without typist.
+- Got: status 0 and no warning, but no `up`, 20 times in 20 with either. `script` has the same
+  weakness, but less often: it lost 8 in 20.
+
+**2. On a busy machine, a command that asks at once sometimes fails with the right passphrase.**
+With a key from `openssl genpkey -algorithm ed25519 -aes128`, and its passphrase in `pw`:
+
+    seq 3000 | xargs -P64 -I{} sh -c \
+      "typist -p 'Enter pass*:' -f pw openssl pkey -in key.pem -noout >/dev/null; echo \$?" | sort | uniq -c
+
+- Right: 0 every time, since the command asks properly and the passphrase is right.
+- Got: 1 in 13 runs, and in 18 on a second go. openssl prints its prompt three times, and gives up
+  with `unable to get passphrase`. Four runs at a time, beside eight busy loops, failed 2 times in
+  600. `dash -mc 'echo hi'` once in 2,000 runs printed nothing, and got 124.
+- The quick way to see it is a C program that returns `tcgetpgrp(0) != getpgrp()`. Under
+  `taskset -c 0`, it found itself in the background in 223 runs of 300. When openssl was held back
+  until that program succeeded, none of 6,000 runs failed.
+
+**3. A command that redraws its prompt as it accepts the answer is stopped in the middle of its
+work,** if it has threads. With `-t 3s`:
+
+    run 'read -rsp "Passphrase: " p; printf "\rPassphrase: \n"; node -e "setTimeout(() => console.log(1), 5000)"'
+
+- Right: `1`, and status 0. Echo is back on, the line has ended and nothing is reading, and README.md
+  says that typist then "waits for as long as the command does".
+- Got: 123 after 3 s, with "it was probably rejected", though it was accepted.
+- If echo stays off, a second of work is enough, as with a Node readline prompt that hides its input
+  by redrawing. That case is hard to tell from being asked again, but Limits doesn't warn of it.
+
+**4. During a stop or a cancel, output beyond about 1 MB is lost, and whatever prints it is killed.**
+
+    run 'ask; trap "seq 400000; touch cleaned; exit" TERM; ask'
+
+- Right: 123, with all 2.7 MB relayed and `cleaned` made. Rule 5 promises all the output, the command
+  has 2 s after SIGTERM, and typist otherwise relays that much in 0.1 s. It works with `seq 100000`.
+- Got: 123, but the transcript breaks off after 1.06 MB with no word of that, and there's no `cleaned`.
+- README.md also says that a filter which ignores the signal keeps what it was holding. But
+  `run 'ask; exec > >(trap "" TERM; tac); seq 400000; sleep 5'`, sent TERM after 1 s, gave about
+  152,000 of the 400,000 lines.
+
+### Known gaps that could hurt, for the owner to decide
+Each of these follows from a rule in README.md or NOTES.md.
+- **A passphrase that's split at its own hyphens shows every word.** For
+  `correct-horse-battery-staple`, `run 'ask; IFS=-; echo $p'` gives `correct horse battery staple`,
+  since not all of it was printed. A recovery key like `ABCD-EFGH-IJKL-MNOP`, a group to a line, shows
+  too. This comes closest to what SPEC.md rules out.
+- **Punctuation between its letters shows all of it, if the passphrase has that mark too.** For
+  `open, sesame`, Python's `print(list(p))` and `sed 's/./&,/g'` are relayed as they are. NOTES.md has
+  this exception, but README.md just says that it can be split by punctuation.
+- **One short word, or one escaped character, can show all the rest.** `the quick brown foxes jumped`,
+  a word to each labeled line, gets no mask at all. Nor does `P@ssw0rd-Xk39fjq2` as it's written in a
+  URL, `P%40ssw0rd-Xk39fjq2`.
+- **A prompt below the cursor can answer a question above it.** In
+  `run 'stty -echo; printf "PIN:\n\nPassphrase:\n\033[2A"; read -r pin'`, the cursor is on the blank line
+  under `PIN:`, and the passphrase is typed.
+- **A curses form's second prompt can go unanswered.** To turn `Old passphrase:` into
+  `New passphrase:`, curses prints only `New`, so the run ends with 122 though the prompt is showing.
+- **A command whose key is cached is stopped with 124** if its work outlasts the timeout, though it
+  could have taken as long as it liked if it had asked.
+
+### Smaller things
+- If typist is suspended past its timeout, it gives 124 as it resumes, and says that the prompt didn't
+  settle, though the command has been waiting there.
+- In `run 'ask; timeout 100 bash -c ask'`, the second question is in the background and never shows.
+  With `-t 3s`, typist was still waiting after 12 s.
