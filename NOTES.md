@@ -1,11 +1,5 @@
 # Notes
 
-## Open questions
-- Does rule 10 have to hold when the transcript can't be written? That's only found out at a write,
-  and `--plain` holds a line back until it ends. So a prompt on the first line is answered before the
-  run ends with 125, and a command that leaves nothing to write keeps its own status. For now, rule 10
-  is taken to be about runs whose transcript is being read.
-
 ## Rules that must always hold
 1. None of my passphrases is ever in the transcript, however the command splits it up.
 2. A passphrase is typed only while its own prompt is showing and echo is off.
@@ -19,7 +13,8 @@
 8. A cancelled run costs me no tries.
 9. With `--plain`, line feeds and tabs are the only ASCII control characters of the command's that
    reach the transcript.
-10. `--plain` never changes what's typed, or the exit status.
+10. In a run whose transcript can be written, `--plain` never changes what's typed, or the exit
+    status, except that its slower relaying counts toward the timeout.
 
 ## Other rules
 - A passphrase is refused if it's blank, is over 4,095 bytes or has a control character other than
