@@ -2,6 +2,8 @@
 """Jobs that the command starts in the background, and that are meant to outlive the run."""
 import os
 import time
+from concurrent.futures import ThreadPoolExecutor
+from itertools import product
 from harness import expect, run, run_tests, shell
 
 
@@ -18,6 +20,27 @@ def test_server_that_a_script_starts_last():
         echo started"""
     expect(run(shell(script)), (0, b"Passphrase: \nstarted\n", ""))
     expect((appears("up.nohup"), appears("up.setsid")), (True, True))
+
+
+def test_every_detached_job_outlives_a_run_that_ends_by_itself():
+    jobs = (
+        "{how} {work} >/dev/null 2>&1 &",
+        "(sleep 1; exec {how} {work}) >/dev/null 2>&1 &",
+        "(sleep 1; {how} {work} >/dev/null 2>&1 &) &",
+    )
+    others = "", "exec > >(cat);", "sleep 40 &"  # These have the terminal open.
+    endings = ("exit 0", 0), ("kill -KILL $$", 137)
+
+    def check(number, case):
+        how, job, other, (ending, status) = case
+        work = f"sh -c 'for n in $(seq 200); do [ -e over{number} ] && exec touch up{number}; sleep 0.1; done'"
+        code = run(shell(f"{other} {job.format(how=how, work=work)} {ending}"))[0]
+        open(f"over{number}", "w").close()
+        expect((case, code, appears(f"up{number}")), (case, status, True))
+
+    cases = list(product(("nohup", "setsid"), jobs, others, endings))
+    with ThreadPoolExecutor(8) as pool:
+        list(pool.map(check, range(len(cases)), cases))
 
 
 run_tests(globals())
