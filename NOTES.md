@@ -82,9 +82,10 @@
 - The command gets neither typist's standard input, its other descriptors nor variables that start
   with STET_. A script needs a `#!` line.
 - When the command ends, whatever still has the terminal open gets up to 2 s to finish, and its
-  output is relayed and masked. Nothing is typed meanwhile, and the status is the command's. What's
-  left is then hung up on. For the first megabyte, time spent waiting for the transcript's reader
-  doesn't count.
+  output is relayed and masked. Nothing is typed meanwhile, and the status is the command's. For the
+  first megabyte, time spent waiting for the transcript's reader doesn't count.
+- As soon as nothing has the terminal open, that wait ends, and the command's jobs are left running.
+  If something still has it after the 2 s, the terminal's foreground process group is hung up on.
 - To stop the command, its process group gets SIGTERM, and SIGKILL at most 2 s later. Whatever it
   was running outside the group, as under setsid or timeout, gets SIGTERM as soon as its parent is
   gone, and SIGKILL at most 2 s after the group. The terminal stays open until then. That also happens

@@ -5,5 +5,5 @@ limits src/main.stet
   may read each $--passphrase-file, /proc, /dev/tty, /dev/stdin
   may run anything
   only src/transcript may use io.write_stdout
-  only src/source, src/activity, src/proc may use files
+  only src/source, src/activity, src/proc, src/leader may use files
   only src/child, src/leader, src/orphans may use programs

@@ -15,8 +15,12 @@ const max_parting_bytes = 1 << 20
 // As the first argument, this makes the program the terminal's leader (see leader.stet).
 pub const leader_flag = "--lead-terminal"
 
-// This tells the leader to end. The socket to it can't, since that only carries data the other way.
-pub const release = unix.SignalKind.rt0
+// How the leader is to end: by hanging up on what the command left in the foreground, or by leaving
+// that to run. A signal tells it, since the socket to it only carries data the other way.
+pub table Release | signal: unix.SignalKind {
+  hang_up         | :rt0
+  leave_running   | :rt1
+}
 
 pub type NotStarted = not_found | not_runnable | failed(Text)
 pub type TerminalFailed {}
@@ -190,9 +194,9 @@ fn Child.wait_for_end(self) {
   while Net.read(@link, edit nothing, chunk_bytes) is :ok(_) {}
 }
 
-// Call this once it has ended. It lets the leader go, which hangs up on whatever is left.
-pub fn Child.ending(self) -> Ending {
-  _ = Exec.signal(@leader, release, true)
+// Call this once it has ended. It lets the leader go.
+pub fn Child.ending(self, release: Release) -> Ending {
+  _ = Exec.signal(@leader, release.signal, true)
   ending_of(@leader)
 }
 

@@ -11,14 +11,15 @@ import net
 import sockets
 import tasks
 import unix
-import ./child { Ending, NotStarted, ending_of, release }
+import ./child { Ending, NotStarted, Release, ending_of }
 import ./signals
 
 // Returns none if the command didn't start.
 pub fn run(program: Str, arguments: [Text]) -> Ending? {
   claim if result is some(ending) { ending_of returned ending }
 
-  sockets.receive_signals(signals.passed_along + [release], queue => {
+  releases = Release.all.map(release => release.signal)
+  sockets.receive_signals(signals.passed_along + releases, queue => {
     command = start(program, arguments) catch e {
       io.print_error(e.word())
       return none
@@ -29,7 +30,11 @@ pub fn run(program: Str, arguments: [Text]) -> Ending? {
     // It's only reaped at the end, so that until then its ID can't come to name another group.
     _ = tasks.cancel_when(() => Exec.wait_without_reaping(command), () => pass_up(queue))
     Net.shutdown(stream(:error))
-    while queue.next() is some(signal) and signal != release {}
+    while queue.next() is some(signal) {
+      if signal == Release.leave_running.signal { take_foreground() }
+      if releases.has(signal) { break }
+    }
+
     ending_of(command)
   })
 }
@@ -60,6 +65,12 @@ fn start(program: Str, arguments: [Text]) -> exec.Child {
   Net.close(terminal)
   Net.close(stream(:output))
   command
+}
+
+// Leaves this copy alone in the foreground, so that there's nothing to hang up on when it ends.
+fn take_foreground() {
+  file = io.open("/dev/tty") catch _ { return }
+  if Exec.from_file(file.handle, 0) is :ok(terminal) { _ = Exec.reclaim_foreground(terminal) }
 }
 
 // A signal for the command's parent is meant for the first copy, and mustn't end this one.

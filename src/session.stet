@@ -2,7 +2,7 @@
 import exec
 import io
 import ./activity { Activity }
-import ./child { Child, Ending, TerminalFailed, window_size }
+import ./child { Child, Ending, Release, TerminalFailed, window_size }
 import ./passphrase { Passphrase }
 import ./plain { is_plain_or_masked }
 import ./policy { Stop, View }
@@ -41,6 +41,7 @@ type Session {
   modes: exec.TerminalModes = exec.TerminalModes {},
   changed_at: MonotonicTime,
   last_activity: Activity? = none,
+  is_terminal_free: Bool = false,  // the command has ended, and nothing else has the terminal open
 }
   // No output reaches the transcript without the screen seeing it, so no question is missed.
   claim @screen.given() == @transcript.censor.given()
@@ -81,9 +82,11 @@ pub fn run(child: Child, passphrases: [Passphrase], plan: Plan) -> Outcome {
 
   // If it has ended, what it was running is stopped just when the run was canceled, and before the
   // terminal is hung up.
-  claim before Child.ending(_) {
+  claim before Child.ending(_, _) {
     last Windup.is_canceled returned is_canceled and is_canceled == (Child.stop called)
   }
+
+  claim before Child.ending(_, release) { release is :hang_up or not Child.stop called }
 
   // All that's read from the terminal is relayed.
   claim if succeeds { relays_what_it_reads() and relays_what_comes_late() }
@@ -111,10 +114,20 @@ pub fn run(child: Child, passphrases: [Passphrase], plan: Plan) -> Outcome {
     fail e
   }
 
-  if stop is not none or Windup.is_canceled() { session.relay(child.stop()) }
+  is_cut_short = stop is not none or Windup.is_canceled()
+  if is_cut_short { session.relay(child.stop()) }
   prove io.printed() == session.transcript.censor.shown()
+
+  // A job lets go of the terminal before it gets as far as nohup or setsid, so a hangup could still
+  // kill it.
+  release: Release = if session.is_terminal_free and not is_cut_short {
+    :leave_running
+  } else {
+    :hang_up
+  }
+
   session.finish(child)
-  if stop is some(reason) { :stopped(reason) } else { :ended(child.ending()) }
+  if stop is some(reason) { :stopped(reason) } else { :ended(child.ending(release)) }
 }
 
 // Attends to the command and, if it ends by itself, to what it leaves behind.
@@ -195,7 +208,11 @@ fn Session.linger(edit self, child: Child) {
   while Clock.monotonic() < deadline and not Windup.is_canceled() {
     invariant @transcript.continues(old @transcript) and relays_what_comes_late()
 
-    output = child.late_output(min(deadline - Clock.monotonic(), interval_otherwise)) else break
+    output = child.late_output(min(deadline - Clock.monotonic(), interval_otherwise)) else {
+      @is_terminal_free = true
+      break
+    }
+
     read_at = Clock.monotonic()
     @relay(output)
     relayed += output.size
