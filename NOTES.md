@@ -15,6 +15,8 @@
    reach the transcript.
 10. In a run whose transcript can be written, `--plain` never changes what's typed, or the exit
     status, except that its slower relaying counts toward the timeout.
+11. However busy the machine is, the command starts in the foreground of its terminal.
+12. A job that it starts with `nohup` or `setsid` outlives a run that ends by itself.
 
 ## Other rules
 - A passphrase is refused if it's blank, is over 4,095 bytes or has a control character other than

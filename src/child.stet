@@ -39,18 +39,27 @@ pub fn NotStarted.word(self) -> Text {
   }
 }
 
+pub fn NotStarted.from_word(word: Str) -> NotStarted {
+  if word == NotStarted.not_found.word() { return :not_found }
+  if word == NotStarted.not_runnable.word() { return :not_runnable }
+  :failed(word)
+}
+
 pub fn Child.start(program: Str, arguments: [Text]) -> Child {
   leader = start_leader([leader_flag, program] + arguments)
   terminal = Exec.stream(leader, :input) else panic("the input is a terminal")
   link = Exec.stream(leader, :error) else panic("the error stream is a socket")
 
+  report = read_report(link)
+  if report.to_int() is some(pid) and pid > 1 { return Child { pid, leader, link, terminal } }
+  fail NotStarted.from_word(report)
+}
+
+// The line in which another copy of this program says how the command's start went.
+pub fn read_report(link: net.ConnId) -> Text {
   var line = List<u8>()
   while not line.has('\n') and Net.read(link, edit line, chunk_bytes) is :ok(_) {}
-  report = line.trim().utf8_lossy()
-  if report.to_int() is some(pid) and pid > 1 { return Child { pid, leader, link, terminal } }
-  if report == NotStarted.not_found.word() { fail NotStarted.not_found }
-  if report == NotStarted.not_runnable.word() { fail NotStarted.not_runnable }
-  fail NotStarted.failed(report)
+  line.trim().utf8_lossy()
 }
 
 fn start_leader(arguments: [Text]) -> exec.Child {
@@ -69,13 +78,17 @@ fn start_leader(arguments: [Text]) -> exec.Child {
     terminal_modes: modes,
   }
 
+  start_copy(arguments, options)
+}
+
+pub fn start_copy(arguments: [Text], options: exec.Start) -> exec.Child {
   var attempt = exec.start(exec.any_program("/proc/self/exe", arguments), options)
   if attempt is :failed(:missing) and Process.program_name() is :ok(name) {
     attempt = exec.start(exec.any_program(name, arguments), options)  // There's no /proc.
   }
 
   match take attempt {
-    :started(leader) => leader
+    :started(started) => started
     :not_runnable => fail NotStarted.failed("typist can't run a copy of itself")
     :failed(reason) => fail NotStarted.failed("typist can't run a copy of itself: {reason}")
   }

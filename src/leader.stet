@@ -7,11 +7,11 @@
 // the first copy releases it, it ends as the command did.
 import exec
 import io
-import net
 import sockets
 import tasks
 import unix
 import ./child { Ending, NotStarted, Release, ending_of }
+import ./launcher { stream }
 import ./signals
 
 // Returns none if the command didn't start.
@@ -41,28 +41,13 @@ pub fn run(program: Str, arguments: [Text]) -> Ending? {
 
 // Starts the command as the terminal's foreground job, and lets go of the terminal.
 fn start(program: Str, arguments: [Text]) -> exec.Child {
-  options = exec.Start {
-    input: :inherit,
-    output: :inherit,
-    error: :same_as_output,
-    group: :new_group,
-  }
+  options = exec.Start { input: :inherit, output: :inherit, error: :socket_pair, group: :new_group }
+  command = child.start_copy([launcher.flag, program] + arguments, options)
+  link = Exec.stream(command, :error) else panic("the error stream is a socket")
+  report = child.read_report(link)
+  if not report.is_empty() { fail NotStarted.from_word(report) }
 
-  command = match exec.start(exec.any_program(program, arguments), options) {
-    :started(started) => started
-    :failed(:missing) => fail NotStarted.not_found
-    :not_runnable | :failed(:denied | :is_folder) => fail NotStarted.not_runnable
-    :failed(reason) => fail NotStarted.failed("{reason}")
-  }
-
-  terminal = stream(:input)
-  if Exec.set_foreground(terminal, command) is :failed(reason) and not Exec.has_ended(command) {
-    fail NotStarted.failed("{reason}")
-  }
-
-  // It has been suspended if it used the terminal before that.
-  _ = Exec.signal(command, :cont, true)
-  Net.close(terminal)
+  Net.close(stream(:input))
   Net.close(stream(:output))
   command
 }
@@ -79,9 +64,4 @@ fn pass_up(queue: sockets.SignalQueue) {
   while queue.next() is some(signal) {
     if first_copy > 1 { _ = ProcessControl.signal(first_copy, signal) }
   }
-}
-
-fn stream(which: exec.Stream) -> net.ConnId {
-  :ok(conn) = Exec.standard_stream(which) else panic("the first copy gave it its streams")
-  conn
 }

@@ -10,6 +10,7 @@ import tasks
 import unix
 import ./censor
 import ./child { Child, Ending, NotStarted, TerminalFailed }
+import ./launcher
 import ./leader
 import ./passphrase { Passphrase }
 import ./policy
@@ -138,6 +139,11 @@ fn main() -> u8 {
   arguments = Env.args().map(argument => "{argument}")
   if arguments is [flag, program, ..] and flag == child.leader_flag {
     return lead(program, arguments[2..])
+  }
+
+  if arguments is [flag, program, ..] and flag == launcher.flag {
+    io.print_error(launcher.run(program, arguments[2..]).word())
+    return own_failure
   }
 
   options = cli.read<Options>("typist") catch e {

@@ -57,6 +57,7 @@ def test_each_way_of_failing_to_start():
         (program("no_interpreter", "#!/no/such/shell\n"), 127, "command not found"),
         (program("no_first_line", "echo ran\n"), 126, "can't be run"),
         ("/", 126, "can't be run"),
+        ("", 126, "can't be run"),
     ):
         code, transcript, messages = run([name])
         expect((name, code, transcript, messages.split(": ")[-1]), (name, status, b"", message + "\n"))
