@@ -253,3 +253,9 @@ test "any output that has all but its last letter is unchanged" (words: List<Wor
   chunks = words.map(word => word.text) + ["\nok"]
   expect redacted("correct horse 42", chunks) == chunks.join("")
 }
+
+test "if each piece is printed twice, the last one is masked twice too" {
+  output = "+ blue\ngot blue\n+ echo Xk39fjq2LmZp0\ngot Xk39fjq2LmZp0\nfinished"
+  expect redacted("blue Xk39fjq2LmZp0", [output])
+    == "+ ********\ngot ********\n+ echo ********\ngot ********\nfinished"
+}
