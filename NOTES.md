@@ -69,10 +69,13 @@
   digit, in any script. From the first piece to the last, any four letters in a row of the passphrase
   are a piece, even if they repeat, so a line that's redrawn after each key shows three at most.
   That needs it to gain a letter every 250 bytes or so.
+- Every whole copy is masked, however the copies are interleaved, and so is a lone piece that could
+  continue scattered ones before it. Each copy takes just one short last piece. A line that's redrawn
+  after each key takes none, if it gets to the end.
 - Output that may be the start of the passphrase is held back until more comes: after its first four
-  letters, up to 256 bytes more. If the output ends after more than half of the passphrase, that
-  much is masked. If over 64 KB of spaces and escape sequences pile up behind what's held, they're
-  relayed ahead of it.
+  letters, and after each later piece, up to 256 bytes more. If the output ends after more than half
+  of the passphrase, that much is masked. If over 64 KB of spaces and escape sequences pile up behind
+  what's held, they're relayed ahead of it.
 - With `--plain`, a passphrase is looked for in the plain lines, so one that's only spelled once the
   backspaces have been applied is masked. What's left there of any text that would have been masked
   without `--plain` is masked too, unless over 64 KB of spaces and escape sequences came inside it.

@@ -327,3 +327,33 @@ test "endless pieces and copies aren't held" {
   _ = redactor.push("corr, " + round.repeat(500))
   expect redactor.among_text.held.size < 1000
 }
+
+test "copies that are cut at different places aren't taken for a redrawn line" {
+  expect redacted("correct horse 42", ["in corr, in correct horse, in correct horse 42, in 42."])
+    == "in ********, in ********, in ********, in ********."
+}
+
+test "a lone piece is left alone after a copy in one piece, or far from scattered ones" {
+  (copied, masked) = each(
+    ("correct horse", "********"),
+    (`correct\ horse`, "********"),
+    ("correct, in horse{".".repeat(250)}", "********, in ********{".".repeat(250)}"),
+  )
+
+  expect redacted("correct horse", [copied, " in horse."]) == "{masked} in horse."
+}
+
+test "each copy takes one short last piece, and the words after them stay" {
+  expect redacted("correct horse", ["in correct hors, in correct hors, in e, in e, the end"])
+    == "in ********, in ********, in ********, in ********, the end"
+}
+
+test "a passphrase may have nothing but quotes" {
+  expect redacted(`"`, [`say "`]) == "say ********"
+}
+
+test "a copy's last piece is masked when another's came straight after its piece before" {
+  gap = "u".repeat(200)
+  expect redacted("correct horse 42", ["correct horse", gap, "correct horse,42", gap, "42."])
+    == "********{gap}********{gap}********."
+}
