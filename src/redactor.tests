@@ -357,3 +357,14 @@ test "a copy's last piece is masked when another's came straight after its piece
   expect redacted("correct horse 42", ["correct horse", gap, "correct horse,42", gap, "42."])
     == "********{gap}********{gap}********."
 }
+
+test "a color doesn't keep its pieces from being masked" {
+  expect redacted("MyPassword!2027", ["PASS=My\u{1b}[31mPass\u{1b}[0mword\\!2027\n"])
+    == "PASS=********\n"
+
+  secret = "correct horse battery staple"
+  words = "got: {secret.replace(" ", "\ngot: ")}".replace("e", "\u{1b}[31me\u{1b}[0m")
+  keys = secret.char_list().map(key => "{key}\u{1b}[D*").join("")
+  expect redacted(secret, [words, "\nkeys: ", keys])
+    == "got: ********\ngot: ********\u{1b}[0m\n".repeat(2) + "keys: ********\u{1b}[D*"
+}
