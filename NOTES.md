@@ -64,6 +64,8 @@
   be about 250 bytes apart. Here a letter is any of its bytes but a space, a tab, a quote or a
   backslash. The last piece may be shorter, and is then left showing if the text before it happens
   to have the same letters.
+- Escape sequences can come anywhere in or between the pieces. They don't count toward the distance,
+  but there can't be over 64 KB of them from one piece to the next. Those inside a piece go with it.
 - Each piece gets its own mask, and the words and lines between them are relayed. What's split only
   by spaces, line breaks, escape sequences or punctuation is one piece. A word is any letter or
   digit, in any script. From the first piece to the last, any four letters in a row of the passphrase

@@ -57,6 +57,18 @@ pub fn Scanner.next(edit self, byte: u8) -> Role {
   role
 }
 
+// How far a byte is from being shown. A *reading* of the output has the bytes down to some depth.
+pub type Depth = text | title | sequence
+
+pub fn Depth.includes(self, other: Depth) -> Bool { Int(other) <= Int(self) }
+
+// This is in place of `next`. A link's address or the like counts as a title.
+pub fn Scanner.next_depth(edit self, byte: u8) -> Depth {
+  was_in_string = @state is :in_string
+  if @next(byte) is :text | :control { return :text }
+  if was_in_string and @state is :in_string { :title } else { :sequence }
+}
+
 fn step(state: State, byte: u8) -> (State, Role) {
   if byte == escape { return (:after_escape, :in_sequence) }
 

@@ -1,5 +1,6 @@
 // Works out which bytes are the passphrase's, in a *span* of output where it has been found with
 // other text between its pieces.
+import ./escapes { Depth }
 import ./filter { mask_size }
 
 // Shorter pieces would too often be found in ordinary output.
@@ -39,43 +40,116 @@ fn Target.ends_with_mask(self, bytes: [u8]) -> Bool {
 // Letters that come in a row both in the span, at `places`, and in the passphrase, starting `from`.
 type Run { places: List<Int>, from: Int }
 
+// Some letters of a run, each by its place in the span and its position in the passphrase. They're
+// doubtful if they may only be there by chance.
+type Stretch { letters: List<Letter>, is_doubtful: Bool }
+type Letter { place: Int, position: Int }
+
+// Where a byte stands to the stretches that have been found so far.
+type Cover = outside | between | letter(Int)
+
 // Says of each byte of the span whether it's a letter of a piece, or of the mask that ends the
-// span. `ends` are the places where copies of the passphrase end.
-pub fn Target.outline(self, span: [u8], ends: [Int]) -> List<Bool> {
-  runs = @runs_in(span, ends)
-  var copies = List.filled(@letters.size, 0)
-  for run in runs {
-    for edit count in copies[run.from..run.from + run.places.size] { count += 1 }
-  }
-
-  // There are none if the span only has the rest of copies that began in an earlier one.
-  whole_copies = min(copies[0], max(ends.size, 1))
-  var is_hidden = List.filled(span.size, false)
-  for run in runs {
-    // By chance, a run can reach into the word before or after its piece. That word is left whole,
-    // so long as other runs account for those letters of each copy.
-    (head, tail) = @overhangs(span, run.places)
-    start = if run.from > 0 and give_up(edit copies[run.from..run.from + head], whole_copies) {
-      head
-    } else {
-      0
+// span. `ends` has the places where copies of the passphrase end, in each reading.
+pub fn Target.outline(self, span: [u8], depths: [Depth], ends: [List<Int>]) -> List<Bool> {
+  var is_hidden = List.filled(span.size, false), covers = List.filled(span.size, Cover.outside)
+  var stretches = List<Stretch>(), end_count = 1, masked_copies = 0
+  for number, reading in Depth.all {
+    if not depths.has(reading) { continue }
+    places =
+      List.filled_by(span.size, place => place).filter(place => reading.includes(depths[place]))
+    text = places.map(place => span[place])
+    if @ends_with_mask(text) {
+      for place in places.last_items(mask_size) { is_hidden[place] = true }
+      masked_copies = 1
     }
 
-    size = run.places.size
-    end = if give_up(edit copies[run.from + size - tail..run.from + size], whole_copies) {
-      size - tail
-    } else {
-      size
+    var found = @stretches_in(text, ends[number].map(end => count_before(places, end)))
+    for edit stretch in found {
+      for edit letter in stretch.letters { letter.place = places[letter.place] }
+      if reading is not :text { stretch.keep_new(covers) }
     }
 
-    for place in run.places[start..end] { is_hidden[place] = true }
+    for stretch in found { stretch.cover(edit covers) }
+    stretches = found + stretches
+    end_count = max(end_count, ends[number].size)
   }
 
-  if @ends_with_mask(span) {
-    for place in span.size - mask_size..span.size { is_hidden[place] = true }
+  for stretch in @without_chance(stretches, end_count, masked_copies) {
+    for letter in stretch.letters { is_hidden[letter.place] = true }
   }
 
   is_hidden
+}
+
+fn Stretch.cover(self, edit covers: [Cover]) {
+  for at, letter in @letters {
+    covers[letter.place] = :letter(letter.position)
+    if at == 0 or @is_doubtful { continue }
+    for edit cover in covers[@letters[at - 1].place..letter.place] {
+      if cover is :outside { cover = :between }
+    }
+  }
+}
+
+// Leaves just what a deeper reading adds. If that's a few letters, they may be an escape sequence's
+// own.
+fn Stretch.keep_new(edit self, covers: [Cover]) {
+  @letters.retain(letter => covers[letter.place] != :letter(letter.position))
+  if @letters.size >= min_piece_letters { return }
+  @letters.retain(letter => covers[letter.place] is not :between)
+  @is_doubtful = true
+}
+
+fn count_before(places: [Int], end: Int) -> Int { places.partition_point(place => place < end) }
+
+// Leaves out each doubtful stretch in turn, so long as others account for its letters in every
+// copy.
+fn Target.without_chance(
+  self,
+  stretches: [Stretch],
+  end_count: Int,
+  masked_copies: Int,
+) -> List<Stretch> {
+  var copies = List.filled(@letters.size, masked_copies)
+  for stretch in stretches {
+    for letter in stretch.letters { copies[letter.position] += 1 }
+  }
+
+  // There are none if the span only has the rest of copies that began in an earlier one.
+  whole_copies = min(copies[0], end_count)
+  var kept = List<Stretch>()
+  for stretch in stretches {
+    if stretch.is_doubtful
+        and stretch.letters.all(
+          letter => letter.position > 0 and copies[letter.position] > whole_copies
+        ) {
+      for letter in stretch.letters { copies[letter.position] -= 1 }
+    } else {
+      kept.push(stretch)
+    }
+  }
+
+  kept
+}
+
+// By chance, a run can reach into the word before or after its piece.
+fn Target.stretches_in(self, span: [u8], ends: [Int]) -> List<Stretch> {
+  @runs_in(span, ends).flat_map(run => {
+    (head, tail) = @overhangs(span, run.places)
+    letters = List.filled_by(run.places.size, at => Letter {
+      place: run.places[at],
+      position: run.from + at,
+    })
+
+    end = letters.size - tail
+    stretches: List<Stretch> = [
+      Stretch { letters: copy letters[..head], is_doubtful: true },
+      Stretch { letters: copy letters[head..end], is_doubtful: false },
+      Stretch { letters: copy letters[end..], is_doubtful: true },
+    ]
+
+    stretches
+  })
 }
 
 // Each run that's long enough to be a piece and isn't inside another, and each last piece, which
@@ -88,7 +162,7 @@ fn Target.runs_in(self, span: [u8], ends: [Int]) -> List<Run> {
   }
 
   seen = places.map(place => span[place])
-  var stops = Deque.of(ends.map(end => places.partition_point(place => place < end)))
+  var stops = Deque.of(ends.map(end => count_before(places, end)))
   var runs = List<Run>(), end = 0
   for start in 0..seen.size {
     while stops.first() is some(stop) and stop <= end { stops.pop_front() }
@@ -132,11 +206,4 @@ fn Target.overhangs(self, span: [u8], places: [Int]) -> (Int, Int) {
 
 fn Target.is_in_word(self, span: [u8], place: Int) -> Bool {
   span.get(place) is some(byte) and (@is_letter[byte] or byte >= 0x80)
-}
-
-// Takes away one copy of each of these letters, unless that would leave one of them with too few.
-fn give_up(edit copies: [Int], needed: Int) -> Bool {
-  if copies.any(count => count <= needed) { return false }
-  for edit count in copies { count -= 1 }
-  true
 }

@@ -425,7 +425,7 @@ test "pieces in escape sequences are masked along with colored ones" {
   (output, expected) = each(
     ("<correct> in hor^se in 42", "<#> in # in #"),
     ("<correct>in corr^ect in<horse>in h^orse in<42>in 42", "<#>in # in<#>in # in<#>in #"),
-    ("\u{1b}[correct in hor^se 42", "\u{1b}[# in #"),
+    ("\u{1b}[correct in ^horse 42", "\u{1b}[# in ^#"),
   )
 
   expect redacted("correct horse 42", [spelled_out(output)]) == spelled_out(expected)
@@ -437,4 +437,13 @@ fn spelled_out(text: Str) -> Text {
     .replace(">", "\u{7}")
     .replace("^", "\u{1b}[1m")
     .replace("#", "********")
+}
+
+test "a color after each drawing of a line isn't taken for the passphrase's last letter" {
+  output = redrawn("\u{1b}[0m\rPIN: ", "blue Xk39p0")
+  expect redacted("blue Xk39p0", output)
+    == output[..3].join("")
+      + "\u{1b}[0m\rPIN: ********".repeat(2)
+      + " "
+      + "\u{1b}[0m\rPIN: ********".repeat(6)
 }

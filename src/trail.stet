@@ -1,16 +1,22 @@
-// Follows all the copies of a passphrase that are under way in a stream, piece by piece. A piece
+// Follows all the copies of a passphrase that are under way in one reading of a stream. A piece
 // isn't used up by the copy that it continues, since it may just as well belong to another.
+import ./escapes { Depth }
 import ./filter { mask_size }
 import ./outline { Target, min_piece_letters }
+import ./pieces { max_held_gaps }
 
 // How far it can be from the end of one piece to the fourth letter of the next.
 const max_distance = 256
 
-// A position in the stream, by how many bytes and how many letters come before it.
-type Point { place: Int = 0, letters: Int = 0 }
+// A position in the stream, by how many bytes come before it: in all, in the reading, and that are
+// letters there.
+type Point { place: Int = 0, bytes: Int = 0, letters: Int = 0 }
 
 // Whether the byte after `later` is close enough to continue what ended here.
-fn Point.reaches(self, later: Point) -> Bool { later.place - @place < max_distance }
+fn Point.reaches(self, later: Point) -> Bool {
+  distance = later.bytes - @bytes
+  distance < max_distance and later.place - @place - distance <= max_held_gaps
+}
 
 // From `start` to `end`, the stream has some of the passphrase's first letters, in pieces.
 type Lead { start: Point, end: Point }
@@ -40,37 +46,34 @@ type End { at: Point, lack: Lack? = none }
 // What a byte turns out to be the last of.
 pub type Sighting =
   | nothing
-  | piece  // four letters in a row
-  | first_piece
-  | likely_end  // a copy, though its last letters may be the middle of a piece
+  | first_piece(Int)  // the first four letters, which start at this place
+  | likely_end        // a copy, though its last letters may be the middle of a piece
   | end
   | mask  // a mask that may stand for the end of a copy
 
 pub type Trail {
+  reading: Depth,
   now: Point = Point {},
   horizon: Point = Point {},  // a lead is stale unless it reaches this
   leads: Leads = Leads {},
   leads_by_size: List<Leads>,  // by how many of the passphrase's letters they have
   lacks: List<Lack> = [],
   ends: List<End> = [],
+  ended_at: Point = Point {},  // where a copy last seemed to end, since the ends were taken
   latest: u32 = 0,  // the last four letters
   before_latest: [Point; 4] = [Point {}; 4],  // the points before them, in a ring
-  in_a_row: Int = 0,  // how many of the passphrase's first letters the stream ends with
-  starts: Int = 0,  // how often that has been four, since a copy last ended
-  drawn: Int = 0,  // the most that it has been
+  after_latest: Point = Point {},
+  in_a_row: Int = 0,          // how many of the passphrase's first letters the stream ends with
+  starts: Int = 0,            // how often that has been four, since a copy last ended
+  drawn: Int = 0,             // the most that it has been
   redrawn_at: Point? = none,  // where that last grew, after a second start
-  mask_bytes: Int = 0,  // how many of those the stream ends with
+  mask_bytes: Int = 0,        // how many of those the stream ends with
   mask_at: Point? = none,
 }
 
-pub fn Trail.new(target: Target) -> Trail {
-  Trail { leads_by_size: List.filled(target.letters.size, Leads {}) }
+pub fn Trail.new(reading: Depth, target: Target) -> Trail {
+  Trail { reading, leads_by_size: List.filled(target.letters.size, Leads {}) }
 }
-
-pub fn Trail.place(self) -> Int { @now.place }
-
-// Where the last four letters start.
-pub fn Trail.piece_start(self) -> Int { @before_last(min_piece_letters).place }
 
 // Where the earliest copy that's under way starts.
 pub fn Trail.start(self) -> Int? {
@@ -85,6 +88,7 @@ pub fn Trail.is_being_redrawn(self) -> Bool { @redrawn_at is not none }
 // Returns the places where copies have ended, and counts starts afresh.
 pub fn Trail.take_ends(edit self) -> List<Int> {
   @count_afresh()
+  @ended_at = Point {}
   replace(edit @ends, []).map(end => end.at.place)
 }
 
@@ -94,16 +98,25 @@ fn Trail.count_afresh(edit self) {
   @redrawn_at = none
 }
 
-pub fn Trail.next(edit self, byte: u8, target: Target) -> Sighting {
+pub fn Trail.next(edit self, byte: u8, depth: Depth, target: Target) -> Sighting {
   before = @now
   @now.place += 1
+  sighting = if @reading.includes(depth) { @read(byte, before, target) } else { :nothing }
+  @drop_stale()
+  sighting
+}
+
+fn Trail.read(edit self, byte: u8, before: Point, target: Target) -> Sighting {
+  @now.bytes += 1
   var sighting = Sighting.nothing
   if target.is_letter[byte] {
     @before_latest[@now.letters % 4] = before
     @now.letters += 1
+    @after_latest = @now
     @latest = (@latest <<% 8) | u32(byte)
     @follow_row(byte, target.letters)
     if @has_leads() or @in_a_row >= min_piece_letters { sighting = @follow_pieces(target) }
+    if sighting is :likely_end | :end { @ended_at = @now }
   }
 
   @mask_bytes = if byte == target.mask { @mask_bytes + 1 } else { 0 }
@@ -117,7 +130,6 @@ pub fn Trail.next(edit self, byte: u8, target: Target) -> Sighting {
     @mask_at = none
   }
 
-  @drop_stale()
   sighting
 }
 
@@ -177,7 +189,10 @@ fn Trail.follow_pieces(edit self, target: Target) -> Sighting {
     return if goes_on { :likely_end } else { :end }
   }
 
-  if @in_a_row == min_piece_letters { :first_piece } else { :piece }
+  // What seemed to be an end was the middle of this piece.
+  start = @before_last(min_piece_letters).place
+  if start < @ended_at.place { return :likely_end }
+  if @in_a_row == min_piece_letters { :first_piece(start) } else { :nothing }
 }
 
 // Where the passphrase's first `size` letters start, if the last four letters complete them. A
@@ -269,7 +284,7 @@ fn Trail.forget_leads(edit self) {
 fn Trail.drop_stale(edit self) {
   if @mask_at is some(at) and not at.reaches(@now) { @mask_at = none }
   if @redrawn_at is some(at) and not at.reaches(@now) { @redrawn_at = none }
-  if @in_a_row > 0 and @now.place - @before_last(1).place > max_distance {
+  if @in_a_row > 0 and not @after_latest.reaches(@now) {
     @in_a_row = 0
     @latest = 0
   }
