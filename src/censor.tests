@@ -137,3 +137,11 @@ test "plain lines have no passphrase and no control character, however the outpu
   expect not letters.contains("opensesame") and not letters.contains("me42")
   expect shown == censored(secrets, prints.map(print => print.text).join(""), true).bytes
 }
+
+test "a passphrase is masked when it's split at its own punctuation" {
+  secret = "correct-horse-battery-staple"
+  output = "{secret.replace("-", " ")}\ngot: {secret.replace("-", "\ngot: ")}\nwhole: {secret}.\n"
+  expect censored([secret], output) == "********\n{"got: ********\n".repeat(4)}whole: ********.\n"
+  expect censored(["12-34-56", "open, sesame"], "o,p,e,n,,, ,s,e,s,a,m,e,\nat 12:34:56\n", true)
+    == "********,\nat 12:34:56\n"
+}
