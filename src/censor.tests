@@ -145,3 +145,40 @@ test "a passphrase is masked when it's split at its own punctuation" {
   expect censored(["12-34-56", "open, sesame"], "o,p,e,n,,, ,s,e,s,a,m,e,\nat 12:34:56\n", true)
     == "********,\nat 12:34:56\n"
 }
+
+const marks = " \t!\"$%&'()+,-./:;<=>?@[\\]^_`\{|}~"
+type Mark = Int where 0 <= it < marks.size
+
+// What the passphrase has after a letter, and what's printed in its place.
+data Joint { own: Mark?, printed: Mark? }
+
+fn mark_text(mark: Mark?) -> Str {
+  if mark is some(at) { marks[at..=at] } else { "" }
+}
+
+test "eight letters are masked whatever becomes of the punctuation between them" (
+  joints: List<Joint>,
+  is_plain: Bool,
+) {
+  var secret = "", halves: List<Text> = ["", ""]
+  for at, letter in "ABC1éD2".char_list() {
+    joint = joints.get(at) else Joint { own: none, printed: none }
+    secret += "{letter}{if at == 6 { "" } else { mark_text(joint.own) }}"
+    halves[at / 4] += "{letter}{if at is 3 | 6 { "" } else { mark_text(joint.printed) }}"
+  }
+
+  output = "got {halves[0]}{halves[1]} or {halves[0]}\nand {halves[1]} or {secret} ok\n"
+  expect censored([secret, "4711"][..each(1, 2)], output, is_plain)
+    == "got ******** or ********\nand ******** or ******** ok\n"
+}
+
+test "a whole passphrase still gets one mask, with the punctuation at its ends" {
+  secret = each("!open-sesame!", "'open sesame'", "open sesame...")
+  is_plain = each(false, true)
+  expect censored([secret], "<{secret}{secret}> <open sesame>\n", is_plain)
+    == "<****************> <********>\n"
+}
+
+test "fewer than eight letters aren't masked without their punctuation" {
+  expect censored(["12-34-56-7"], "1234567 at 12:34:56.7\n") == "1234567 at 12:34:56.7\n"
+}
