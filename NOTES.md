@@ -1,7 +1,8 @@
 # Notes
 
 ## Rules that must always hold
-1. None of my passphrases is ever in the transcript, however the command splits it up.
+1. None of my passphrases is ever in the transcript, however the command splits it up. It isn't
+   readable there just because its pieces are colored, repeated or missing their punctuation.
 2. A passphrase is typed only while its own prompt is showing and echo is off.
 3. It's never typed again unless I was shown that it worked, and nothing else is ever typed. If I'm
    asked again without that, or there's an open question, the run ends.
@@ -59,6 +60,8 @@
 - Each passphrase is masked from the start, whether or not it's typed, just as if it were the only
   one. Masks that would overlap become one, so a passphrase that contains another gets one mask. Two
   that are printed one after the other get one each, even if the first is the start of the second.
+- If eight bytes or more are left of a passphrase without its spaces, tabs and ASCII punctuation, then
+  what's left is masked too, just as if it were another passphrase.
 - A passphrase of eight letters or more is also masked with quotes, backslashes or punctuation that
   it lacks between its letters, or with any text between pieces of four letters or more, which can
   be about 250 bytes apart. Here a letter is any of its bytes but a space, a tab, a quote or a

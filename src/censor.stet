@@ -1,12 +1,13 @@
 // Hides all of a run's passphrases in the command's output, and makes it plain if that's asked for.
 import ./backstop { Backstop, lacks_all }
+import ./forms { forms_of }
 import ./overlay { Overlay }
 import ./passphrase { Passphrase }
 import ./plain { is_plain_or_masked }
 import ./plain_overlay { PlainOverlay }
 import ./redactor { Redactor, gives_away, mask_for, squeezing_keeps_parts }
 
-// One passphrase has no masks to merge, so it's spared the cost of following each byte.
+// One form has no masks to merge, so it's spared the cost of following each byte.
 type Passes = one(Redactor) | several(Overlay, Backstop) | plain(PlainOverlay, Backstop)
 
 // It's unique, since a copy wouldn't know what the other had let through.
@@ -48,12 +49,13 @@ pub fn Censor.new(passphrases: [Passphrase], is_plain: Bool = false) -> Censor {
 
   secrets = passphrases.map(passphrase => copy passphrase.expose())
   mask = mask_for(secrets.flat_map(secret => secret))
+  forms = forms_of(secrets)
   passes: Passes = if is_plain {
-    :plain(PlainOverlay(secrets, mask), Backstop(secrets, mask))
-  } else if passphrases is [only] {
+    :plain(PlainOverlay(forms, mask), Backstop(forms, mask))
+  } else if passphrases is [only] and forms.size == 1 {
     :one(Redactor(only))
   } else {
-    :several(Overlay(secrets, mask), Backstop(secrets, mask))
+    :several(Overlay(forms, mask), Backstop(forms, mask))
   }
 
   Censor { passes, secrets: proof_only(secrets) }

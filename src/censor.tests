@@ -182,3 +182,10 @@ test "a whole passphrase still gets one mask, with the punctuation at its ends" 
 test "fewer than eight letters aren't masked without their punctuation" {
   expect censored(["12-34-56-7"], "1234567 at 12:34:56.7\n") == "1234567 at 12:34:56.7\n"
 }
+
+test "a line that's redrawn after each key still gets one mask" {
+  secret = each("hunter2027!", "hunt-2027-er", "hunt-2027-er!!")
+  var censor = Censor([Passphrase(secret)]), shown = List<u8>()
+  for size in 1..=secret.size { shown.append(censor.push("\r> {secret[..size]}")) }
+  expect (shown + censor.finish()).utf8_lossy() == "\r> h\r> hu\r> hun\r> ********"
+}

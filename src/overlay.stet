@@ -19,7 +19,10 @@ type Cell {
   fate: Fate = :shown,
   is_held: Bool = false,
   is_marked: Bool = false,
+  is_redrawn: Bool = false,  // it's only hidden as an earlier drawing of a line
 }
+
+fn Cell.is_in_copy(self) -> Bool { @fate is not :shown and not @is_redrawn }
 
 // `cells` has the bytes that some tracer may yet hide, in order, and `size` counts all the output.
 pub type Overlay {
@@ -116,13 +119,18 @@ fn apply(edit cells: [Cell], masks: [Mask]) {
   for mask in masks.sorted_by(mask => mask.redrawn is not none) {
     // What looks like an earlier drawing of one passphrase may be the whole of another.
     if mask.redrawn is some(letters)
-        and letters.all(place => cells[position(cells, place)].fate is not :shown) {
+        and letters.all(place => cells[position(cells, place)].is_in_copy()) {
       continue
     }
 
     for place in mask.places {
-      edit fate = cells[position(cells, place)].fate
-      fate = if place == mask.start and fate is not :covered { :starts_mask } else { :covered }
+      edit cell = cells[position(cells, place)]
+      cell.is_redrawn = mask.redrawn is not none and not cell.is_in_copy()
+      cell.fate = if place == mask.start and cell.fate is not :covered {
+        :starts_mask
+      } else {
+        :covered
+      }
     }
   }
 }
