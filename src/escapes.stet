@@ -1,6 +1,6 @@
 // Tells the text in a terminal's output from its control characters and escape sequences.
 
-const escape: u8 = 0x1b
+pub const escape: u8 = 0x1b
 const bell: u8 = 7
 
 // What one byte of output is.

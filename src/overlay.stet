@@ -100,7 +100,7 @@ fn Overlay.search(edit self, chunk: [u8]) {
   }
 
   for edit tracer in @tracers {
-    tracer.push(spots, edit masks)
+    tracer.push(chunk, spots, edit masks)
     for place in tracer.held() { @cells[position(@cells, place)].is_held = true }
   }
 

@@ -174,3 +174,14 @@ test "it matches a simple model" (drawn: List<(Letter, List<Letter>)>, chunks: L
   names = secrets.map(secret => secret[..])
   expect overlaid(names, texts.map(text => text[..])) == model(names, texts.join(""))
 }
+
+test "the lines that are skipped in a long chunk make no difference" (tokens: List<Token>) {
+  secret = each("correct horse 42", "'correct horse 42", "c'c'correct h", "--ect h", "0;c", "'")
+  output = tokens.map(token => token.text).join("")
+  bytes = List.filled_by(output.size, at => output[at..=at])
+  expect overlaid([secret], [output]) == overlaid([secret], bytes)
+}
+
+test "a line isn't skipped if a whole copy comes inside the piece that it starts" {
+  expect overlaid(["correct horse"], ["<co\ncorrect horse\nrrect horse>"]) == "<********>"
+}

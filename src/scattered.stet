@@ -36,6 +36,8 @@ pub fn ScatterFilter.new(secret: [u8], mask: u8) -> ScatterFilter {
   ScatterFilter { search: Search(target), target }
 }
 
+pub fn ScatterFilter.is_idle(self) -> Bool { @held.is_empty() and @search.is_idle }
+
 // Takes the stream's next bytes, and returns what's now safe to show.
 pub fn ScatterFilter.push_all(edit self, bytes: [u8]) -> List<u8> {
   claim @target == old @target
@@ -43,20 +45,22 @@ pub fn ScatterFilter.push_all(edit self, bytes: [u8]) -> List<u8> {
 
   @latest_cuts.clear()
   var out = List<u8>()
-  for byte in bytes { @push(byte, edit out) }
+  for at, byte in bytes {
+    depth = @scanner.next_depth(byte)
+    if @is_idle() and not can_start(@target, bytes[at..]) {
+      out.push(byte)
+      @parts = proof_only(@parts + [Part { text: [byte] }])
+    } else {
+      @hold(byte, depth, edit out)
+    }
+  }
+
   out
 }
 
-fn ScatterFilter.push(edit self, byte: u8, edit out: List<u8>) {
+fn ScatterFilter.hold(edit self, byte: u8, depth: escapes.Depth, edit out: List<u8>) {
   claim @target == old @target and @given() == old @given() + [byte]
   claim out.starts_with(old out) and @shown() == old @shown() + out[(old out).size..]
-
-  depth = @scanner.next_depth(byte)
-  if @held.is_empty() and @search.is_idle() and not can_start(@target.letters, byte) {
-    out.push(byte)
-    @parts = proof_only(@parts + [Part { text: [byte] }])
-    return
-  }
 
   @held.push(byte)
   if @search.next(byte, depth, @target) { @mask_span(edit out) }
@@ -109,4 +113,6 @@ fn cuts_in(found: [Part], start: Int) -> List<Cut> {
   cuts
 }
 
-fn can_start(letters: [u8], byte: u8) -> Bool { letters.size >= min_letters and letters[0] == byte }
+fn can_start(target: Target, text: [u8]) -> Bool {
+  target.letters.size >= min_letters and target.letters[0] == text[0] and target.may_start(text)
+}

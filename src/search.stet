@@ -9,13 +9,15 @@ import ./trail { Trail }
 const max_waiting_span = 64 << 10
 
 // The caller holds the stream from `released` on, and `depths` has those bytes' depths. A span has
-// been found if it has an `end`, and it starts with what's held.
+// been found if it has an `end`, and it starts with what's held. While it's idle, it needn't be
+// given bytes that can't start the passphrase.
 pub type Search {
   trails: List<Trail>,  // one for each reading
   depths: List<Depth> = [],
   released: Int = 0,
   end: Int? = none,
   is_repeated: Bool = false,  // a copy has started while another was under way
+  pub readonly is_idle: Bool = true,
 }
 
 pub fn Search.new(target: Target) -> Search {
@@ -40,6 +42,7 @@ pub fn Search.next(edit self, byte: u8, depth: Depth, target: Target) -> Bool {
     if is_sure or sighting is :mask { is_complete = true }
   }
 
+  @is_idle = @trails.all(trail => trail.start() is none)
   has_leads = @trails.any(trail => trail.has_leads())
   if not has_leads { @is_repeated = false }
   end = @end else return false
@@ -81,6 +84,3 @@ fn Search.release(edit self, size: Int) {
   @released += size
   if size > 0 { @depths.remove_range(0, size) }
 }
-
-// While it's idle, it needn't be given bytes that can't start the passphrase.
-pub fn Search.is_idle(self) -> Bool { @trails.all(trail => trail.start() is none) }

@@ -6,6 +6,9 @@ import ./pieces { Piece, PieceFilter }
 import ./redactor { is_blank }
 import ./scattered { ScatterFilter }
 
+// After this many bytes, a tracer looks again for lines that it can skip.
+const batch_size = 256
+
 // A byte on its way through the passes, with its position in the output. Each byte of a mask has
 // the place where that mask starts.
 pub data Spot { byte: u8, is_gap: Bool, place: Int }
@@ -26,11 +29,35 @@ pub fn Tracer.new(secret: [u8], mask: u8) -> Tracer {
   }
 }
 
-// Takes the output's next bytes, with their gaps as a terminal would read them. Adds the masks that
-// it finds to `masks`.
-pub fn Tracer.push(edit self, spots: [Spot], edit masks: List<Mask>) {
-  passed = @among_text.push(@on_screen.push(spots, edit masks), edit masks)
-  _ = @in_file.push(as_file(passed), edit masks)
+// Takes the output's next chunk, and its spots, with their gaps as a terminal would read them. Adds
+// the masks that it finds to `masks`.
+pub fn Tracer.push(edit self, chunk: [u8], spots: [Spot], edit masks: List<Mask>) {
+  var done = 0
+  while done < chunk.size {
+    done += @skippable(chunk[done..])
+    batch = spots[done..].first_items(batch_size)
+    passed = @among_text.push(@on_screen.push(batch, edit masks), edit masks)
+    _ = @in_file.push(as_file(passed), edit masks)
+    done += batch.size
+  }
+}
+
+// How much of `text` the passes needn't see. It ends just before a line feed, since that ends any
+// escape sequence that they'd have missed.
+fn Tracer.skippable(self, text: [u8]) -> Int {
+  if @on_screen.held.size + @in_file.held.size > 0 or not @among_text.filter.is_idle() { return 0 }
+  target = @among_text.filter.target
+
+  // These differ if the passphrase starts with a quote.
+  first = @in_file.filter.letters.secret[0]
+  first_letter = target.letters.first() else first
+  var size = 0
+  for at, byte in text {
+    if byte == '\n' { size = at }
+    if (byte == first or byte == first_letter) and target.may_start(text[at..]) { break }
+  }
+
+  size
 }
 
 // Ends the output, and adds the last masks to `masks`.

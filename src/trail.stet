@@ -294,6 +294,6 @@ fn Trail.drop_stale(edit self) {
   if not @is_being_redrawn() { @horizon = @mask_at else @now }
   horizon = @horizon
   @leads.drop_stale(horizon)
-  @lacks.retain(lack => lack.lead.end.reaches(horizon))
+  if not @lacks.is_empty() { @lacks.retain(lack => lack.lead.end.reaches(horizon)) }
   if not @has_leads() { @count_afresh() }
 }
