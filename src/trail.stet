@@ -269,6 +269,7 @@ fn Trail.reopen_lacks(edit self, count: Int) {
 
 // The line is complete, so what was taken for the end of an earlier drawing was its label.
 fn Trail.end_redrawing(edit self) {
+  if not @is_being_redrawn() { return }
   @lacks.retain(lack => not lack.is_redrawn)
   @ends.retain(end => end.lack?.is_redrawn != true)
 }
