@@ -1,6 +1,6 @@
 // Hides all of a run's passphrases in the command's output, and makes it plain if that's asked for.
 import ./backstop { Backstop, lacks_all }
-import ./forms { forms_of }
+import ./forms { covers, forms_of }
 import ./overlay { Overlay }
 import ./passphrase { Passphrase }
 import ./plain { is_plain_or_masked }
@@ -10,7 +10,8 @@ import ./redactor { Redactor, gives_away, mask_for, squeezing_keeps_parts }
 // One form has no masks to merge, so it's spared the cost of following each byte.
 type Passes = one(Redactor) | several(Overlay, Backstop) | plain(PlainOverlay, Backstop)
 
-// It's unique, since a copy wouldn't know what the other had let through.
+// `secrets` has each form of each passphrase. It's unique, since a copy wouldn't know what the
+// other had let through.
 pub unique type Censor { passes: Passes, pub readonly secrets: ProofOnly<List<List<u8>>> }
   claim match @passes {
     :one(redactor) => @secrets == [redactor.secret]
@@ -43,7 +44,7 @@ pub spec fn Censor.shown(self) -> [u8] {
 }
 
 pub fn Censor.new(passphrases: [Passphrase], is_plain: Bool = false) -> Censor {
-  claim result.secrets == passphrases.map(passphrase => passphrase.expose())
+  claim every passphrase in passphrases { covers(result.secrets, passphrase.expose()) }
   claim result.given().size == 0 and result.shown().size == 0
   claim result.is_plain() == is_plain
 
@@ -58,7 +59,7 @@ pub fn Censor.new(passphrases: [Passphrase], is_plain: Bool = false) -> Censor {
     :several(Overlay(forms, mask), Backstop(forms, mask))
   }
 
-  Censor { passes, secrets: proof_only(secrets) }
+  Censor { passes, secrets: proof_only(forms) }
 }
 
 // Takes the next chunk of output, and returns what's now safe to show.

@@ -3,10 +3,11 @@ import exec
 import io
 import ./activity { Activity }
 import ./child { Child, Ending, Release, TerminalFailed, window_size }
+import ./forms { bared }
 import ./passphrase { Passphrase }
 import ./plain { is_plain_or_masked }
 import ./policy { Stop, View }
-import ./redactor { gives_away }
+import ./redactor { gives_away, squeezed }
 import ./screen { Screen, Success }
 import ./transcript { Transcript }
 import ./turns { Turns }
@@ -70,6 +71,14 @@ pub fn run(child: Child, passphrases: [Passphrase], plan: Plan) -> Outcome {
       and every passphrase in passphrases { not gives_away(all, passphrase.expose()) }
   }
 
+  // Nor does it have what's left of one without its punctuation, if that's eight bytes or more.
+  claim if succeeds {
+    io.printed() is some(all) and every passphrase in passphrases {
+      bare = bared(passphrase.expose())
+      bare.size < 8 or not squeezed(all).contains(bare)
+    }
+  }
+
   // A plain one has no ASCII control character but line feeds, tabs and SUB, which can be the mask.
   claim if succeeds and plan.is_plain { io.printed() is some(all) and is_plain_or_masked(all) }
 
@@ -86,7 +95,11 @@ pub fn run(child: Child, passphrases: [Passphrase], plan: Plan) -> Outcome {
     last Windup.is_canceled returned is_canceled and is_canceled == (Child.stop called)
   }
 
-  claim before Child.ending(_, release) { release is :hang_up or not Child.stop called }
+  // Its jobs are left running just when it wasn't stopped, and nothing was found to have the
+  // terminal open.
+  claim before Child.ending(_, release) {
+    (release is :leave_running) == (not Child.stop called and Child.late_output returned none)
+  }
 
   // All that's read from the terminal is relayed.
   claim if succeeds { relays_what_it_reads() and relays_what_comes_late() }
@@ -137,6 +150,8 @@ fn Session.follow(edit self, child: Child, passphrases: [Passphrase]) -> Stop? {
   claim if succeeds {
     @transcript.continues(old @transcript) and relays_what_it_reads() and relays_what_comes_late()
   }
+
+  claim @is_terminal_free == (old @is_terminal_free or Child.late_output returned none)
 
   stop = @attend(child, passphrases)
   if stop is none { @linger(child) }
@@ -200,6 +215,7 @@ fn Session.attend(edit self, child: Child, passphrases: [Passphrase]) -> Stop? {
 // canceled.
 fn Session.linger(edit self, child: Child) {
   claim never uses Net.write
+  claim @is_terminal_free == (old @is_terminal_free or Child.late_output returned none)
   claim if succeeds {
     @transcript.continues(old @transcript) and relays_what_comes_late()
   }

@@ -65,7 +65,7 @@ pub type Trail {
   after_latest: Point = Point {},
   in_a_row: Int = 0,          // how many of the passphrase's first letters the stream ends with
   starts: Int = 0,            // how often that has been four, since a copy last ended
-  drawn: Int = 0,             // the most that it has been
+  drawn: Int = 0,             // the most that there have been in a row
   redrawn_at: Point? = none,  // where that last grew, after a second start
   mask_bytes: Int = 0,        // how many of those the stream ends with
   mask_at: Point? = none,
