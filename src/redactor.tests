@@ -447,3 +447,9 @@ test "a color after each drawing of a line isn't taken for the passphrase's last
       + " "
       + "\u{1b}[0m\rPIN: ********".repeat(6)
 }
+
+test "a piece is masked when its first letter was taken for another copy's last piece" {
+  expect redacted("open sesame", ["opens\nopens\nesam\nesam\ne\ne\nok"]) == "********\ne\nok"
+  expect redacted("secret words", ["secret word\nsecret word\ns\ns\nok"])
+    == "****************\ns\nok"
+}
