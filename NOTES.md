@@ -76,7 +76,8 @@
   That needs it to gain a letter every 250 bytes or so.
 - Every whole copy is masked, however the copies are interleaved, and so is a lone piece that could
   continue scattered ones before it. Each copy takes just one short last piece. A line that's redrawn
-  after each key takes none, if it gets to the end.
+  after each key takes none, if it gets to the end. If a copy ends with up to three letters that start
+  another's piece, the rest of that piece is masked too.
 - Output that may be the start of the passphrase is held back until more comes: after its first four
   letters, and after each later piece, up to 256 bytes more. If the output ends after more than half
   of the passphrase, that much is masked. If over 64 KB of spaces and escape sequences pile up behind

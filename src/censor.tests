@@ -189,3 +189,7 @@ test "a line that's redrawn after each key still gets one mask" {
   for size in 1..=secret.size { shown.append(censor.push("\r> {secret[..size]}")) }
   expect (shown + censor.finish()).utf8_lossy() == "\r> h\r> hu\r> hun\r> ********"
 }
+
+test "in plain lines, a piece is masked when its first letter was taken for another copy's last" {
+  expect_plain("secret words", "<secret word\nsecret word\ns\ns>", "<****************\ns>\n")
+}

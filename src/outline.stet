@@ -11,12 +11,14 @@ const max_lookahead = 16
 
 // A *letter* is an ASCII letter or digit, or any other byte of the passphrase but a space, a tab, a
 // quote or a backslash. The other bytes can come anywhere in a piece. `piece_ends` says where in
-// `letters` each four in a row end.
+// `letters` each four in a row end, and `borders` has the sizes below four at which it ends as it
+// starts.
 pub type Target {
   pub readonly secret: List<u8>,
   pub readonly letters: List<u8>,
   pub readonly is_letter: List<Bool>,
   pub readonly piece_ends: Map<u32, List<Int>>,
+  pub readonly borders: List<Int>,
   pub readonly mask: u8,
 }
 
@@ -32,8 +34,25 @@ pub fn Target.new(secret: [u8], mask: u8) -> Target {
     piece_ends.get_or_insert(four, []).push(start + min_piece_letters)
   }
 
-  Target { secret: copy secret, letters, is_letter, piece_ends, mask }
+  var borders = List<Int>()
+  for size in 1..min(min_piece_letters, letters.size) {
+    if letters.ends_with(letters[..size]) { borders.push(size) }
+  }
+
+  Target { secret: copy secret, letters, is_letter, piece_ends, borders, mask }
 }
+
+// An earlier pass may have taken the start of one copy's piece for the short last piece of another,
+// and masked it. This says where such a piece ends, if `rest` is the few letters after the mask.
+pub fn Target.cut_piece_ends(self, rest: [u8]) -> [Int]? {
+  from self
+
+  four = @letters.last_items(min_piece_letters - rest.size) + rest
+  @piece_ends.get(try four.be32(0))
+}
+
+// Whether `byte` may be in a mask that has taken the start of a first piece.
+pub fn Target.may_hide_start(self, byte: u8) -> Bool { byte == @mask and not @borders.is_empty() }
 
 // A quick test, which is only false if no copy can start at the first byte of `text`, because the
 // ASCII letters and digits there aren't those of a first piece.
@@ -174,9 +193,9 @@ fn Target.stretches_in(self, span: [u8], ends: [Int]) -> List<Stretch> {
   })
 }
 
-// Each run that's long enough to be a piece and isn't inside another, and each last piece, which
-// may be short. Those that repeat count too, or a line that's redrawn would give the passphrase
-// away.
+// Each run that's long enough to be a piece and isn't inside another, each last piece, which may be
+// short, and what a mask has left of a piece. Those that repeat count too, or a line that's redrawn
+// would give the passphrase away.
 fn Target.runs_in(self, span: [u8], ends: [Int]) -> List<Run> {
   var places = List<Int>()
   for place, byte in span {
@@ -201,9 +220,23 @@ fn Target.runs_in(self, span: [u8], ends: [Int]) -> List<Run> {
     }
 
     if found is some(from) { runs.push(Run { places: copy places[start..end], from }) }
+
+    // A mask may also have come just before the span, and been let through already.
+    if start > 0 and not @has_mask(span, places[start - 1], places[start]) { continue }
+    for stop in reverse (max(start, end) + 1)..min(start + min_piece_letters, seen.size + 1) {
+      piece_ends = @cut_piece_ends(seen[start..stop]) else continue
+      runs.push(Run { places: copy places[start..stop], from: piece_ends[0] - (stop - start) })
+      end = stop
+      break
+    }
   }
 
   runs
+}
+
+// Whether a mask ends at the place `first`, or between that and `next`.
+fn Target.has_mask(self, span: [u8], first: Int, next: Int) -> Bool {
+  span[max(first + 1 - mask_size, 0)..next].contains([@mask; mask_size])
 }
 
 // How many of a run's first letters, and of its last, are only a part of some other word.

@@ -176,7 +176,15 @@ test "it matches a simple model" (drawn: List<(Letter, List<Letter>)>, chunks: L
 }
 
 test "the lines that are skipped in a long chunk make no difference" (tokens: List<Token>) {
-  secret = each("correct horse 42", "'correct horse 42", "c'c'correct h", "--ect h", "0;c", "'")
+  secret = each(
+    "correct horse 42",
+    "'correct horse 42",
+    "c'c'correct h",
+    "--ect h",
+    "0;c",
+    "'",
+    "ccorrect horse 42c",
+  )
   output = tokens.map(token => token.text).join("")
   bytes = List.filled_by(output.size, at => output[at..=at])
   expect overlaid([secret], [output]) == overlaid([secret], bytes)

@@ -42,7 +42,7 @@ pub fn Search.next(edit self, byte: u8, depth: Depth, target: Target) -> Bool {
     if is_sure or sighting is :mask { is_complete = true }
   }
 
-  @is_idle = @trails.all(trail => trail.start() is none)
+  @is_idle = @trails.all(trail => trail.is_idle())
   has_leads = @trails.any(trail => trail.has_leads())
   if not has_leads { @is_repeated = false }
   end = @end else return false

@@ -69,6 +69,7 @@ pub type Trail {
   redrawn_at: Point? = none,  // where that last grew, after a second start
   mask_bytes: Int = 0,        // how many of those the stream ends with
   mask_at: Point? = none,
+  cut_at: Int = 0,  // the place where a mask last seemed to have taken the start of a piece
 }
 
 pub fn Trail.new(reading: Depth, target: Target) -> Trail {
@@ -79,6 +80,11 @@ pub fn Trail.new(reading: Depth, target: Target) -> Trail {
 pub fn Trail.start(self) -> Int? {
   if @leads.start() is some(start) { return start.place }
   if 0 < @in_a_row < min_piece_letters { @before_last(@in_a_row).place } else { none }
+}
+
+// It also has to see all of a mask, and the letter after it.
+pub fn Trail.is_idle(self) -> Bool {
+  @start() is none and @mask_bytes == 0 and @letters_since_mask() != 0
 }
 
 pub fn Trail.has_leads(self) -> Bool { not @leads.queue.is_empty() }
@@ -110,6 +116,7 @@ fn Trail.read(edit self, byte: u8, before: Point, target: Target) -> Sighting {
   @now.bytes += 1
   var sighting = Sighting.nothing
   if target.is_letter[byte] {
+    if @letters_since_mask() == 0 { @resume_row(byte, before, target) }
     @before_latest[@now.letters % 4] = before
     @now.letters += 1
     @after_latest = @now
@@ -133,7 +140,24 @@ fn Trail.read(edit self, byte: u8, before: Point, target: Target) -> Sighting {
   sighting
 }
 
-fn Trail.before_last(self, count: Int) -> Point { @before_latest[(@now.letters - count) % 4] }
+fn Trail.before_last(self, count: Int) -> Point {
+  @before_latest[(@now.letters - count).floor_mod(4)]
+}
+
+fn Trail.letters_since_mask(self) -> Int? { @mask_at.map(at => @now.letters - at.letters) }
+
+// Whether `size` letters can have come since `start`, counting any that a mask has taken.
+fn Trail.has_room_for(self, size: Int, start: Point) -> Bool {
+  @now.letters - start.letters >= size or start.place < @cut_at
+}
+
+// If the letter after a mask doesn't continue the row before it, the row may start in the mask.
+fn Trail.resume_row(edit self, letter: u8, before: Point, target: Target) {
+  if @in_a_row > 0 and target.letters.get(@in_a_row) == letter { return }
+  @in_a_row = target.borders.last_where(size => target.letters[size] == letter) else return
+  @before_latest = [before; 4]
+  @cut_at = @now.place
+}
 
 fn Trail.follow_row(edit self, letter: u8, letters: [u8]) {
   row = letters[..@in_a_row]
@@ -153,7 +177,13 @@ fn Trail.follow_row(edit self, letter: u8, letters: [u8]) {
 fn Trail.follow_pieces(edit self, target: Target) -> Sighting {
   whole = target.letters.size
   filled = @lack_filled(target.letters)
-  sizes = target.piece_ends.get(@latest) else {
+  var found: [Int]? = target.piece_ends.get(@latest)
+  if found is none and @letters_since_mask() is some(count) and count < min_piece_letters {
+    found = target.cut_piece_ends(@latest.be_bytes().last_items(count))
+    if found is not none { @cut_at = @now.place }
+  }
+
+  sizes = found else {
     lack = @lacks.remove(filled else return :nothing)
     @reopen_lacks(lack.size)
     @ends.push(End { at: @now, lack })
@@ -178,9 +208,10 @@ fn Trail.follow_pieces(edit self, target: Target) -> Sighting {
   if @in_a_row == whole {
     @end_redrawing()
 
-    // One that's by itself, and all in one piece, leaves nothing to follow.
+    // One that's by itself, and all in one piece, leaves nothing to follow but its mask.
     if @leads.start()?.letters == @now.letters - whole {
       @forget_leads()
+      @mask_at = @now
       return :end
     }
   }
@@ -206,7 +237,7 @@ fn Trail.start_of_first(edit self, size: Int) -> Point? {
     if leads.start() is some(start) and start.place < earliest.place { earliest = start }
   }
 
-  if @now.letters - earliest.letters >= size { earliest } else { none }
+  if @has_room_for(size, earliest) { earliest } else { none }
 }
 
 fn Trail.add_lead(edit self, lead: Lead, size: Int, letters: [u8]) {
@@ -234,9 +265,8 @@ fn Trail.lack_filled(self, letters: [u8]) -> Int? {
   latest = @latest.be_bytes()
   for size in reverse 1..min_piece_letters {
     if not latest.ends_with(letters.last_items(size)) { continue }
-    found = @lacks.find_where(
-      lack => lack.size == size and @now.letters - lack.lead.start.letters >= letters.size
-    )
+    found =
+      @lacks.find_where(lack => lack.size == size and @has_room_for(letters.size, lack.lead.start))
     if found is some(at) { return at }
   }
 
