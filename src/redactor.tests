@@ -470,3 +470,8 @@ test "pieces that are each printed twice are masked, wherever else the last one'
   left = shown.bytes.filter(byte => body.has(byte)).utf8_lossy()
   expect last.ends_with(left.trim_prefix(false_start))
 }
+
+test "a color between two copies' first pieces isn't taken for a last piece" {
+  expect redacted("Xk39fjq2 0", ["+ Xk39fjq2\n\u{1b}[0mgot Xk39fjq2\n+ in 0\ngot 0\nok"])
+    == "+ ********\n\u{1b}[0mgot ********\n+ in ********\ngot ********\nok"
+}
