@@ -391,6 +391,8 @@ test "what's masked without escape sequences is masked with them, and only those
       "in ", "stor", "\nin ", "stor", "\nin ", "m Kloud B7D!", "\nin ", "m Kloud B7D!", " in ",
       "10", " in ", "10",
     ],
+    ["in ", "storm Kloud B7D!1", " in ", "storm Kloud B7D!1", " in ", "0", " in ", "0"],
+    ["in ", "storm Kloud B7D!", " in ", "storm", " in ", "10", " in ", "Kloud B7D!10"],
   )
 
   var output = "", expected = "", place = 0
