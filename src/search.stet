@@ -16,6 +16,7 @@ pub type Search {
   depths: List<Depth> = [],
   released: Int = 0,
   end: Int? = none,
+  end_reading: Int = 0,       // the number of the first reading that found that end
   is_repeated: Bool = false,  // a copy has started while another was under way
   pub readonly is_idle: Bool = true,
 }
@@ -27,14 +28,22 @@ pub fn Search.new(target: Target) -> Search {
 // Takes the stream's next byte. Returns true if a span is now complete.
 pub fn Search.next(edit self, byte: u8, depth: Depth, target: Target) -> Bool {
   @depths.push(depth)
-  var is_complete = false, new_copy: Int? = none
+  var is_complete = false, is_end_in_doubt = false, new_copy: Int? = none
   if @trails.any(trail => trail.has_started_again()) { @is_repeated = true }
   for number, edit trail in @trails {
     sighting = trail.next(byte, depth, target)
     match sighting {
-      :likely_end | :end | :mask => @end = @place()
-      :first_piece(start) => new_copy = start
-      :nothing => {}
+      :likely_end | :end | :mask if @end != @place() => {
+        @end = @place()
+        @end_reading = number
+      }
+      :first_piece(start) => {
+        new_copy = start
+
+        // A copy in the text may yet get the last piece that was found in an escape sequence.
+        if number < @end_reading { is_end_in_doubt = true }
+      }
+      else => {}
     }
 
     // The other readings may have taken an escape sequence's letters for the last ones.
@@ -50,7 +59,7 @@ pub fn Search.next(edit self, byte: u8, depth: Depth, target: Target) -> Bool {
 
   // The last letters so far may be from the middle of a line or of another copy, or from a label.
   not @trails.any(trail => trail.is_being_redrawn())
-    and ((new_copy is some(start) and start >= end)
+    and ((new_copy is some(start) and start >= end and not is_end_in_doubt)
       or not has_leads
       or end - @released > max_waiting_span)
 }
