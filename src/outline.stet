@@ -51,8 +51,13 @@ pub fn Target.cut_piece_ends(self, rest: [u8]) -> [Int]? {
   @piece_ends.get(try four.be32(0))
 }
 
-// Whether `byte` may be in a mask that has taken the start of a first piece.
-pub fn Target.may_hide_start(self, byte: u8) -> Bool { byte == @mask and not @borders.is_empty() }
+// A quick test of whether `text` starts with a mask that may have taken the start of a first piece.
+pub fn Target.may_hide_start(self, text: [u8]) -> Bool {
+  if text[0] != @mask or @borders.is_empty() { return false }
+  rest = text.strip_prefix([@mask; mask_size]) else return false
+  next = rest.first_items(max_lookahead).trim_start().first() else return true
+  next != @mask and (not is_alphanumeric(next) or @borders.any(size => @letters[size] == next))
+}
 
 // A quick test, which is only false if no copy can start at the first byte of `text`, because the
 // ASCII letters and digits there aren't those of a first piece.

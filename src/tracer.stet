@@ -55,7 +55,7 @@ fn Tracer.skippable(self, text: [u8]) -> Int {
   for at, byte in text {
     if byte == '\n' { size = at }
     if (byte == first or byte == first_letter) and target.may_start(text[at..]) { break }
-    if target.may_hide_start(byte) { break }
+    if byte == target.mask and target.may_hide_start(text[at..]) { break }
   }
 
   size
