@@ -53,7 +53,7 @@ pub fn Target.cut_piece_ends(self, rest: [u8]) -> [Int]? {
 
 // A quick test of whether `text` starts with a mask that may have taken the start of a first piece.
 pub fn Target.may_hide_start(self, text: [u8]) -> Bool {
-  if text[0] != @mask or @borders.is_empty() { return false }
+  if @borders.is_empty() { return false }
   rest = text.strip_prefix([@mask; mask_size]) else return false
   next = rest.first_items(max_lookahead).trim_start().first() else return true
   next != @mask and (not is_alphanumeric(next) or @borders.any(size => @letters[size] == next))

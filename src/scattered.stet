@@ -115,5 +115,6 @@ fn cuts_in(found: [Part], start: Int) -> List<Cut> {
 
 fn can_start(target: Target, text: [u8]) -> Bool {
   if target.letters.size < min_letters { return false }
-  (target.letters[0] == text[0] and target.may_start(text)) or target.may_hide_start(text)
+  if text[0] == target.mask { return target.may_hide_start(text) }
+  text[0] == target.letters[0] and target.may_start(text)
 }
