@@ -6,13 +6,9 @@ import struct
 import subprocess
 import termios
 import time
-from signal import SIGKILL
-from harness import SECRET, command_line, expect, python, run, run_tests, shell
+from harness import SECRET, SHORT, command_line, expect, python, run, run_tests, shell, stopped, survivors
 
 RIGHT = (0, b"Passphrase: \nright\n", "")
-
-# Long enough for a child to start on a busy machine.
-SHORT = ["--timeout", "3s"]
 
 # Makes a child say, as it's stopped, whether anything was typed at it.
 CONFESS = """
@@ -21,11 +17,6 @@ CONFESS = """
             say("typed" if select.select([0], [], [], 0)[0] else "untouched"); os._exit(0)
         signal.signal(signal.SIGTERM, confess)
 """
-
-
-def stopped(result, code, transcript, reason):
-    expect(result[:2], (code, transcript))
-    assert reason in result[2], result[2]
 
 
 def test_usual_ways_to_ask():
@@ -233,9 +224,7 @@ def test_command_and_its_children_are_killed_if_they_will_not_stop():
     code, transcript, _ = run(shell("trap '' TERM HUP; sleep 40 & echo $$ $!; wait"), SHORT)
     expect((code, len(transcript.split())), (124, 2))
     time.sleep(0.5)
-    for pid in transcript.split():
-        # Only a process that has yet to exit has a program.
-        assert not os.path.exists(b"/proc/%s/exe" % pid), pid
+    expect(survivors(map(int, transcript.split())), [])
 
 
 def test_signer_in_a_session_of_its_own_gets_no_more_tries():
@@ -257,10 +246,7 @@ def test_nothing_that_the_command_was_running_outlives_the_stop():
     jobs = [f"{outer} {inner} {worker} &" for outer in launchers for inner in ("", *launchers) for worker in workers]
     code, transcript, _ = run(shell(" ".join(jobs) + " wait"), ["--timeout", "5s"])
     pids = [int(line) for line in transcript.splitlines() if line.isdigit()]
-    survivors = [pid for pid in pids if os.path.exists(f"/proc/{pid}/exe")]
-    for pid in survivors:
-        os.kill(pid, SIGKILL)
-    expect((code, len(pids), len(survivors)), (124, len(jobs), 0))
+    expect((code, len(pids), survivors(pids)), (124, len(jobs), []))
 
 
 def test_signer_outside_the_group_gets_time_to_clean_up():
@@ -275,10 +261,7 @@ def test_stop_spares_a_daemon_and_the_callers_own_jobs():
     command = shell("setsid --fork sh -c 'echo $$; exec sleep 40 <&- >&- 2>&-'; sleep 40")
     caller = ["bash", "-c", 'sleep 40 <&- >&- 2>&- & echo $!; exec "$@"', "-"]
     done = subprocess.run(caller + command_line(command, SHORT), input=SECRET, capture_output=True, timeout=50)
-    survivors = [int(pid) for pid in done.stdout.split() if os.path.exists(b"/proc/%s/exe" % pid)]
-    for pid in survivors:
-        os.kill(pid, SIGKILL)
-    expect((done.returncode, len(survivors)), (124, 2))
+    expect((done.returncode, len(survivors(map(int, done.stdout.split())))), (124, 2))
 
 
 run_tests(globals())

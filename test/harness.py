@@ -5,9 +5,14 @@ import sys
 import textwrap
 import time
 from concurrent.futures import ThreadPoolExecutor
+from signal import SIGKILL
 
 PROGRAM = os.environ["PROGRAM"]
 SECRET = b"correct horse 42"
+PROMPTS = ["Passphrase:"]
+
+# Long enough for a child to start on a busy machine.
+SHORT = ["--timeout", "3s"]
 
 # What every Python child starts with.
 PRELUDE = """
@@ -33,15 +38,15 @@ def shell(code):
     return ["bash", "-c", code]
 
 
-def command_line(command, options=()):
-    return [PROGRAM, "--prompt", "Passphrase:", *options, "--", *command]
+def command_line(command, options=(), prompts=PROMPTS):
+    return [PROGRAM, *(word for prompt in prompts for word in ("--prompt", prompt)), *options, "--", *command]
 
 
-def run(command, options=(), secret=SECRET + b"\n", **more):
+def run(command, options=(), secret=SECRET + b"\n", prompts=PROMPTS, **more):
     """Returns the exit code, the transcript and the wrapper's own messages."""
     if "stdin" not in more:
         more["input"] = secret
-    done = subprocess.run(command_line(command, options), capture_output=True, timeout=50, **more)
+    done = subprocess.run(command_line(command, options, prompts), capture_output=True, timeout=50, **more)
     return done.returncode, done.stdout, done.stderr.decode()
 
 
@@ -66,8 +71,22 @@ def becomes_gone(pid):
         time.sleep(0.02)
 
 
+def survivors(pids):
+    """Kills those that are still running, and returns them."""
+    # Only a process that has yet to exit has a program.
+    running = [pid for pid in pids if os.path.exists(f"/proc/{pid}/exe")]
+    for pid in running:
+        os.kill(pid, SIGKILL)
+    return running
+
+
 def expect(actual, expected):
     assert actual == expected, f"expected {expected!r:.500}, but got {actual!r:.500}"
+
+
+def stopped(result, code, transcript, reason):
+    expect(result[:2], (code, transcript))
+    assert reason in result[2], result[2]
 
 
 def run_tests(names):

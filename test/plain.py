@@ -1,6 +1,6 @@
 #!/usr/bin/env python3
 """The transcript that --plain writes."""
-from harness import expect, python, run, run_tests, shell
+from harness import expect, python, run, run_tests, shell, stopped
 
 
 def plain(script, options=()):
@@ -32,9 +32,7 @@ def test_rebase():
 
 def test_question_that_the_command_is_stopped_at():
     script = r"printf 'File exists. \033[?2004h'; read -rp 'Overwrite? (y/N) ' a"
-    code, transcript, messages = plain(script, ["-t", "1s"])
-    expect((code, transcript), (124, b"File exists. Overwrite? (y/N)\n"))
-    assert "nothing was typed" in messages, messages
+    stopped(plain(script, ["-t", "1s"]), 124, b"File exists. Overwrite? (y/N)\n", "nothing was typed")
 
 
 def test_pauses():

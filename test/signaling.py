@@ -8,7 +8,7 @@ import time
 from concurrent.futures import ThreadPoolExecutor
 from itertools import product
 from signal import SIGALRM, SIGCONT, SIGHUP, SIGINT, SIGKILL, SIGQUIT, SIGSTOP, SIGTERM, SIGUSR1, SIGUSR2, SIGWINCH
-from harness import becomes_gone, expect, python, run_tests, shell, start, start_sleeper
+from harness import becomes_gone, expect, python, run_tests, shell, start, start_sleeper, survivors
 
 
 def test_each_signal_reaches_the_command_which_decides_what_to_do():
@@ -67,14 +67,6 @@ def test_command_that_carries_on_after_a_cancel_gets_nothing():
         typist = start(shell(f"""trap signaled=yes {kind}; kill -{kind} $PPID; until [ $signaled ]; do :; done
             read -rsp "Passphrase: " p; echo answered"""))
         expect((kind, typist.stdout.read(), typist.wait(20)), (kind, b"Passphrase: ", 124))
-
-
-def survivors(pids):
-    """Kills those that are still running, and returns them."""
-    running = [pid for pid in pids if os.path.exists(f"/proc/{pid}/exe")]
-    for pid in running:
-        os.kill(pid, SIGKILL)
-    return running
 
 
 def test_nothing_that_the_command_was_running_outlives_a_cancel_or_gets_a_try():
