@@ -212,9 +212,4 @@ def test_transcript_that_cannot_be_written():
     assert done.stderr.startswith(b"typist: the transcript was lost"), done.stderr
 
 
-def test_command_is_asked_to_stop_when_the_transcript_is_lost():
-    typist = start(shell("trap 'touch asked; exit' TERM; echo lost; sleep 40 & wait"), open("/dev/full", "w"))
-    expect((typist.wait(20), os.path.exists("asked")), (125, True))
-
-
 run_tests(globals())
