@@ -1,10 +1,10 @@
 #!/usr/bin/env python3
-"""Jobs that the command starts in the background, and that are meant to outlive the run."""
+"""Jobs that the command starts in the background, and what becomes of them when it ends."""
 import os
 import time
 from concurrent.futures import ThreadPoolExecutor
 from itertools import product
-from harness import expect, run, run_tests, shell
+from harness import becomes_gone, expect, run, run_tests, shell
 
 
 def appears(name):
@@ -41,6 +41,31 @@ def test_every_detached_job_outlives_a_run_that_ends_by_itself():
     cases = list(product(("nohup", "setsid"), jobs, others, endings))
     with ThreadPoolExecutor(8) as pool:
         list(pool.map(check, range(len(cases)), cases))
+
+
+def test_process_left_behind_does_not_keep_the_run_going():
+    expect(run(shell("trap '' HUP; cat <&1 2>&- & echo done")), (0, b"done\n", ""))
+    expect(run(shell("trap '' HUP; yes & sleep 0.1; exit 3"))[0], 3)
+
+
+def test_nothing_is_typed_once_the_command_has_ended():
+    expect(run(shell('read -rsp "Passphrase: " p </dev/tty && echo typed & exit 3')), (3, b"Passphrase: ", ""))
+
+
+def test_what_is_left_is_hung_up_on_after_two_seconds():
+    started = time.monotonic()
+    code, transcript, _ = run(shell("(trap 'touch hung_up; exit' HUP; sleep 40 & wait) & echo $!; sleep 0.2"))
+    assert 2.2 < time.monotonic() - started < 10
+    becomes_gone(int(transcript))
+    expect((code, os.path.exists("hung_up")), (0, True))
+
+
+def test_no_wait_if_nothing_else_has_the_terminal_open():
+    def seconds():
+        started = time.monotonic()
+        expect(run(shell("sleep 40 <&- >&- 2>&- & echo done")), (0, b"done\n", ""))
+        return time.monotonic() - started
+    assert any(seconds() < 1 for _ in range(5))
 
 
 run_tests(globals())

@@ -5,7 +5,7 @@ import shutil
 import subprocess
 from concurrent.futures import ThreadPoolExecutor
 from itertools import product
-from harness import SECRET, command_line, expect, run, run_tests, shell
+from harness import SECRET, command_line, expect, python, run, run_tests, shell
 
 # With one processor, the command usually runs before the process that started it does again.
 ONE_PROCESSOR = ["taskset", "-c", str(min(os.sched_getaffinity(0)))]
@@ -63,6 +63,20 @@ def test_each_way_of_failing_to_start():
         expect((name, code, transcript, messages.split(": ")[-1]), (name, status, b"", message + "\n"))
     for status in 125, 126, 127:
         expect(run(shell(f"echo not_found >&2; exit {status}")), (status, b"not_found\n", ""))
+
+
+def test_command_has_the_terminal_to_itself():
+    expect(run(python("print(os.getpid() == os.getpgrp() == os.tcgetpgrp(0), *map(os.get_blocking, (0, 1, 2)))")),
+           (0, b"True True True True\n", ""))
+    expect(run(["sh", "-c", "ls /proc/$$/fd"])[1].split(), [b"0", b"1", b"2"])
+    for _ in range(20):
+        expect(run(["stty", "-echo"]), (0, b"", ""))
+
+
+def test_command_that_cannot_start():
+    expect(run(["no-such-command"]), (127, b"", "typist: no-such-command: command not found\n"))
+    subprocess.run(shell("echo text > not_a_program; chmod 600 not_a_program"), check=True)
+    expect(run(["./not_a_program"])[0], 126)
 
 
 run_tests(globals())
