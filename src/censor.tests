@@ -179,6 +179,16 @@ test "a whole passphrase still gets one mask, with the punctuation at its ends" 
     == "<****************> <********>\n"
 }
 
+test "only a passphrase with punctuation goes missing, whichever bytes come before and after it" {
+  byte = u8(each(0..256))
+  output = each("blue-sky~2027", "blu\u{1b}[1me-sky\r\n~2027", "bluesky2027")
+  var censor = Censor([Passphrase("blue-sky~2027")])
+
+  // The line feed ends the escape sequence that ESC would start.
+  shown = censor.push(concat([[byte], "\n", output, [byte], "\n."])) + censor.finish()
+  expect shown == concat([[byte], "\n********", [byte], "\n."])
+}
+
 test "fewer than eight letters aren't masked without their punctuation" {
   expect censored(["12-34-56-7"], "1234567 at 12:34:56.7\n") == "1234567 at 12:34:56.7\n"
 }

@@ -445,6 +445,20 @@ test "with --plain, the prompt is still the line as a terminal would draw it" {
   }, is_plain: true)
 }
 
+test "--plain alone decides whether the transcript is plain, however many prompts there are" {
+  is_plain = each(false, true)
+  output = "\u{1b}[1m10%\r20%\u{1b}[0m hunter2 "
+  with_script(
+    Script { steps: [:sleep(1s), :stdout(output)] },
+    typist => {
+      expect typist.wait_for_exit(2s) == 0
+      expect typist.stdout()
+        == if is_plain { "10%\n20% ********\n" } else { output.replace("hunter2", "********") }
+    },
+    options: "{each("", "-p PIN:", several)} {plain_option(is_plain)}",
+  )
+}
+
 test "with --plain, a line is relayed as soon as it ends" {
   with_signer([:stdout("10%\r20%"), :sleep(2s), :stdout("\n"), :sleep(2s)], typist => {
     pause(1s)

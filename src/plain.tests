@@ -63,7 +63,7 @@ table Token | text: Str             | is_character: Bool {
   title     | "\u{1b}]0;title\u{7}" | false
 }
 
-// The ticket's rules, applied to each stretch between two line feeds.
+// README.md's rules for --plain, applied to each stretch between two line feeds.
 fn model(tokens: [Token]) -> Text {
   var out = ""
   stretches = tokens.split_where(token => token is :feed)

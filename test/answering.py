@@ -81,6 +81,7 @@ def test_key_by_key():
 def test_echo_stays_on():
     result = run(python(CONFESS + "        say('Passphrase: '); time.sleep(40)"), SHORT)
     stopped(result, 124, b"Passphrase: untouched", "echo on")
+    stopped(run(shell('read -rp "Passphrase: " p; echo answered'), SHORT), 124, b"Passphrase: ", "echo on")
 
 
 def test_different_question():

@@ -56,4 +56,15 @@ def test_pieces_with_a_long_line_between_them():
            (0, b"Passphrase: \ngot: ********\n" + b"0" * 200 + b"\ngot: ********\n", ""))
 
 
+def test_punctuation_after_a_mask_is_relayed():
+    script = r"""read -rsp "Passphrase: " p; echo; printf '<%s\033[1m%s%%\033[0m> 100%% ~ok\n' "${p:0:3}" "${p:3}" """
+    expect(run(shell(script), secret=b"blue-sky~2027\n"), (0, b"Passphrase: \n<********%\033[0m> 100% ~ok\n", ""))
+
+
+def test_line_that_is_redrawn_after_each_key_keeps_its_label():
+    script = r"""read -rsp "Passphrase: " p; echo; for n in $(seq ${#p}); do printf '\rPIN: %s' "${p:0:n}"; done; echo"""
+    expect(run(shell(script), secret=b"hunter2027\n"),
+           (0, b"Passphrase: \n\rPIN: h\rPIN: hu\rPIN: hun" + b"\rPIN: ********" * 7 + b"\n", ""))
+
+
 run_tests(globals())

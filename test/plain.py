@@ -65,4 +65,11 @@ def test_line_and_title_of_many_megabytes():
     expect(run(command, ["--plain"]), (0, "é€".encode() * 1000000 + b"!\n", ""))
 
 
+def test_several_passphrases():
+    script = r"""read -rsp $'\033[1mKey:\033[0m ' k; echo; read -rsp 'Store: ' s; printf '\n50%%\r100%%\r\n'
+        echo "${#s} ${#k} $k" """
+    expect(run(shell(script), ["--plain"], b"open sesame\nhunter2\n", ["Store:", "Key:"]),
+           (0, b"Key:\nStore:\n50%\n100%\n11 7 ********\n", ""))
+
+
 run_tests(globals())

@@ -45,6 +45,12 @@ def test_file_that_others_can_get_at():
         expect(run(PRINT_SECRET, stdin=open(name)), NOT_PRIVATE)
 
 
+def test_command_does_not_start_if_its_file_is_refused():
+    script = 'read -rsp "Passphrase: " p; echo; echo "$p" > saved; chmod 640 saved; echo written; kill -KILL $$'
+    expect(run(shell(script)), (137, b"Passphrase: \nwritten\n", ""))
+    expect(run(["echo", "started"], ["-f", "saved"], secret=b""), NOT_PRIVATE)
+
+
 def test_named_pipe_that_others_can_open():
     pipe = filled_pipe("shared_pipe", 0o644)
     expect(run(PRINT_SECRET, ["-f", "shared_pipe"]), NOT_PRIVATE)

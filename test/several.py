@@ -124,4 +124,10 @@ def test_refusals_come_before_the_command_starts():
         stopped(run(["echo", "started"], options, lines, [f"Key {n}:" for n in range(count)]), 125, b"", reason)
 
 
+def test_success_allows_no_answer_to_a_question_that_is_nearly_the_prompt():
+    result = run(shell("""read -rsp "Key é ready? " p; echo; echo ok; read -rsp "Key b ready: " p; echo; echo answered
+    """), ["--again-after", "ok"], b"open sesame\n", [r"Key ? ready\?"])
+    stopped(result, 122, "Key é ready? \nok\nKey b ready: ".encode(), "waiting")
+
+
 run_tests(globals())
