@@ -8,7 +8,7 @@ import sockets
 import system
 import tasks
 import unix
-import ./censor
+import ./masking/censor
 import ./child { Child, Ending, NotStarted, TerminalFailed }
 import ./launcher
 import ./leader

@@ -1,6 +1,6 @@
 // The only way to standard output, so that all of it goes through the censor.
 import io
-import ./censor { Censor, hides_all }
+import ./masking/censor { Censor, hides_all }
 import ./passphrase { Passphrase }
 import ./plain { is_plain_or_masked }
 

@@ -1,8 +1,8 @@
 // Output as a series of parts, each of which is relayed as it is, or is a piece of the passphrase
 // and gets a mask.
 import unicode
-import ./escapes
-import ./filter { mask_size }
+import ../../escapes
+import ../matcher { mask_size }
 
 pub data Part { text: List<u8>, is_piece: Bool = false }
 

@@ -1,5 +1,5 @@
 fn filtered(secret: Str, text: Str) -> Text {
-  var stream = PieceFilter(secret, '*'), out = List<u8>()
+  var stream = GapPass(secret, '*'), out = List<u8>()
   for byte in text.bytes { stream.push(letter(byte), edit out) }
   add_bytes(stream.finish(), edit out)
   out.utf8_lossy()

@@ -12,7 +12,7 @@ spec fn could_be(secret: [u8], text: [u8], start: Int) -> Bool {
 
 // `held` is the end of the stream that may be the start of the secret, and `shown` is all that has
 // been let through.
-pub type Filter {
+pub type Matcher {
   pub readonly secret: List<u8>,
   pub readonly mask: u8,
   pub readonly held: List<u8> = [],
@@ -24,16 +24,16 @@ pub type Filter {
   claim @held.size < @secret.size and @secret.starts_with(@held)
   claim every start in 0..@shown.size { not could_be(@secret, @shown + @held, start) }
 
-pub fn Filter.new(secret: [u8], mask: u8) -> Filter {
+pub fn Matcher.new(secret: [u8], mask: u8) -> Matcher {
   require secret.size > 0, not secret.has(mask)
   claim result.secret == secret and result.shown.size == 0
 
-  Filter { secret: copy secret, mask }
+  Matcher { secret: copy secret, mask }
 }
 
 // Takes the stream's next byte, and adds what's now safe to show to `out`. Returns true if the byte
 // completed the secret.
-pub fn Filter.push(edit self, byte: u8, edit out: List<u8>) -> Bool {
+pub fn Matcher.push(edit self, byte: u8, edit out: List<u8>) -> Bool {
   claim @secret == old @secret
   claim out.starts_with(old out) and @shown == old @shown + out[(old out).size..]
 
@@ -68,10 +68,10 @@ pub fn Filter.push(edit self, byte: u8, edit out: List<u8>) -> Bool {
 }
 
 // Whether `byte` would complete the secret, if it came next.
-pub fn Filter.is_completed_by(self, byte: u8) -> Bool {
+pub fn Matcher.is_completed_by(self, byte: u8) -> Bool {
   claim result == (@held + [byte] == @secret)
 
   @held.size == @secret.size - 1 and @secret[@held.size] == byte
 }
 
-pub fn Filter.holds_most(self) -> Bool { @held.size > @secret.size / 2 }
+pub fn Matcher.holds_most(self) -> Bool { @held.size > @secret.size / 2 }

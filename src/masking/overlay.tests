@@ -1,6 +1,6 @@
-import ./passphrase { Passphrase }
-import ./pieces { max_held_gaps }
-import ./redactor { Redactor }
+import ../passphrase { Passphrase }
+import ./gap_pass { max_held_gaps }
+import ./single_form { SingleForm }
 
 fn overlaid(secrets: [Str], chunks: [Str]) -> Text {
   var overlay = Overlay(secrets.map(secret => copy secret.bytes), '*'), out = List<u8>()
@@ -101,8 +101,8 @@ table Token | text: Str {
 
 test "each is hidden just as if it were the only one" (tokens: List<Token>) {
   chunks = tokens.map(token => token.text)
-  var redactor = Redactor(Passphrase("correct horse 42"))
-  alone = redactor.push(chunks.join("")) + redactor.finish()
+  var single = SingleForm(Passphrase("correct horse 42"))
+  alone = single.push(chunks.join("")) + single.finish()
   other = each("zzz", "debugger is running late", "correct horse 42")
   expect overlaid(["correct horse 42", other], chunks) == alone.utf8_lossy()
 }

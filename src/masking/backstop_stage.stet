@@ -1,8 +1,9 @@
-// Masks one passphrase in output that's read as a file, as the redactor's last pass does. It's also
-// proved to spell nothing that it wasn't given, so it can't undo the work of a sieve before it.
-import ./filter { mask_size }
-import ./pieces { Piece, PieceFilter, bytes_of, letters_of }
-import ./redactor { is_blank, squeezed, squeezes_to_letters }
+// Masks one passphrase in output that's read as a file, as the last of the three passes does. It's
+// also proved to spell nothing that it wasn't given, so it can't undo the work of a stage before
+// it.
+import ./matcher { mask_size }
+import ./gap_pass { Piece, GapPass, bytes_of, letters_of }
+import ./single_form { is_blank, squeezed, squeezes_to_letters }
 
 // Whether `given` has `part` if `kept` does, and ends with it if `kept` does.
 spec fn accounts_for(given: [u8], kept: [u8], part: [u8]) -> Bool {
@@ -10,64 +11,64 @@ spec fn accounts_for(given: [u8], kept: [u8], part: [u8]) -> Bool {
     and (not kept.ends_with(part) or given.ends_with(part))
 }
 
-spec fn spells_nothing_new(filter: PieceFilter) -> Bool {
+spec fn spells_nothing_new(pass: GapPass) -> Bool {
   every part: [u8] {
-    part.has(filter.letters.mask)
-      or accounts_for(letters_of(filter.given), filter.letters.shown + filter.letters.held, part)
+    part.has(pass.letters.mask)
+      or accounts_for(letters_of(pass.given), pass.letters.shown + pass.letters.held, part)
   }
 }
 
-pub type Sieve { pub readonly filter: PieceFilter }
-  claim every piece in @filter.given { piece.is_gap == is_blank(piece.byte) }
-  claim not is_blank(@filter.letters.mask)
-  claim spells_nothing_new(@filter)
+pub type Stage { pub readonly pass: GapPass }
+  claim every piece in @pass.given { piece.is_gap == is_blank(piece.byte) }
+  claim not is_blank(@pass.letters.mask)
+  claim spells_nothing_new(@pass)
 
 // All that it has been given, and all that it has returned.
-pub spec fn Sieve.given(self) -> [u8] { bytes_of(@filter.given) }
-pub spec fn Sieve.shown(self) -> [u8] { bytes_of(@filter.shown) }
+pub spec fn Stage.given(self) -> [u8] { bytes_of(@pass.given) }
+pub spec fn Stage.shown(self) -> [u8] { bytes_of(@pass.shown) }
 
 // Whether `shown` lacks `letters`, and any others without the mask that `given` lacks.
-spec fn sifts(letters: [u8], mask: u8, given: [u8], shown: [u8]) -> Bool {
+spec fn is_cleared_of(letters: [u8], mask: u8, given: [u8], shown: [u8]) -> Bool {
   not squeezed(shown).contains(letters) and every part: [u8] {
     part.has(mask) or squeezed(given).contains(part) or not squeezed(shown).contains(part)
   }
 }
 
-pub fn Sieve.new(secret: [u8], mask: u8) -> Sieve {
+pub fn Stage.new(secret: [u8], mask: u8) -> Stage {
   require not is_blank(mask)
-  claim result.filter.letters.secret == squeezed(secret) and result.filter.letters.mask == mask
+  claim result.pass.letters.secret == squeezed(secret) and result.pass.letters.mask == mask
   claim result.given().size == 0 and result.shown().size == 0
 
-  Sieve { filter: PieceFilter(secret.filter(byte => not is_blank(byte)), mask) }
+  Stage { pass: GapPass(secret.filter(byte => not is_blank(byte)), mask) }
 }
 
 // Takes the next bytes, and returns what's now safe to show.
-pub fn Sieve.push(edit self, bytes: [u8]) -> List<u8> {
-  claim @filter.letters.secret == old @filter.letters.secret
-  claim @filter.letters.mask == old @filter.letters.mask
+pub fn Stage.push(edit self, bytes: [u8]) -> List<u8> {
+  claim @pass.letters.secret == old @pass.letters.secret
+  claim @pass.letters.mask == old @pass.letters.mask
   claim @given() == old @given() + bytes and @shown() == old @shown() + result
-  claim sifts(@filter.letters.secret, @filter.letters.mask, @given(), @shown())
-  claim every byte in @shown() { byte == @filter.letters.mask or @given().has(byte) }
+  claim is_cleared_of(@pass.letters.secret, @pass.letters.mask, @given(), @shown())
+  claim every byte in @shown() { byte == @pass.letters.mask or @given().has(byte) }
 
   var out = List<u8>()
   for byte in bytes { @push_byte(byte, edit out) }
-  proof squeezes_to_letters(@filter.shown)
+  proof squeezes_to_letters(@pass.shown)
   out
 }
 
-fn Sieve.push_byte(edit self, byte: u8, edit out: List<u8>) {
-  claim @filter.letters.secret == old @filter.letters.secret
-  claim @filter.letters.mask == old @filter.letters.mask
+fn Stage.push_byte(edit self, byte: u8, edit out: List<u8>) {
+  claim @pass.letters.secret == old @pass.letters.secret
+  claim @pass.letters.mask == old @pass.letters.mask
   claim @given() == old @given() + [byte]
   claim out.starts_with(old out) and @shown() == old @shown() + out[(old out).size..]
 
-  spec given = letters_of(@filter.given)
-  spec shown = @filter.letters.shown
-  spec held = @filter.letters.held
-  spec mask = @filter.letters.mask
-  @filter.push(Piece { byte, is_gap: is_blank(byte) }, edit out)
-  spec kept = @filter.letters.shown + @filter.letters.held
-  prove letters_of(@filter.given) == if is_blank(byte) { given } else { given + [byte] }
+  spec given = letters_of(@pass.given)
+  spec shown = @pass.letters.shown
+  spec held = @pass.letters.held
+  spec mask = @pass.letters.mask
+  @pass.push(Piece { byte, is_gap: is_blank(byte) }, edit out)
+  spec kept = @pass.letters.shown + @pass.letters.held
+  prove letters_of(@pass.given) == if is_blank(byte) { given } else { given + [byte] }
   prove if is_blank(byte) {
     kept == shown + held
   } else {
@@ -75,7 +76,7 @@ fn Sieve.push_byte(edit self, byte: u8, edit out: List<u8>) {
   }
 
   prove every part: [u8] {
-    part.has(mask) or accounts_for(letters_of(@filter.given), kept, part)
+    part.has(mask) or accounts_for(letters_of(@pass.given), kept, part)
   } by {
     after_letter(given, shown + held, byte, part)
     after_mask(given, shown, held, [byte], mask, part)
@@ -83,20 +84,20 @@ fn Sieve.push_byte(edit self, byte: u8, edit out: List<u8>) {
 }
 
 // Ends the stream, and returns the rest of what's safe to show.
-pub fn Sieve.finish(take self) -> List<u8> {
-  claim sifts(
-    old @filter.letters.secret,
-    old @filter.letters.mask,
+pub fn Stage.finish(take self) -> List<u8> {
+  claim is_cleared_of(
+    old @pass.letters.secret,
+    old @pass.letters.mask,
     old @given(),
     old @shown() + result,
   )
 
-  claim every byte in result { byte == old @filter.letters.mask or (old @given()).has(byte) }
+  claim every byte in result { byte == old @pass.letters.mask or (old @given()).has(byte) }
 
-  spec before = @filter
+  spec before = @pass
   var out = List<u8>()
-  rest = @filter.finish()
-  pieces.add_bytes(rest, edit out)
+  rest = @pass.finish()
+  gap_pass.add_bytes(rest, edit out)
   proof squeezes_to_letters(before.shown + rest)
   spec kept = letters_of(before.shown + rest)
   prove every part: [u8] {

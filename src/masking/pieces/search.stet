@@ -1,7 +1,7 @@
 // Finds the *spans* of a stream that have the passphrase in pieces, and says when each is complete.
 // It follows each reading by itself. Masking what one finds before the next looked could take away
 // a piece that the next needs.
-import ./escapes { Depth }
+import ../../escapes { Depth }
 import ./outline { Target }
 import ./trail { Trail }
 

@@ -2,22 +2,22 @@
 import ./backstop { Backstop, lacks_all }
 import ./forms { covers, forms_of }
 import ./overlay { Overlay }
-import ./passphrase { Passphrase }
-import ./plain { is_plain_or_masked }
+import ../passphrase { Passphrase }
+import ../plain { is_plain_or_masked }
 import ./plain_overlay { PlainOverlay }
-import ./redactor { Redactor, gives_away, mask_for, squeezing_keeps_parts }
+import ./single_form { SingleForm, gives_away, mask_for, squeezing_keeps_parts }
 
 // One form has no masks to merge, so it's spared the cost of following each byte.
-type Passes = one(Redactor) | several(Overlay, Backstop) | plain(PlainOverlay, Backstop)
+type Route = one(SingleForm) | several(Overlay, Backstop) | plain(PlainOverlay, Backstop)
 
 // `secrets` has each form of each passphrase. It's unique, since a copy wouldn't know what the
 // other had let through.
-pub unique type Censor { passes: Passes, pub readonly secrets: ProofOnly<List<List<u8>>> }
-  claim match @passes {
-    :one(redactor) => @secrets == [redactor.secret]
+pub unique type Censor { route: Route, pub readonly secrets: ProofOnly<List<List<u8>>> }
+  claim match @route {
+    :one(single) => @secrets == [single.secret]
     :several(_, backstop) | :plain(_, backstop) => @secrets == backstop.secrets
   }
-  claim if @passes is :plain(_, backstop) {
+  claim if @route is :plain(_, backstop) {
     backstop.is_plain() and is_plain_or_masked(backstop.shown())
   }
 
@@ -25,20 +25,20 @@ pub spec fn hides_all(text: [u8], secrets: [[u8]]) -> Bool {
   every secret in secrets { not gives_away(text, secret) }
 }
 
-pub spec fn Censor.is_plain(self) -> Bool { @passes is :plain(_, _) }
+pub spec fn Censor.is_plain(self) -> Bool { @route is :plain(_, _) }
 
 // All the output that it has been given, and all that it has returned.
 pub spec fn Censor.given(self) -> [u8] {
-  match @passes {
-    :one(redactor) => redactor.given()
+  match @route {
+    :one(single) => single.given()
     :several(overlay, _) => overlay.given()
     :plain(overlay, _) => overlay.given()
   }
 }
 
 pub spec fn Censor.shown(self) -> [u8] {
-  match @passes {
-    :one(redactor) => redactor.shown()
+  match @route {
+    :one(single) => single.shown()
     :several(_, backstop) | :plain(_, backstop) => backstop.shown()
   }
 }
@@ -51,15 +51,15 @@ pub fn Censor.new(passphrases: [Passphrase], is_plain: Bool = false) -> Censor {
   secrets = passphrases.map(passphrase => copy passphrase.expose())
   mask = mask_for(secrets.flat_map(secret => secret))
   forms = forms_of(secrets)
-  passes: Passes = if is_plain {
+  route: Route = if is_plain {
     :plain(PlainOverlay(forms, mask), Backstop(forms, mask))
   } else if passphrases is [only] and forms.size == 1 {
-    :one(Redactor(only))
+    :one(SingleForm(only))
   } else {
     :several(Overlay(forms, mask), Backstop(forms, mask))
   }
 
-  Censor { passes, secrets: proof_only(forms) }
+  Censor { route, secrets: proof_only(forms) }
 }
 
 // Takes the next chunk of output, and returns what's now safe to show.
@@ -69,8 +69,8 @@ pub fn Censor.push(edit self, chunk: [u8]) -> List<u8> {
   claim hides_all(@shown(), @secrets)
   claim if @is_plain() { is_plain_or_masked(result) }
 
-  out = match edit @passes {
-    :one(redactor) => redactor.push(chunk)
+  out = match edit @route {
+    :one(single) => single.push(chunk)
     :several(overlay, backstop) => backstop.push(overlay.push(chunk))
     :plain(overlay, backstop) => backstop.push(overlay.push(chunk))
   }
@@ -84,8 +84,8 @@ pub fn Censor.finish(take self) -> List<u8> {
   claim hides_all(old @shown() + result, old @secrets)
   claim if old @is_plain() { is_plain_or_masked(old @shown() + result) }
 
-  out = match take @passes {
-    :one(redactor) => redactor.finish()
+  out = match take @route {
+    :one(single) => single.finish()
     :several(overlay, backstop) => backstop.finish(overlay.finish())
     :plain(overlay, backstop) => backstop.finish(overlay.finish())
   }
@@ -98,7 +98,7 @@ proof fn is_hidden(text: [u8], secrets: [[u8]]) {
   claim if lacks_all(text, secrets) { hides_all(text, secrets) }
 
   prove every secret in secrets {
-    not text.contains(secret) or redactor.squeezed(text).contains(redactor.squeezed(secret))
+    not text.contains(secret) or single_form.squeezed(text).contains(single_form.squeezed(secret))
   } by {
     squeezing_keeps_parts(text, secret)
   }

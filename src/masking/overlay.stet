@@ -2,8 +2,8 @@
 // that overlap become one. Hiding them in turn wouldn't do: whichever came first could take the
 // words that they share out of another, which then wouldn't be found, and the rest of it would
 // show.
-import ./escapes
-import ./filter { mask_size }
+import ../escapes
+import ./matcher { mask_size }
 import ./tracer { Mask, Spot, Tracer }
 
 // A byte that starts one mask but is inside another is `covered`.

@@ -4,7 +4,7 @@
 // up. The first search just marks what it finds, so that no mask is erased or taken for part of an
 // escape sequence, and none keeps the second search from finding a longer passphrase.
 import ./overlay { Overlay }
-import ./plain { PlainLines, is_plain_or_masked }
+import ../plain { PlainLines, is_plain_or_masked }
 
 pub type PlainOverlay { before: Overlay, lines: PlainLines, after: Overlay }
   claim is_plain_or_masked(@after.given()) and is_plain_or_masked([@after.mask])
