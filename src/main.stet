@@ -8,10 +8,10 @@ import sockets
 import system
 import tasks
 import unix
-import ./masking/censor
 import ./child { Child, Ending, NotStarted, TerminalFailed }
 import ./launcher
 import ./leader
+import ./masking/censor
 import ./passphrase { Passphrase }
 import ./policy
 import ./screen

@@ -3,11 +3,11 @@ import exec
 import io
 import ./activity { Activity }
 import ./child { Child, Ending, Release, TerminalFailed, window_size }
+import ./masking/blanks { gives_away, squeezed }
 import ./masking/forms { bared }
 import ./passphrase { Passphrase }
 import ./plain { is_plain_or_masked }
 import ./policy { Stop, View }
-import ./masking/single_form { gives_away, squeezed }
 import ./screen { Screen, Success }
 import ./transcript { Transcript }
 import ./turns { Turns }

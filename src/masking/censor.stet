@@ -1,11 +1,13 @@
 // Hides all of a run's passphrases in the command's output, and makes it plain if that's asked for.
-import ./backstop { Backstop, lacks_all }
-import ./forms { covers, forms_of }
-import ./overlay { Overlay }
 import ../passphrase { Passphrase }
 import ../plain { is_plain_or_masked }
+import ./backstop { Backstop, lacks_all }
+import ./blanks { gives_away, squeezed, squeezing_keeps_parts }
+import ./forms { covers, forms_of }
+import ./mask { mask_byte_for }
+import ./overlay { Overlay }
 import ./plain_overlay { PlainOverlay }
-import ./single_form { SingleForm, gives_away, mask_for, squeezing_keeps_parts }
+import ./single_form { SingleForm }
 
 // One form has no masks to merge, so it's spared the cost of following each byte.
 type Route = one(SingleForm) | several(Overlay, Backstop) | plain(PlainOverlay, Backstop)
@@ -49,14 +51,14 @@ pub fn Censor.new(passphrases: [Passphrase], is_plain: Bool = false) -> Censor {
   claim result.is_plain() == is_plain
 
   secrets = passphrases.map(passphrase => copy passphrase.expose())
-  mask = mask_for(secrets.flat_map(secret => secret))
+  mask_byte = mask_byte_for(secrets.flat_map(secret => secret))
   forms = forms_of(secrets)
   route: Route = if is_plain {
-    :plain(PlainOverlay(forms, mask), Backstop(forms, mask))
+    :plain(PlainOverlay(forms, mask_byte), Backstop(forms, mask_byte))
   } else if passphrases is [only] and forms.size == 1 {
     :one(SingleForm(only))
   } else {
-    :several(Overlay(forms, mask), Backstop(forms, mask))
+    :several(Overlay(forms, mask_byte), Backstop(forms, mask_byte))
   }
 
   Censor { route, secrets: proof_only(forms) }
@@ -98,7 +100,7 @@ proof fn is_hidden(text: [u8], secrets: [[u8]]) {
   claim if lacks_all(text, secrets) { hides_all(text, secrets) }
 
   prove every secret in secrets {
-    not text.contains(secret) or single_form.squeezed(text).contains(single_form.squeezed(secret))
+    not text.contains(secret) or squeezed(text).contains(squeezed(secret))
   } by {
     squeezing_keeps_parts(text, secret)
   }

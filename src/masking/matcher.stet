@@ -1,7 +1,5 @@
 // Replaces a secret with a mask in a stream of bytes, wherever the stream is cut into chunks.
-
-// It's the same for every secret, so that it doesn't give the length away.
-pub const mask_size = 8
+import ./mask { mask_size }
 
 // Whether `text`, from `start` on, is the secret or could still become it.
 spec fn could_be(secret: [u8], text: [u8], start: Int) -> Bool {
@@ -14,21 +12,21 @@ spec fn could_be(secret: [u8], text: [u8], start: Int) -> Bool {
 // been let through.
 pub type Matcher {
   pub readonly secret: List<u8>,
-  pub readonly mask: u8,
+  pub readonly mask_byte: u8,
   pub readonly held: List<u8> = [],
   pub readonly shown: ProofOnly<List<u8>> = proof_only([]),
 }
   // The secret is never shown, not even by joining a mask to its neighbors.
   claim not @shown.contains(@secret)
-  claim not @secret.has(@mask)
+  claim not @secret.has(@mask_byte)
   claim @held.size < @secret.size and @secret.starts_with(@held)
   claim every start in 0..@shown.size { not could_be(@secret, @shown + @held, start) }
 
-pub fn Matcher.new(secret: [u8], mask: u8) -> Matcher {
-  require secret.size > 0, not secret.has(mask)
+pub fn Matcher.new(secret: [u8], mask_byte: u8) -> Matcher {
+  require secret.size > 0, not secret.has(mask_byte)
   claim result.secret == secret and result.shown.size == 0
 
-  Matcher { secret: copy secret, mask }
+  Matcher { secret: copy secret, mask_byte }
 }
 
 // Takes the stream's next byte, and adds what's now safe to show to `out`. Returns true if the byte
@@ -41,7 +39,7 @@ pub fn Matcher.push(edit self, byte: u8, edit out: List<u8>) -> Bool {
   claim result == (old @held + [byte] == @secret)
   claim if not result { out + @held == old out + old @held + [byte] }
   claim if result {
-    out == old out + List.filled(mask_size, @mask) and @held.is_empty()
+    out == old out + List.filled(mask_size, @mask_byte) and @held.is_empty()
   }
 
   // Most bytes can't start the secret.
@@ -53,8 +51,8 @@ pub fn Matcher.push(edit self, byte: u8, edit out: List<u8>) -> Bool {
 
   @held.push(byte)
   if @held == @secret {
-    out.grow_by(mask_size, @mask)
-    @shown = proof_only(@shown + List.filled(mask_size, @mask))
+    out.grow_by(mask_size, @mask_byte)
+    @shown = proof_only(@shown + List.filled(mask_size, @mask_byte))
     @held.clear()
     return true
   }

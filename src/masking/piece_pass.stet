@@ -2,7 +2,7 @@
 // shell's quoting. Only the whole of it counts, since masking a word from it would tell a reader
 // the word.
 import ../escapes
-import ./matcher { mask_size }
+import ./mask { mask_size }
 import ./pieces/outline { Target, min_piece_letters }
 import ./pieces/parts { Part, hides_only_pieces, masked, original }
 import ./pieces/search { Search }
@@ -23,16 +23,16 @@ pub type PiecePass {
   pub readonly latest_cuts: List<Cut> = [],
   pub readonly parts: ProofOnly<List<Part>> = proof_only([]),
 }
-  claim hides_only_pieces(@parts, @target.secret + [@target.mask])
+  claim hides_only_pieces(@parts, @target.secret + [@target.mask_byte])
 
 pub spec fn PiecePass.given(self) -> [u8] { original(@parts) + @held }
-pub spec fn PiecePass.shown(self) -> [u8] { masked(@parts, @target.mask) }
+pub spec fn PiecePass.shown(self) -> [u8] { masked(@parts, @target.mask_byte) }
 
-pub fn PiecePass.new(secret: [u8], mask: u8) -> PiecePass {
-  claim result.target.secret == secret and result.target.mask == mask
+pub fn PiecePass.new(secret: [u8], mask_byte: u8) -> PiecePass {
+  claim result.target.secret == secret and result.target.mask_byte == mask_byte
   claim result.parts.size == 0 and result.held.size == 0
 
-  target = Target(secret, mask)
+  target = Target(secret, mask_byte)
   PiecePass { search: Search(target), target }
 }
 
@@ -83,9 +83,9 @@ fn PiecePass.mask_span(edit self, edit out: List<u8>) {
   claim out.starts_with(old out) and @shown() == old @shown() + out[(old out).size..]
 
   is_hidden = @search.take_span(@held, @target)
-  found = parts.divide(@held[..is_hidden.size], is_hidden, @target.secret, @target.mask)
+  found = parts.divide(@held[..is_hidden.size], is_hidden, @target.secret, @target.mask_byte)
   @latest_cuts.append(cuts_in(found, out.size))
-  parts.add_masked(found, @target.mask, edit out)
+  parts.add_masked(found, @target.mask_byte, edit out)
   @parts = proof_only(@parts + found)
   @held.remove_range(0, is_hidden.size)
 }
@@ -115,6 +115,6 @@ fn cuts_in(found: [Part], start: Int) -> List<Cut> {
 
 fn can_start(target: Target, text: [u8]) -> Bool {
   if target.letters.size < min_letters { return false }
-  if text[0] == target.mask { return target.may_hide_start(text) }
+  if text[0] == target.mask_byte { return target.may_hide_start(text) }
   text[0] == target.letters[0] and target.may_start(text)
 }

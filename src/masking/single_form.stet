@@ -3,23 +3,12 @@
 // characters and escape sequences. The second allows other text between longer pieces. The third
 // reads the output as a file, so it also looks inside escape sequences, and has the last word.
 import ../escapes
-import ./pieces/parts { hides_only_pieces, masked, original }
 import ../passphrase { Passphrase }
-import ./gap_pass { Piece, GapPass, bytes_of, letters_of }
+import ./blanks { gives_away, is_blank, squeezed, squeezing_keeps_parts }
+import ./gap_pass { GapPass, Piece, add_bytes, bytes_of, letters_of }
+import ./mask { mask_byte_for }
 import ./piece_pass { PiecePass }
-
-// The mask of last resort is ASCII's SUB, which as a control character is in no passphrase.
-const substitute: u8 = 0x1a
-
-// What's left of `text` without its spaces and its control characters, other than SUB.
-pub spec fn squeezed(text: [u8]) -> [u8] {
-  text.filter(byte => 33 <= byte <= 126 or byte >= 128 or byte == 26)
-}
-
-// Whether `text` has the passphrase, as it is or with any spaces and line breaks in it.
-pub spec fn gives_away(text: [u8], passphrase: [u8]) -> Bool {
-  text.contains(passphrase) or squeezed(text).contains(squeezed(passphrase))
-}
+import ./pieces/parts { hides_only_pieces, masked, original }
 
 // It's unique, since a copy wouldn't know what the other had let through.
 pub unique type SingleForm {
@@ -38,12 +27,13 @@ pub unique type SingleForm {
   // The last pass is given just what the first lets through, but for what's held in between, and
   // with a mask for each piece of the passphrase. Nothing else goes missing.
   claim original(@among_text.parts) + @among_text.held == bytes_of(@on_screen.shown)
-  claim bytes_of(@in_file.given) == masked(@among_text.parts, @in_file.letters.mask)
-  claim hides_only_pieces(@among_text.parts, @secret + [@in_file.letters.mask])
-  claim @among_text.target.secret == @secret and @among_text.target.mask == @in_file.letters.mask
+  claim bytes_of(@in_file.given) == masked(@among_text.parts, @in_file.letters.mask_byte)
+  claim hides_only_pieces(@among_text.parts, @secret + [@in_file.letters.mask_byte])
+  claim @among_text.target.secret == @secret
+    and @among_text.target.mask_byte == @in_file.letters.mask_byte
   claim @in_file.letters.secret == squeezed(@secret)
   claim every piece in @in_file.given { piece.is_gap == is_blank(piece.byte) }
-  claim not is_blank(@in_file.letters.mask)
+  claim not is_blank(@in_file.letters.mask_byte)
 
 // All the output that it has been given, and all that it has returned.
 pub spec fn SingleForm.given(self) -> [u8] { @scanner.seen }
@@ -55,12 +45,12 @@ pub fn SingleForm.new(passphrase: Passphrase) -> SingleForm {
 
   secret = passphrase.expose()
   letters = secret.filter(byte => not is_blank(byte))
-  mask = mask_for(secret)
+  mask_byte = mask_byte_for(secret)
   SingleForm {
     scanner: escapes.Scanner(),
-    on_screen: GapPass(letters, mask),
-    among_text: PiecePass(secret, mask),
-    in_file: GapPass(letters, mask),
+    on_screen: GapPass(letters, mask_byte),
+    among_text: PiecePass(secret, mask_byte),
+    in_file: GapPass(letters, mask_byte),
     secret: proof_only(secret),
   }
 }
@@ -94,14 +84,14 @@ pub fn SingleForm.finish(take self) -> List<u8> {
   var out = push_as_file(edit in_file, passed + among_text.held)
   spec shown = in_file.shown
   rest = in_file.finish()
-  gap_pass.add_bytes(rest, edit out)
+  add_bytes(rest, edit out)
   proof is_hidden(shown + rest, old @secret)
   out
 }
 
 fn push_as_file(edit pass: GapPass, bytes: [u8]) -> List<u8> {
   claim pass.letters.secret == old pass.letters.secret
-  claim pass.letters.mask == old pass.letters.mask
+  claim pass.letters.mask_byte == old pass.letters.mask_byte
   claim pass.given == old pass.given + bytes.map(byte => Piece { byte, is_gap: is_blank(byte) })
   claim bytes_of(pass.shown) == bytes_of(old pass.shown) + result
 
@@ -109,18 +99,6 @@ fn push_as_file(edit pass: GapPass, bytes: [u8]) -> List<u8> {
   for byte in bytes { pass.push(Piece { byte, is_gap: is_blank(byte) }, edit out) }
 
   out
-}
-
-// A mask isn't blank, so that the text on either side of one never joins up.
-pub fn is_blank(byte: u8) -> Bool { (byte <= ' ' or byte == 0x7f) and byte != substitute }
-
-// A mask that the passphrase had in it could join its neighbors to spell the passphrase.
-pub fn mask_for(secret: [u8]) -> u8 {
-  for mask in "*#x-~".bytes {
-    if not secret.has(mask) { return mask }
-  }
-
-  substitute
 }
 
 proof fn is_hidden(shown: [Piece], secret: [u8]) {
@@ -135,15 +113,4 @@ proof fn is_hidden(shown: [Piece], secret: [u8]) {
 pub proof fn squeezes_to_letters(stream: [Piece]) {
   require every piece in stream { piece.is_gap == is_blank(piece.byte) }
   claim squeezed(bytes_of(stream)) == letters_of(stream)
-}
-
-pub proof fn squeezing_keeps_parts(text: [u8], part: [u8]) {
-  claim if text.contains(part) { squeezed(text).contains(squeezed(part)) }
-
-  if text.find_bytes(part) is some(at) {
-    prove text == text[..at] + part + text[at + part.size..]
-
-    // Squeezing leaves the part just after what it leaves of the text before.
-    prove appears_at(squeezed(text), squeezed(part), squeezed(text[..at]).size)
-  }
 }

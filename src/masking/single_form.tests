@@ -37,7 +37,7 @@ test "any passphrase is hidden, whatever gaps are between its bytes" (parts: Lis
 
   var single = SingleForm(Passphrase(secret + ['>']))
   shown = single.push(output + ">\n".bytes) + single.finish()
-  expect shown == List.filled(8, mask_for(secret)) + ['\n']
+  expect shown == List.filled(8, mask_byte_for(secret)) + ['\n']
 }
 
 test "it's hidden inside an escape sequence" {

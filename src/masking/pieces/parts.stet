@@ -2,15 +2,15 @@
 // and gets a mask.
 import unicode
 import ../../escapes
-import ../matcher { mask_size }
+import ../mask { mask_size }
 
 pub data Part { text: List<u8>, is_piece: Bool = false }
 
 // What the parts were, and what's shown of them.
 pub spec fn original(parts: [Part]) -> [u8] { parts.flat_map(part => part.text) }
 
-pub spec fn masked(parts: [Part], mask: u8) -> [u8] {
-  parts.flat_map(part => if part.is_piece { List.filled(mask_size, mask) } else { part.text })
+pub spec fn masked(parts: [Part], mask_byte: u8) -> [u8] {
+  parts.flat_map(part => if part.is_piece { List.filled(mask_size, mask_byte) } else { part.text })
 }
 
 // Whether `text` is bytes from `letters`, with no ASCII letter or digit to be seen between them.
@@ -31,13 +31,13 @@ pub spec fn hides_only_pieces(parts: [Part], letters: [u8]) -> Bool {
 }
 
 // Divides the span at its hidden bytes. Those with no words between them make one piece.
-pub fn divide(span: [u8], is_hidden: [Bool], secret: [u8], mask: u8) -> List<Part> {
+pub fn divide(span: [u8], is_hidden: [Bool], secret: [u8], mask_byte: u8) -> List<Part> {
   require is_hidden.size == span.size
   require every at in 0..span.size {
-    not is_hidden[at] or secret.has(span[at]) or span[at] == mask
+    not is_hidden[at] or secret.has(span[at]) or span[at] == mask_byte
   }
 
-  spec letters = secret + [mask]
+  spec letters = secret + [mask_byte]
   claim original(result) == span and hides_only_pieces(result, letters)
 
   // The latest piece is from `start` to `end`, and `parts` has all that's before it.
@@ -68,11 +68,11 @@ pub fn divide(span: [u8], is_hidden: [Bool], secret: [u8], mask: u8) -> List<Par
   parts
 }
 
-pub fn add_masked(parts: [Part], mask: u8, edit out: List<u8>) {
-  claim out == old out + masked(parts, mask)
+pub fn add_masked(parts: [Part], mask_byte: u8, edit out: List<u8>) {
+  claim out == old out + masked(parts, mask_byte)
 
   for part in parts {
-    if part.is_piece { out.grow_by(mask_size, mask) } else { out.extend(part.text) }
+    if part.is_piece { out.grow_by(mask_size, mask_byte) } else { out.extend(part.text) }
   }
 }
 
