@@ -1,10 +1,10 @@
 // Masks one passphrase in output that's read as a file, as the last of the three passes does. It's
 // also proved to spell nothing that it wasn't given, so it can't undo the work of a stage before
 // it.
-import ./blanks { is_blank, squeezed }
-import ./gap_pass { GapPass, Piece, add_bytes, bytes_of, letters_of }
+import ./blanks { is_blank, squeezed, without_blanks }
+import ./gap_pass { GapPass, Piece, add_bytes, bytes_of, glyphs_of }
 import ./mask { mask_size }
-import ./single_form { squeezes_to_letters }
+import ./single_form { squeezes_to_glyphs }
 
 // Whether `given` has `part` if `kept` does, and ends with it if `kept` does.
 spec fn accounts_for(given: [u8], kept: [u8], part: [u8]) -> Bool {
@@ -14,63 +14,63 @@ spec fn accounts_for(given: [u8], kept: [u8], part: [u8]) -> Bool {
 
 spec fn spells_nothing_new(pass: GapPass) -> Bool {
   every part: [u8] {
-    part.has(pass.letters.mask_byte)
-      or accounts_for(letters_of(pass.given), pass.letters.shown + pass.letters.held, part)
+    part.has(pass.matcher.mask_byte)
+      or accounts_for(glyphs_of(pass.given), pass.matcher.shown + pass.matcher.held, part)
   }
 }
 
 pub type Stage { pub readonly pass: GapPass }
   claim every piece in @pass.given { piece.is_gap == is_blank(piece.byte) }
-  claim not is_blank(@pass.letters.mask_byte)
+  claim not is_blank(@pass.matcher.mask_byte)
   claim spells_nothing_new(@pass)
 
 // All that it has been given, and all that it has returned.
 pub spec fn Stage.given(self) -> [u8] { bytes_of(@pass.given) }
 pub spec fn Stage.shown(self) -> [u8] { bytes_of(@pass.shown) }
 
-// Whether `shown` lacks `letters`, and any others without the mask that `given` lacks.
-spec fn is_cleared_of(letters: [u8], mask_byte: u8, given: [u8], shown: [u8]) -> Bool {
-  not squeezed(shown).contains(letters) and every part: [u8] {
+// Whether `shown` lacks `glyphs`, and any others without the mask that `given` lacks.
+spec fn is_cleared_of(glyphs: [u8], mask_byte: u8, given: [u8], shown: [u8]) -> Bool {
+  not squeezed(shown).contains(glyphs) and every part: [u8] {
     part.has(mask_byte) or squeezed(given).contains(part) or not squeezed(shown).contains(part)
   }
 }
 
 pub fn Stage.new(secret: [u8], mask_byte: u8) -> Stage {
   require not is_blank(mask_byte)
-  claim result.pass.letters.secret == squeezed(secret)
-    and result.pass.letters.mask_byte == mask_byte
+  claim result.pass.matcher.secret == squeezed(secret)
+    and result.pass.matcher.mask_byte == mask_byte
   claim result.given().size == 0 and result.shown().size == 0
 
-  Stage { pass: GapPass(secret.filter(byte => not is_blank(byte)), mask_byte) }
+  Stage { pass: GapPass(without_blanks(secret), mask_byte) }
 }
 
 // Takes the next bytes, and returns what's now safe to show.
 pub fn Stage.push(edit self, bytes: [u8]) -> List<u8> {
-  claim @pass.letters.secret == old @pass.letters.secret
-  claim @pass.letters.mask_byte == old @pass.letters.mask_byte
+  claim @pass.matcher.secret == old @pass.matcher.secret
+  claim @pass.matcher.mask_byte == old @pass.matcher.mask_byte
   claim @given() == old @given() + bytes and @shown() == old @shown() + result
-  claim is_cleared_of(@pass.letters.secret, @pass.letters.mask_byte, @given(), @shown())
-  claim every byte in @shown() { byte == @pass.letters.mask_byte or @given().has(byte) }
+  claim is_cleared_of(@pass.matcher.secret, @pass.matcher.mask_byte, @given(), @shown())
+  claim every byte in @shown() { byte == @pass.matcher.mask_byte or @given().has(byte) }
 
   var out = List<u8>()
   for byte in bytes { @push_byte(byte, edit out) }
-  proof squeezes_to_letters(@pass.shown)
+  proof squeezes_to_glyphs(@pass.shown)
   out
 }
 
 fn Stage.push_byte(edit self, byte: u8, edit out: List<u8>) {
-  claim @pass.letters.secret == old @pass.letters.secret
-  claim @pass.letters.mask_byte == old @pass.letters.mask_byte
+  claim @pass.matcher.secret == old @pass.matcher.secret
+  claim @pass.matcher.mask_byte == old @pass.matcher.mask_byte
   claim @given() == old @given() + [byte]
   claim out.starts_with(old out) and @shown() == old @shown() + out[(old out).size..]
 
-  spec given = letters_of(@pass.given)
-  spec shown = @pass.letters.shown
-  spec held = @pass.letters.held
-  spec mask_byte = @pass.letters.mask_byte
+  spec given = glyphs_of(@pass.given)
+  spec shown = @pass.matcher.shown
+  spec held = @pass.matcher.held
+  spec mask_byte = @pass.matcher.mask_byte
   @pass.push(Piece { byte, is_gap: is_blank(byte) }, edit out)
-  spec kept = @pass.letters.shown + @pass.letters.held
-  prove letters_of(@pass.given) == if is_blank(byte) { given } else { given + [byte] }
+  spec kept = @pass.matcher.shown + @pass.matcher.held
+  prove glyphs_of(@pass.given) == if is_blank(byte) { given } else { given + [byte] }
   prove if is_blank(byte) {
     kept == shown + held
   } else {
@@ -78,9 +78,9 @@ fn Stage.push_byte(edit self, byte: u8, edit out: List<u8>) {
   }
 
   prove every part: [u8] {
-    part.has(mask_byte) or accounts_for(letters_of(@pass.given), kept, part)
+    part.has(mask_byte) or accounts_for(glyphs_of(@pass.given), kept, part)
   } by {
-    after_letter(given, shown + held, byte, part)
+    after_glyph(given, shown + held, byte, part)
     after_mask(given, shown, held, [byte], mask_byte, part)
   }
 }
@@ -88,31 +88,31 @@ fn Stage.push_byte(edit self, byte: u8, edit out: List<u8>) {
 // Ends the stream, and returns the rest of what's safe to show.
 pub fn Stage.finish(take self) -> List<u8> {
   claim is_cleared_of(
-    old @pass.letters.secret,
-    old @pass.letters.mask_byte,
+    old @pass.matcher.secret,
+    old @pass.matcher.mask_byte,
     old @given(),
     old @shown() + result,
   )
 
   claim every byte in result {
-    byte == old @pass.letters.mask_byte or (old @given()).has(byte)
+    byte == old @pass.matcher.mask_byte or (old @given()).has(byte)
   }
 
   spec before = @pass
   var out = List<u8>()
   rest = @pass.finish()
   add_bytes(rest, edit out)
-  proof squeezes_to_letters(before.shown + rest)
-  spec kept = letters_of(before.shown + rest)
+  proof squeezes_to_glyphs(before.shown + rest)
+  spec kept = glyphs_of(before.shown + rest)
   prove every part: [u8] {
-    part.has(before.letters.mask_byte) or accounts_for(letters_of(before.given), kept, part)
+    part.has(before.matcher.mask_byte) or accounts_for(glyphs_of(before.given), kept, part)
   } by {
     after_mask(
-      letters_of(before.given),
-      before.letters.shown,
-      before.letters.held,
+      glyphs_of(before.given),
+      before.matcher.shown,
+      before.matcher.held,
       [],
-      before.letters.mask_byte,
+      before.matcher.mask_byte,
       part,
     )
   }
@@ -120,16 +120,16 @@ pub fn Stage.finish(take self) -> List<u8> {
   out
 }
 
-proof fn after_letter(given: [u8], kept: [u8], byte: u8, part: [u8]) {
+proof fn after_glyph(given: [u8], kept: [u8], byte: u8, part: [u8]) {
   spec start = part[..max(part.size - 1, 0)]
   claim if accounts_for(given, kept, part) and accounts_for(given, kept, start) {
     accounts_for(given + [byte], kept + [byte], part)
   }
 
-  ends_after_letter(given, byte, part)
+  ends_after_glyph(given, byte, part)
 }
 
-proof fn ends_after_letter(text: [u8], byte: u8, part: [u8]) {
+proof fn ends_after_glyph(text: [u8], byte: u8, part: [u8]) {
   claim (text + [byte]).ends_with(part)
     == (part.size == 0 or (part[part.size - 1] == byte and text.ends_with(part[..part.size - 1])))
 }

@@ -1,6 +1,6 @@
 fn filtered(secret: Str, text: Str) -> Text {
   var stream = GapPass(secret, '*'), out = List<u8>()
-  for byte in text.bytes { stream.push(letter(byte), edit out) }
+  for byte in text.bytes { stream.push(glyph(byte), edit out) }
   add_bytes(stream.finish(), edit out)
   out.utf8_lossy()
 }

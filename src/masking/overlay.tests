@@ -1,5 +1,5 @@
 import ../passphrase { Passphrase }
-import ./gap_pass { letter, max_held_gaps }
+import ./gap_pass { max_held_gaps }
 import ./single_form { SingleForm }
 
 fn overlaid(secrets: [Str], chunks: [Str]) -> Text {

@@ -3,9 +3,9 @@
 // the word.
 import ../escapes
 import ./mask { mask_size }
-import ./pieces/outline { Target, min_piece_letters }
 import ./pieces/parts { Part, hides_only_pieces, masked, original }
 import ./pieces/search { Search }
+import ./pieces/target { Target, min_piece_letters }
 
 // Fewer than two pieces would too often be found in ordinary output.
 const min_letters = 2 * min_piece_letters

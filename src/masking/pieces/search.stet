@@ -2,7 +2,8 @@
 // It follows each reading by itself. Masking what one finds before the next looked could take away
 // a piece that the next needs.
 import ../../escapes { Depth }
-import ./outline { Target }
+import ./outline { outline }
+import ./target { Target }
 import ./trail { Trail }
 
 // A span that's longer than this doesn't wait to see whether it goes on.
@@ -72,7 +73,7 @@ pub fn Search.take_span(edit self, held: [u8], target: Target) -> List<Bool> {
   size = (@end.take() else return []) - start
   var ends = List<List<Int>>()
   for edit trail in @trails { ends.push(trail.take_ends().map(end => end - start)) }
-  is_hidden = target.outline(held[..size], @depths[..size], ends)
+  is_hidden = outline(target, held[..size], @depths[..size], ends)
   @release(size)
   is_hidden
 }
