@@ -30,7 +30,7 @@ pub fn Search.new(target: Target) -> Search {
 pub fn Search.next(edit self, byte: u8, depth: Depth, target: Target) -> Bool {
   @depths.push(depth)
   var is_complete = false, is_end_in_doubt = false, new_copy: Int? = none
-  if @trails.any(trail => trail.has_started_again()) { @is_repeated = true }
+  if @trails.any(trail => trail.redraw.has_started_again()) { @is_repeated = true }
   for number, edit trail in @trails {
     sighting = trail.next(byte, depth, target)
     match sighting {
@@ -59,7 +59,7 @@ pub fn Search.next(edit self, byte: u8, depth: Depth, target: Target) -> Bool {
   if is_complete { return true }
 
   // The last letters so far may be from the middle of a line or of another copy, or from a label.
-  not @trails.any(trail => trail.is_being_redrawn())
+  not @trails.any(trail => trail.redraw.is_under_way())
     and ((new_copy is some(start) and start >= end and not is_end_in_doubt)
       or not has_leads
       or end - @released > max_waiting_span)
