@@ -3,6 +3,7 @@
 // the word.
 import ../escapes
 import ./mask { mask_size }
+import ./pieces/clipping { Borders }
 import ./pieces/parts { Part, hides_only_pieces, masked, original }
 import ./pieces/search { Search }
 import ./pieces/target { Target, min_piece_letters }
@@ -17,6 +18,7 @@ pub data Cut { at: Int, size: Int }
 // the stream before that, and `latest_cuts` are the masks in what was last returned.
 pub type PiecePass {
   pub readonly target: Target,
+  pub readonly borders: Borders,
   scanner: escapes.Scanner = escapes.Scanner(),
   search: Search,
   pub readonly held: List<u8> = [],
@@ -33,7 +35,7 @@ pub fn PiecePass.new(secret: [u8], mask_byte: u8) -> PiecePass {
   claim result.parts.size == 0 and result.held.size == 0
 
   target = Target(secret, mask_byte)
-  PiecePass { search: Search(target), target }
+  PiecePass { search: Search(target), borders: Borders(target), target }
 }
 
 pub fn PiecePass.is_idle(self) -> Bool { @held.is_empty() and @search.is_idle }
@@ -47,7 +49,7 @@ pub fn PiecePass.push_all(edit self, bytes: [u8]) -> List<u8> {
   var out = List<u8>()
   for at, byte in bytes {
     depth = @scanner.next_depth(byte)
-    if @is_idle() and not can_start(@target, bytes[at..]) {
+    if @is_idle() and not @can_start(bytes[at..]) {
       out.push(byte)
       @parts = proof_only(@parts + [Part { text: [byte] }])
     } else {
@@ -113,8 +115,8 @@ fn cuts_in(found: [Part], start: Int) -> List<Cut> {
   cuts
 }
 
-fn can_start(target: Target, text: [u8]) -> Bool {
-  if target.letters.size < min_letters { return false }
-  if text[0] == target.mask_byte { return target.may_hide_start(text) }
-  text[0] == target.letters[0] and target.may_start(text)
+fn PiecePass.can_start(self, text: [u8]) -> Bool {
+  if @target.letters.size < min_letters { return false }
+  if text[0] == @target.mask_byte { return @borders.may_hide_start(text, @target) }
+  text[0] == @target.letters[0] and @target.may_start(text)
 }

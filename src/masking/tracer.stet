@@ -55,7 +55,9 @@ fn Tracer.skippable(self, text: [u8]) -> Int {
   for at, byte in text {
     if byte == '\n' { size = at }
     if (byte == first or byte == first_letter) and target.may_start(text[at..]) { break }
-    if byte == target.mask_byte and target.may_hide_start(text[at..]) { break }
+    if byte == target.mask_byte and @among_text.pass.borders.may_hide_start(text[at..], target) {
+      break
+    }
   }
 
   size
