@@ -1,18 +1,20 @@
-fn filtered(secret: Str, text: Str) -> Text {
-  var stream = GapPass(secret, '*'), out = List<u8>()
-  for byte in text.bytes { stream.push(glyph(byte), edit out) }
-  add_bytes(stream.finish(), edit out)
-  out.utf8_lossy()
+import ./spots { to_bytes }
+
+fn passed(secret: Str, text: Str) -> Text {
+  var pass = GapPass(secret, '*'), hits = List<Hit>()
+  glyphs = List.filled_by(text.size, place => Spot { byte: text[place], is_gap: false, place })
+  shown = pass.push_all(glyphs, edit hits)
+  to_bytes(shown + pass.finish(edit hits)).utf8_lossy()
 }
 
-expect filtered("hunter2", "got hunter2, hunter2.") == "got ********, ********."
-expect filtered("hunter2", "hunhunter2 hunter3") == "hun******** hunter3"
-expect filtered("aab", "aaab") == "a********"
-expect filtered("x", "axb") == "a********b"
+expect passed("hunter2", "got hunter2, hunter2.") == "got ********, ********."
+expect passed("hunter2", "hunhunter2 hunter3") == "hun******** hunter3"
+expect passed("aab", "aaab") == "a********"
+expect passed("x", "axb") == "a********b"
 
 test "a stream that breaks off late in the secret doesn't show that much" {
-  expect filtered("hunter2", "got hun") == "got hun"
-  expect filtered("hunter2", "got hunt") == "got ********"
+  expect passed("hunter2", "got hun") == "got hun"
+  expect passed("hunter2", "got hunt") == "got ********"
 }
 
 // With two letters, the secret often occurs, and overlaps itself.
@@ -27,5 +29,5 @@ test "it does what replacing in the whole text does" (
 ) {
   secret = first.name + spell(rest.first_items(4))
   text = spell(letters) + "."
-  expect filtered(secret, text) == text.replace(secret, "********")
+  expect passed(secret, text) == text.replace(secret, "********")
 }

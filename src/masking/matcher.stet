@@ -1,4 +1,4 @@
-// Replaces a secret with a mask in a stream of bytes, wherever the stream is cut into chunks.
+// Follows how much of a secret a stream of glyphs ends with, for a gap pass.
 import ./mask { mask_size }
 
 // Whether `text`, from `start` on, is the secret or could still become it.
@@ -8,8 +8,8 @@ spec fn could_be(secret: [u8], text: [u8], start: Int) -> Bool {
   }
 }
 
-// `held` is the end of the stream that may be the start of the secret, and `shown` is all that has
-// been let through.
+// `held` is the end of the stream that may be the start of the secret, and `shown` is all that came
+// before, with a mask for each copy.
 pub type Matcher {
   pub readonly secret: List<u8>,
   pub readonly mask_byte: u8,
@@ -29,29 +29,25 @@ pub fn Matcher.new(secret: [u8], mask_byte: u8) -> Matcher {
   Matcher { secret: copy secret, mask_byte }
 }
 
-// Takes the stream's next byte, and adds what's now safe to show to `out`. Returns true if the byte
-// completed the secret.
-pub fn Matcher.push(edit self, byte: u8, edit out: List<u8>) -> Bool {
-  claim @secret == old @secret
-  claim out.starts_with(old out) and @shown == old @shown + out[(old out).size..]
+// Takes the stream's next byte. Returns true if it completed the secret.
+pub fn Matcher.push(edit self, byte: u8) -> Bool {
+  claim @secret == old @secret and @shown.starts_with(old @shown)
 
   // No byte is lost or changed, unless it's part of the secret.
   claim result == (old @held + [byte] == @secret)
-  claim if not result { out + @held == old out + old @held + [byte] }
+  claim if not result { @shown + @held == old @shown + old @held + [byte] }
   claim if result {
-    out == old out + List.filled(mask_size, @mask_byte) and @held.is_empty()
+    @shown == old @shown + List.filled(mask_size, @mask_byte) and @held.is_empty()
   }
 
   // Most bytes can't start the secret.
   if @held.is_empty() and byte != @secret[0] {
-    out.push(byte)
     @shown = proof_only(@shown + [byte])
     return false
   }
 
   @held.push(byte)
   if @held == @secret {
-    out.grow_by(mask_size, @mask_byte)
     @shown = proof_only(@shown + List.filled(mask_size, @mask_byte))
     @held.clear()
     return true
@@ -59,17 +55,9 @@ pub fn Matcher.push(edit self, byte: u8, edit out: List<u8>) -> Bool {
 
   var safe = 0
   while safe < @held.size and not @secret.starts_with(@held[safe..]) { safe += 1 }
-  out.extend(@held[..safe])
   @shown = proof_only(@shown + @held[..safe])
   @held.remove_range(0, safe)
   false
-}
-
-// Whether `byte` would complete the secret, if it came next.
-pub fn Matcher.is_completed_by(self, byte: u8) -> Bool {
-  claim result == (@held + [byte] == @secret)
-
-  @held.size == @secret.size - 1 and @secret[@held.size] == byte
 }
 
 pub fn Matcher.holds_most(self) -> Bool { @held.size > @secret.size / 2 }

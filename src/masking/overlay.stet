@@ -2,9 +2,10 @@
 // that overlap become one. Hiding them in turn wouldn't do: whichever came first could take the
 // words that they share out of another, which then wouldn't be found, and the rest of it would
 // show.
-import ../escapes
+import ./hits { Hit }
 import ./mask { mask_size }
-import ./tracer { Hit, Spot, Tracer }
+import ./spots { ScreenReader, Spot, bytes_of }
+import ./tracer { Tracer }
 
 // A byte that starts one mask but is inside another is `covered`.
 type Fate = shown | starts_mask | covered
@@ -24,20 +25,19 @@ type Cell {
 
 fn Cell.is_in_copy(self) -> Bool { @fate is not :shown and not @is_redrawn }
 
-// `cells` has the bytes that some tracer may yet hide, in order, and `size` counts all the output.
+// `cells` has the bytes that some tracer may yet hide, in order.
 pub type Overlay {
-  scanner: escapes.Scanner = escapes.Scanner(),
+  reader: ScreenReader = ScreenReader(),
   tracers: List<Tracer>,
   pub readonly mask_byte: u8,
   cells: List<Cell> = [],
-  size: Int = 0,
   marked_size: Int = 0,        // how many bytes `mark` has returned
   ends_in_mask: Bool = false,  // what was shown last is a mask
 }
   claim every cell in @cells { @given().has(cell.byte) }
 
 // All the output that it has been given.
-pub spec fn Overlay.given(self) -> [u8] { @scanner.seen }
+pub spec fn Overlay.given(self) -> [u8] { bytes_of(@reader.spots) }
 
 pub fn Overlay.new(secrets: [List<u8>], mask_byte: u8) -> Overlay {
   claim result.given().size == 0 and result.mask_byte == mask_byte
@@ -91,13 +91,9 @@ pub fn Overlay.finish_marking(take self) -> List<Marked> {
 fn Overlay.search(edit self, chunk: [u8]) {
   claim @given() == old @given() + chunk
 
-  var spots = List<Spot>(), hits = List<Hit>()
-  for byte in chunk {
-    is_gap = @scanner.next(byte) is not :text or byte == ' '
-    spots.push(Spot { byte, is_gap, place: @size })
-    @cells.push(Cell { byte, place: @size })
-    @size += 1
-  }
+  var hits = List<Hit>()
+  spots = @reader.read(chunk)
+  for spot in spots { @cells.push(Cell { byte: spot.byte, place: spot.place }) }
 
   for edit tracer in @tracers {
     tracer.push(chunk, spots, edit hits)
@@ -123,7 +119,7 @@ fn apply(edit cells: [Cell], hits: [Hit]) {
       continue
     }
 
-    for place in hit.places {
+    for Spot { place, .. } in hit.spots {
       edit cell = cells[position(cells, place)]
       cell.is_redrawn = hit.redrawn is not none and not cell.is_in_copy()
       cell.fate = if place == hit.start and cell.fate is not :covered {
@@ -163,7 +159,7 @@ fn Overlay.release(edit self) -> List<u8> {
 // have.
 fn Overlay.release_marked(edit self) -> List<Marked> {
   let_through = @cells.find_last_where(cell => not cell.is_held and cell.fate is :shown) else 0
-  end = @cells[let_through..].first_where(cell => cell.is_held)?.place else @size
+  end = @cells[let_through..].first_where(cell => cell.is_held)?.place else @reader.size
   var out = List<Marked>()
   for cell in @cells {
     if @marked_size <= cell.place < end {

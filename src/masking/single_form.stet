@@ -4,15 +4,19 @@
 // reads the output as a file, so it also looks inside escape sequences, and has the last word.
 import ../escapes
 import ../passphrase { Passphrase }
-import ./blanks { gives_away, is_blank, squeezed, squeezing_keeps_parts, without_blanks }
-import ./gap_pass { GapPass, Piece, add_bytes, bytes_of, glyphs_of }
+import ./blanks { gives_away, is_blank, squeezed, squeezing_keeps_parts }
+import ./gap_pass { GapPass }
+import ./hits { Hit }
 import ./mask { mask_byte_for }
 import ./piece_pass { PiecePass }
 import ./pieces/parts { hides_only_pieces, masked, original }
+import ./spots {
+  ScreenReader, Spot, bytes_of, glyphs_of, in_file, is_read_as_file, squeezes_to_glyphs, to_bytes,
+}
 
 // It's unique, since a copy wouldn't know what the other had let through.
 pub unique type SingleForm {
-  scanner: escapes.Scanner,
+  reader: ScreenReader,
   on_screen: GapPass,
   among_text: PiecePass,
   in_file: GapPass,
@@ -20,8 +24,8 @@ pub unique type SingleForm {
 }
   // The first pass is given all of the output. Its glyphs are the visible ones, and those that it
   // lets through never spell the passphrase.
-  claim bytes_of(@on_screen.given) == @scanner.seen
-  claim glyphs_of(@on_screen.given) == squeezed(escapes.visible(@scanner.seen))
+  claim @on_screen.given == @reader.spots
+  claim glyphs_of(@on_screen.given) == squeezed(escapes.visible(bytes_of(@reader.spots)))
   claim @on_screen.matcher.secret == squeezed(@secret)
   claim not glyphs_of(@on_screen.shown).contains(squeezed(@secret))
   // The last pass is given just what the first lets through, but for what's held in between, and
@@ -32,11 +36,11 @@ pub unique type SingleForm {
   claim @among_text.target.secret == @secret
     and @among_text.target.mask_byte == @in_file.matcher.mask_byte
   claim @in_file.matcher.secret == squeezed(@secret)
-  claim every piece in @in_file.given { piece.is_gap == is_blank(piece.byte) }
+  claim is_read_as_file(@in_file.given)
   claim not is_blank(@in_file.matcher.mask_byte)
 
 // All the output that it has been given, and all that it has returned.
-pub spec fn SingleForm.given(self) -> [u8] { @scanner.seen }
+pub spec fn SingleForm.given(self) -> [u8] { bytes_of(@reader.spots) }
 pub spec fn SingleForm.shown(self) -> [u8] { bytes_of(@in_file.shown) }
 
 pub fn SingleForm.new(passphrase: Passphrase) -> SingleForm {
@@ -44,13 +48,12 @@ pub fn SingleForm.new(passphrase: Passphrase) -> SingleForm {
   claim result.given().size == 0 and result.shown().size == 0
 
   secret = passphrase.expose()
-  glyphs = without_blanks(secret)
   mask_byte = mask_byte_for(secret)
   SingleForm {
-    scanner: escapes.Scanner(),
-    on_screen: GapPass(glyphs, mask_byte),
+    reader: ScreenReader(),
+    on_screen: GapPass(secret, mask_byte),
     among_text: PiecePass(secret, mask_byte),
-    in_file: GapPass(glyphs, mask_byte),
+    in_file: GapPass(secret, mask_byte),
     secret: proof_only(secret),
   }
 }
@@ -61,14 +64,8 @@ pub fn SingleForm.push(edit self, chunk: [u8]) -> List<u8> {
   claim @given() == old @given() + chunk and @shown() == old @shown() + result
   claim not gives_away(@shown(), @secret)
 
-  var passed = List<u8>()
-  for byte in chunk {
-    invariant glyphs_of(@on_screen.given) == squeezed(escapes.visible(@scanner.seen))
-
-    is_gap = @scanner.next(byte) is not :text or byte == ' '
-    @on_screen.push(Piece { byte, is_gap }, edit passed)
-  }
-
+  var hits = List<Hit>()
+  passed = to_bytes(@on_screen.push_all(@reader.read(chunk), edit hits))
   prove @among_text.given() + passed == bytes_of(@on_screen.shown)
   out = push_as_file(edit @in_file, @among_text.push_all(passed))
   proof is_hidden(@in_file.shown, @secret)
@@ -79,38 +76,30 @@ pub fn SingleForm.push(edit self, chunk: [u8]) -> List<u8> {
 pub fn SingleForm.finish(take self) -> List<u8> {
   claim not gives_away(old @shown() + result, old @secret)
 
-  var among_text = @among_text, in_file = @in_file
-  passed = among_text.push_all(@on_screen.finish().map(piece => piece.byte)) + among_text.finish()
-  var out = push_as_file(edit in_file, passed + among_text.held)
-  spec shown = in_file.shown
-  rest = in_file.finish()
-  add_bytes(rest, edit out)
+  var among_text = @among_text, last = @in_file, hits = List<Hit>()
+  passed = among_text.push_all(to_bytes(@on_screen.finish(edit hits))) + among_text.finish()
+  out = push_as_file(edit last, passed + among_text.held)
+  spec shown = last.shown
+  rest = last.finish(edit hits)
   proof is_hidden(shown + rest, old @secret)
-  out
+  out + to_bytes(rest)
 }
 
 fn push_as_file(edit pass: GapPass, bytes: [u8]) -> List<u8> {
   claim pass.matcher.secret == old pass.matcher.secret
   claim pass.matcher.mask_byte == old pass.matcher.mask_byte
-  claim pass.given == old pass.given + bytes.map(byte => Piece { byte, is_gap: is_blank(byte) })
+  claim pass.given == old pass.given + bytes.map(byte => in_file(byte, place: 0))
   claim bytes_of(pass.shown) == bytes_of(old pass.shown) + result
 
-  var out = List<u8>()
-  for byte in bytes { pass.push(Piece { byte, is_gap: is_blank(byte) }, edit out) }
-
-  out
+  var hits = List<Hit>()
+  to_bytes(pass.push_all(bytes.map(byte => in_file(byte, place: 0)), edit hits))
 }
 
-proof fn is_hidden(shown: [Piece], secret: [u8]) {
-  require every piece in shown { piece.is_gap == is_blank(piece.byte) }
+proof fn is_hidden(shown: [Spot], secret: [u8]) {
+  require is_read_as_file(shown)
   require not glyphs_of(shown).contains(squeezed(secret))
   claim not gives_away(bytes_of(shown), secret)
 
   squeezes_to_glyphs(shown)
   squeezing_keeps_parts(bytes_of(shown), secret)
-}
-
-pub proof fn squeezes_to_glyphs(stream: [Piece]) {
-  require every piece in stream { piece.is_gap == is_blank(piece.byte) }
-  claim squeezed(bytes_of(stream)) == glyphs_of(stream)
 }
