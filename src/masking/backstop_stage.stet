@@ -5,7 +5,9 @@ import ./blanks { is_blank, squeezed }
 import ./gap_pass { GapPass }
 import ./hits { Hit }
 import ./mask { mask_size }
-import ./spots { Spot, bytes_of, glyphs_of, in_file, is_read_as_file, squeezes_to_glyphs, to_bytes }
+import ./spots {
+  Spot, bytes_of, file_spot, glyphs_of, is_read_as_file, squeezes_to_glyphs, to_bytes,
+}
 
 // Whether `given` has `part` if `kept` does, and ends with it if `kept` does.
 spec fn accounts_for(given: [u8], kept: [u8], part: [u8]) -> Bool {
@@ -70,7 +72,7 @@ fn Stage.push_byte(edit self, byte: u8, edit out: List<Spot>, edit hits: List<Hi
   spec shown = @pass.matcher.shown
   spec held = @pass.matcher.held
   spec mask_byte = @pass.matcher.mask_byte
-  @pass.push(in_file(byte, place: 0), edit out, edit hits)  // Nothing here reads the places.
+  @pass.push(file_spot(byte, place: 0), edit out, edit hits)  // Nothing here reads the places.
   spec kept = @pass.matcher.shown + @pass.matcher.held
   prove glyphs_of(@pass.given) == if is_blank(byte) { given } else { given + [byte] }
   prove if is_blank(byte) {

@@ -97,7 +97,7 @@ fn Overlay.search(edit self, chunk: [u8]) {
 
   for edit tracer in @tracers {
     tracer.push(chunk, spots, edit hits)
-    for place in tracer.held() { @cells[position(@cells, place)].is_held = true }
+    for spot in tracer.passes.held() { @cells[position(@cells, spot.place)].is_held = true }
   }
 
   apply(edit @cells, hits)

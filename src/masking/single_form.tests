@@ -327,7 +327,7 @@ test "endless pieces and copies aren't held" {
   )
   var single = SingleForm(Passphrase("correct horse 42"))
   _ = single.push("corr, " + round.repeat(500))
-  expect single.among_text.held.size < 1000
+  expect single.passes.among_text.held.size < 1000
 }
 
 test "copies that are cut at different places aren't taken for a redrawn line" {

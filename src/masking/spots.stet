@@ -18,7 +18,13 @@ pub fn to_bytes(spots: [Spot]) -> List<u8> {
 }
 
 // In a file, the gaps are the blanks.
-pub fn in_file(byte: u8, place: Int) -> Spot { Spot { byte, is_gap: is_blank(byte), place } }
+pub fn file_spot(byte: u8, place: Int) -> Spot { Spot { byte, is_gap: is_blank(byte), place } }
+
+pub fn as_file(spots: [Spot]) -> List<Spot> {
+  claim bytes_of(result) == bytes_of(spots) and is_read_as_file(result)
+
+  spots.map(spot => file_spot(spot.byte, spot.place))
+}
 
 pub spec fn is_read_as_file(spots: [Spot]) -> Bool {
   every spot in spots { spot.is_gap == is_blank(spot.byte) }

@@ -68,14 +68,6 @@ pub fn divide(span: [u8], is_hidden: [Bool], secret: [u8], mask_byte: u8) -> Lis
   parts
 }
 
-pub fn add_masked(parts: [Part], mask_byte: u8, edit out: List<u8>) {
-  claim out == old out + masked(parts, mask_byte)
-
-  for part in parts {
-    if part.is_piece { out.grow_by(mask_size, mask_byte) } else { out.extend(part.text) }
-  }
-}
-
 // Whether there's a letter or a digit to be seen, in any script. Text that isn't UTF-8 may have
 // one.
 fn has_words(gap: [u8]) -> Bool {
