@@ -1,6 +1,6 @@
 // Turns a terminal's output into plain lines, for --plain. Each byte that stays keeps its mark.
 import ./escapes
-import ./masking/overlay { Marked }
+import ./masking/marker { Marked }
 
 const backspace: u8 = 8
 

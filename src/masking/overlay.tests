@@ -1,13 +1,7 @@
 import ../passphrase { Passphrase }
 import ./gap_pass { max_held_gaps }
+import ./helpers { Token, overlaid }
 import ./single_form { SingleForm }
-
-fn overlaid(secrets: [Str], chunks: [Str]) -> Text {
-  var overlay = Overlay(secrets.map(secret => copy secret.bytes), '*'), out = List<u8>()
-  for chunk in chunks { out.append(overlay.push(chunk)) }
-  out.append(overlay.finish())
-  out.utf8_lossy()
-}
 
 // Checks the output with the two passphrases in each order, and cut at each place.
 fn expect_overlaid(first: Str, second: Str, output: Str, expected: Str) {
@@ -80,23 +74,8 @@ test "an endless gap isn't held, and doesn't get either through" {
   gap = "\n".repeat(max_held_gaps + 1)
   (rest, expected) = each(("er2.", "********."), ("erval.", "hu********."), ("ed.", "hunted."))
   expect overlay.push("hunt" + gap) == gap.bytes
-  expect overlay.cells.size == 4
+  expect overlay.ledger.cells.size == 4
   expect overlay.push(rest) == expected.bytes
-}
-
-table Token | text: Str {
-  start     | "corr"
-  middle    | "ect h"
-  end       | "orse 42"
-  most      | "correct horse 4"
-  whole     | "correct horse 42"
-  letter    | "c"
-  quote     | "'"
-  color     | "\u{1b}[1m"
-  title     | "\u{1b}]0;"
-  bell      | "\u{7}"
-  label     | "\ndebug: "
-  far       | "----------------------------------------------------------------------------------"
 }
 
 test "each is hidden just as if it were the only one" (tokens: List<Token>) {
@@ -119,26 +98,6 @@ test "no letter shows that either would hide by itself" (tokens: List<Token>) {
   }
 
   expect shown.count("debug") == chunks.join("").count("debug")
-}
-
-test "marking keeps every byte in its place, and leaves unmarked just what would be shown" (
-  tokens: List<Token>,
-) {
-  secrets = ["correct horse 42", each("zzz", "ect horse", "horse 42 correct")]
-  chunks = tokens.map(token => token.text)
-  var overlay = Overlay(secrets.map(secret => copy secret.bytes), '*'), out = List<Marked>()
-  for chunk in chunks { out.append(overlay.mark(chunk)) }
-  out.append(overlay.finish_marking())
-  expect out.map(each => each.byte) == chunks.join("").bytes
-  expect out.filter(each => not each.is_marked).map(each => each.byte)
-    == overlaid(secrets, chunks).replace("*", "").bytes
-}
-
-test "marking holds neither an endless gap nor endless passphrases" {
-  output = each("hunt" + "\n".repeat(max_held_gaps + 1), "hunter2".repeat(1000))
-  var overlay = Overlay([copy "hunter2".bytes], '*')
-  expect overlay.mark(output).map(each => each.byte) == output.bytes
-  expect overlay.cells.size <= 4
 }
 
 // With three letters, the passphrases often occur, and overlap themselves and each other.
