@@ -29,6 +29,16 @@ pub fn Matcher.new(secret: [u8], mask_byte: u8) -> Matcher {
   Matcher { secret: copy secret, mask_byte }
 }
 
+// Takes the stream's next byte and returns true, but only if that's no part of a copy.
+pub fn Matcher.skip(edit self, byte: u8) -> Bool {
+  claim result == ((old @held).is_empty() and byte != @secret[0])
+  claim @held == old @held and @shown == if result { old @shown + [byte] } else { old @shown }
+
+  if not @held.is_empty() or byte == @secret[0] { return false }
+  @shown = proof_only(@shown + [byte])
+  true
+}
+
 // Takes the stream's next byte. Returns true if it completed the secret.
 pub fn Matcher.push(edit self, byte: u8) -> Bool {
   claim @secret == old @secret and @shown.starts_with(old @shown)
@@ -38,12 +48,6 @@ pub fn Matcher.push(edit self, byte: u8) -> Bool {
   claim if not result { @shown + @held == old @shown + old @held + [byte] }
   claim if result {
     @shown == old @shown + List.filled(mask_size, @mask_byte) and @held.is_empty()
-  }
-
-  // Most bytes can't start the secret.
-  if @held.is_empty() and byte != @secret[0] {
-    @shown = proof_only(@shown + [byte])
-    return false
   }
 
   @held.push(byte)

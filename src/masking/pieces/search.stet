@@ -17,16 +17,14 @@ const min_letters = 2 * min_piece_letters
 // follows those says of each of its bytes whether it's to be hidden.
 pub data Verdict { clear_size: Int, is_hidden: List<Bool> = [] }
 
-// `held` has the bytes that are waiting for a verdict, from the place `released` on, and `depths`
-// has their depths. A span has been found if it has an `end`, and it starts with what's held. While
-// the trails are idle, they aren't given bytes that can't start the passphrase, and those have no
-// place.
+// `held` has the bytes that are waiting for a verdict, from the place `released` on. A span has
+// been found if it has an `end`, and it starts with what's held. While the trails are idle, they
+// aren't given bytes that can't start the passphrase, and those have no place.
 pub type Search {
   scanner: Scanner = Scanner(),
   pub readonly borders: Borders,
   trails: List<Trail>,  // one for each reading
-  held: List<u8> = [],
-  depths: List<Depth> = [],
+  held: Deque<(u8, Depth)> = Deque(),
   released: Int = 0,
   end: Int? = none,
   end_reading: Int = 0,       // the number of the first reading that found that end
@@ -72,9 +70,8 @@ fn Search.can_start(self, text: [u8], target: Target) -> Bool {
 }
 
 // Gives the trails a byte. Returns true if a span is now complete.
-fn Search.hold(edit self, byte: u8, depth: Depth, target: Target) -> Bool {
-  @held.push(byte)
-  @depths.push(depth)
+inline fn Search.hold(edit self, byte: u8, depth: Depth, target: Target) -> Bool {
+  @held.push_back((byte, depth))
   var is_complete = false, is_end_in_doubt = false, new_copy: Int? = none
   if @trails.any(trail => trail.redraw.has_started_again()) { @is_repeated = true }
   for number, edit trail in @trails {
@@ -111,7 +108,7 @@ fn Search.hold(edit self, byte: u8, depth: Depth, target: Target) -> Bool {
       or end - @released > max_waiting_span)
 }
 
-fn Search.place(self) -> Int { @released + @depths.size }
+fn Search.place(self) -> Int { @released + @held.size }
 
 // Lets go of the span, if there is one, and says of each of its bytes whether it's to be hidden.
 fn Search.take_span(edit self, target: Target) -> List<Bool> {
@@ -119,15 +116,16 @@ fn Search.take_span(edit self, target: Target) -> List<Bool> {
   size = (@end.take() else return []) - start
   var ends = List<List<Int>>()
   for edit trail in @trails { ends.push(trail.take_ends().map(end => end - start)) }
-  is_hidden = outline(target, @held[..size], @depths[..size], ends)
+  span = List.filled_by(size, at => @held[at].0)
+  depths = List.filled_by(size, at => @held[at].1)
   @release(size)
-  is_hidden
+  outline(target, span, depths, ends)
 }
 
 // Lets go of the first held bytes that can be in no span, and returns how many they are.
 fn Search.take_clear(edit self) -> Int {
   if @end is not none { return 0 }
-  var size = @depths.size
+  var size = @held.size
   for trail in @trails {
     if trail.start() is some(start) { size = min(size, max(start - @released, 0)) }
   }
@@ -137,8 +135,6 @@ fn Search.take_clear(edit self) -> Int {
 }
 
 fn Search.release(edit self, size: Int) {
-  if size == 0 { return }
   @released += size
-  @held.remove_range(0, size)
-  @depths.remove_range(0, size)
+  for _ in 0..size { @held.pop_front() }
 }
