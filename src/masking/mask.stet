@@ -14,3 +14,8 @@ pub fn mask_byte_for(secret: [u8]) -> u8 {
 
   substitute
 }
+
+pub proof fn mask_spells_nothing(text: [u8], secret: [u8], mask_byte: u8) {
+  require not text.contains(secret), not secret.has(mask_byte)
+  claim not (text + List.filled(mask_size, mask_byte)).contains(secret)
+}

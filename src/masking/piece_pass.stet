@@ -82,8 +82,13 @@ fn add_masked(
   claim bytes_of(out) == bytes_of(old out) + masked(parts, target.mask_byte)
 
   var done = 0
-  for part in parts {
+  for at, part in parts {
+    invariant done == original(parts[..at]).size
+    invariant bytes_of(out) == bytes_of(old out) + masked(parts[..at], target.mask_byte)
+
+    prove original(parts) == original(parts[..at]) + part.text + original(parts[at + 1..])
     spots = span[done..][..part.text.size]
+    prove bytes_of(spots) == part.text
     done += spots.size
     if part.is_piece {
       hit = Hit(copy spots, redrawn_letters(spots, target))
