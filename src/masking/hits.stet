@@ -1,6 +1,6 @@
 // A *hit* is what a pass has found, and replaces with one mask.
 import ./mask { mask_size }
-import ./spots { Spot }
+import ./spots { Spot, glyphs_of }
 
 // `start` is the earliest of its places. If it only stretches a mask back over a line that seems to
 // have been redrawn, `redrawn` has the places of the letters that it adds.
@@ -17,6 +17,15 @@ pub fn Hit.new(take spots: List<Spot>, take redrawn: List<Int>? = none) -> Hit {
 
   first = spots.min_by(spot => spot.place) else panic("a mask replaces something")
   Hit { start: first.place, spots, redrawn }
+}
+
+pub spec fn Hit.has(self, place: Int) -> Bool {
+  any spot in @spots { spot.place == place }
+}
+
+// Whether it's all of `secret`, with nothing else in it but gaps.
+pub spec fn Hit.is_copy_of(self, secret: [u8]) -> Bool {
+  @redrawn is none and glyphs_of(@spots) == secret
 }
 
 // Each byte of its mask, as the next pass gets it.

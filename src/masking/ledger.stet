@@ -46,7 +46,7 @@ pub fn Ledger.push(edit self, chunk: [u8]) -> List<Cell> {
   var cells = @cells.map(cell => Cell { ..cell, is_held: false }), hits = List<Hit>()
   cells.append(spots.map(spot => Cell { byte: spot.byte, place: spot.place }))
   for edit tracer in @tracers {
-    tracer.push(chunk, spots, edit hits)
+    hits.append(tracer.push(chunk, spots))
     for spot in tracer.passes.held() { cells[position(cells, spot.place)].is_held = true }
   }
 

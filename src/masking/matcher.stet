@@ -2,7 +2,7 @@
 import ./mask { mask_size }
 
 // Whether `text`, from `start` on, is the secret or could still become it.
-spec fn could_be(secret: [u8], text: [u8], start: Int) -> Bool {
+pub spec fn could_be(secret: [u8], text: [u8], start: Int) -> Bool {
   every at in max(start, 0)..text.size {
     if at - start < secret.size { text[at] == secret[at - start] }
   }
@@ -48,6 +48,13 @@ pub fn Matcher.push(edit self, byte: u8) -> Bool {
   claim if not result { @shown + @held == old @shown + old @held + [byte] }
   claim if result {
     @shown == old @shown + List.filled(mask_size, @mask_byte) and @held.is_empty()
+  }
+
+  // What it lets go of can't start a copy.
+  spec text = old @held + [byte]
+  claim if not result {
+    text.ends_with(@held)
+      and every start in 0..text.size - @held.size { not could_be(@secret, text, start) }
   }
 
   @held.push(byte)

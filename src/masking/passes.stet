@@ -36,7 +36,7 @@ pub spec fn Passes.shown(self) -> [u8] { bytes_of(@in_file.shown) }
 pub fn Passes.new(secret: [u8], mask_byte: u8) -> Passes {
   require not is_blank(mask_byte)
   claim result.secret() == secret and result.mask_byte() == mask_byte
-  claim result.given().size == 0 and result.shown().size == 0
+  claim result.given().size == 0 and result.shown().size == 0 and result.holding().size == 0
 
   Passes {
     on_screen: GapPass(secret, mask_byte),
@@ -51,6 +51,7 @@ pub fn Passes.push(edit self, spots: [Spot], edit hits: List<Hit>) -> List<Spot>
   claim @secret() == old @secret() and @mask_byte() == old @mask_byte()
   claim @given() == old @given() + spots and @shown() == old @shown() + bytes_of(result)
   claim not gives_away(@shown(), @secret())
+  claim hits.starts_with(old hits) and @on_screen.has_searched(old @on_screen.held + spots, hits)
 
   first = @on_screen.push_all(spots, edit hits)
   second = @among_text.push_all(first, edit hits)
@@ -73,7 +74,13 @@ pub fn Passes.finish(take self, edit hits: List<Hit>) -> List<Spot> {
 }
 
 // The spots that a later hit could still include.
-pub fn Passes.held(self) -> List<Spot> { @in_file.held + @among_text.held + @on_screen.held }
+pub spec fn Passes.holding(self) -> [Spot] { @in_file.held + @among_text.held + @on_screen.held }
+
+pub fn Passes.held(self) -> List<Spot> {
+  claim result == @holding()
+
+  @in_file.held + @among_text.held + @on_screen.held
+}
 
 pub fn Passes.is_idle(self) -> Bool {
   @on_screen.held.is_empty()

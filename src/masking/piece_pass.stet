@@ -34,6 +34,7 @@ pub fn PiecePass.new(secret: [u8], mask_byte: u8) -> PiecePass {
 pub fn PiecePass.push_all(edit self, spots: [Spot], edit hits: List<Hit>) -> List<Spot> {
   claim @target == old @target
   claim @given() == old @given() + bytes_of(spots) and @shown() == old @shown() + bytes_of(result)
+  claim hits.starts_with(old hits)
 
   @held.extend(spots)
   verdicts = @search.push(to_bytes(spots), @target)
@@ -51,6 +52,7 @@ pub fn PiecePass.finish(take self, edit hits: List<Hit>) -> List<Spot> {
 fn PiecePass.release(edit self, verdicts: [Verdict], edit hits: List<Hit>) -> List<Spot> {
   claim @target == old @target
   claim @given() == old @given() and @shown() == old @shown() + bytes_of(result)
+  claim hits.starts_with(old hits)
 
   var out = List<Spot>(), done = 0, parts = @parts
   for verdict in verdicts {
@@ -80,6 +82,7 @@ fn add_masked(
 ) {
   proved require original(parts) == bytes_of(span)
   claim bytes_of(out) == bytes_of(old out) + masked(parts, target.mask_byte)
+  claim hits.starts_with(old hits)
 
   var done = 0
   for at, part in parts {

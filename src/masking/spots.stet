@@ -8,8 +8,13 @@ import ./blanks { is_blank, squeezed }
 pub data Spot { byte: u8, is_gap: Bool, place: Int }
 
 pub spec fn bytes_of(spots: [Spot]) -> [u8] { spots.map(spot => spot.byte) }
-pub spec fn glyphs_of(spots: [Spot]) -> [u8] { bytes_of(spots.filter(spot => not spot.is_gap)) }
+pub spec fn glyph_spots(spots: [Spot]) -> [Spot] { spots.filter(spot => not spot.is_gap) }
+pub spec fn glyphs_of(spots: [Spot]) -> [u8] { bytes_of(glyph_spots(spots)) }
 pub spec fn gaps_of(spots: [Spot]) -> [u8] { bytes_of(spots.filter(spot => spot.is_gap)) }
+
+pub spec fn is_end_of(end: [Spot], spots: [Spot]) -> Bool {
+  end.size <= spots.size and spots[spots.size - end.size..] == end
+}
 
 pub fn to_bytes(spots: [Spot]) -> List<u8> {
   claim result == bytes_of(spots)
