@@ -7,6 +7,9 @@ import ./gap_pass { GapPass }
 import ./hits { Hit }
 import ./piece_pass { PiecePass }
 import ./pieces/parts { hides_only_pieces, masked, original }
+import ./rules/origins {
+  adds_hits_from, adds_justified_hits, all_stem_from, stems_through, stems_twice,
+}
 import ./spots { Spot, as_file, bytes_of, glyphs_of, is_read_as_file, squeezes_to_glyphs }
 
 pub type Passes {
@@ -53,9 +56,43 @@ pub fn Passes.push(edit self, spots: [Spot], edit hits: List<Hit>) -> List<Spot>
   claim not gives_away(@shown(), @secret())
   claim hits.starts_with(old hits) and @on_screen.has_searched(old @on_screen.held + spots, hits)
 
+  // They find and hold nothing that they weren't given, and each hit is a copy or a piece.
+  spec sources = old @holding() + spots
+  claim all_stem_from(@holding(), sources, @mask_byte())
+    and adds_hits_from(old hits, hits, sources, @mask_byte())
+  claim adds_justified_hits(old hits, hits, @secret(), @mask_byte())
+
   first = @on_screen.push_all(spots, edit hits)
+  spec after_first = hits
   second = @among_text.push_all(first, edit hits)
+  spec after_second = hits
   out = @in_file.push_all(as_file(second), edit hits)
+
+  proof stems_through(
+    sources,
+    old @on_screen.held + spots,
+    first + @on_screen.held,
+    old hits,
+    after_first,
+    @mask_byte(),
+  )
+  proof stems_through(
+    sources,
+    old @among_text.held + first,
+    second + @among_text.held,
+    after_first,
+    after_second,
+    @mask_byte(),
+  )
+  proof stems_twice(sources, second, as_file(second), @mask_byte())
+  proof stems_through(
+    sources,
+    old @in_file.held + as_file(second),
+    @in_file.held,
+    after_second,
+    hits,
+    @mask_byte(),
+  )
   proof is_hidden(@in_file.shown, @secret())
   out
 }

@@ -6,7 +6,8 @@ import ./mask { mask_size }
 import ./pieces/parts { Part, divide, hides_only_pieces, masked, original }
 import ./pieces/search { Search, Verdict }
 import ./pieces/target { Target }
-import ./spots { Spot, bytes_of, to_bytes }
+import ./rules/origins { adds_hits_from, adds_justified_hits, all_stem_from }
+import ./spots { Spot, bytes_of, is_end_of, to_bytes }
 
 // `held` is the end of the stream, from where the passphrase may have started. `parts` is all of
 // the stream before that.
@@ -35,6 +36,9 @@ pub fn PiecePass.push_all(edit self, spots: [Spot], edit hits: List<Hit>) -> Lis
   claim @target == old @target
   claim @given() == old @given() + bytes_of(spots) and @shown() == old @shown() + bytes_of(result)
   claim hits.starts_with(old hits)
+    and adds_justified_hits(old hits, hits, @target.secret, @target.mask_byte)
+  claim adds_hits_from(old hits, hits, old @held + spots, @target.mask_byte)
+  claim all_stem_from(result + @held, old @held + spots, @target.mask_byte)
 
   @held.extend(spots)
   verdicts = @search.push(to_bytes(spots), @target)
@@ -53,16 +57,23 @@ fn PiecePass.release(edit self, verdicts: [Verdict], edit hits: List<Hit>) -> Li
   claim @target == old @target
   claim @given() == old @given() and @shown() == old @shown() + bytes_of(result)
   claim hits.starts_with(old hits)
+    and adds_justified_hits(old hits, hits, @target.secret, @target.mask_byte)
+  claim adds_hits_from(old hits, hits, old @held, @target.mask_byte)
+  claim all_stem_from(result, old @held, @target.mask_byte) and is_end_of(@held, old @held)
 
   var out = List<Spot>(), done = 0, parts = @parts
   for verdict in verdicts {
+    invariant adds_justified_hits(old hits, hits, @target.secret, @target.mask_byte)
+    invariant adds_hits_from(old hits, hits, @held, @target.mask_byte)
+    invariant all_stem_from(out, @held, @target.mask_byte)
+
     clear = @held[done..][..verdict.clear_size]
     out.extend(clear)
     done += clear.size
 
     span = @held[done..][..verdict.is_hidden.size]
     found = divide(to_bytes(span), verdict.is_hidden, @target.secret, @target.mask_byte)
-    add_masked(span, found, @target, edit out, edit hits)
+    out.append(mask_pieces(span, found, @target, edit hits))
     done += span.size
     parts = proof_only(parts + [Part { text: bytes_of(clear) }] + found)
   }
@@ -72,22 +83,23 @@ fn PiecePass.release(edit self, verdicts: [Verdict], edit hits: List<Hit>) -> Li
   out
 }
 
-// Adds the span to `out`, with a mask for each of its parts that's a piece.
-fn add_masked(
-  span: [Spot],
-  parts: [Part],
-  target: Target,
-  edit out: List<Spot>,
-  edit hits: List<Hit>,
-) {
+// Returns the span with a mask for each of its parts that's a piece.
+fn mask_pieces(span: [Spot], parts: [Part], target: Target, edit hits: List<Hit>) -> List<Spot> {
   proved require original(parts) == bytes_of(span)
-  claim bytes_of(out) == bytes_of(old out) + masked(parts, target.mask_byte)
+  proved require hides_only_pieces(parts, target.secret + [target.mask_byte])
+  claim bytes_of(result) == masked(parts, target.mask_byte)
+    and all_stem_from(result, span, target.mask_byte)
   claim hits.starts_with(old hits)
+    and adds_justified_hits(old hits, hits, target.secret, target.mask_byte)
+  claim adds_hits_from(old hits, hits, span, target.mask_byte)
 
-  var done = 0
+  var out = List<Spot>(), done = 0
   for at, part in parts {
     invariant done == original(parts[..at]).size
-    invariant bytes_of(out) == bytes_of(old out) + masked(parts[..at], target.mask_byte)
+    invariant bytes_of(out) == masked(parts[..at], target.mask_byte)
+    invariant all_stem_from(out, span, target.mask_byte)
+      and adds_hits_from(old hits, hits, span, target.mask_byte)
+    invariant adds_justified_hits(old hits, hits, target.secret, target.mask_byte)
 
     prove original(parts) == original(parts[..at]) + part.text + original(parts[at + 1..])
     spots = span[done..][..part.text.size]
@@ -101,6 +113,8 @@ fn add_masked(
       out.extend(spots)
     }
   }
+
+  out
 }
 
 // A piece that ends with a mask is a redrawn line, whose last drawing the first pass has masked.

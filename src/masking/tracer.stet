@@ -5,6 +5,7 @@ import ./passes { Passes }
 import ./rules/copies {
   has_reached, reaches_by_searching, reaches_by_skipping, searches_on, starts_no_copy,
 }
+import ./rules/origins { adds_hits_from, adds_justified_hits, all_stem_from, stems_through }
 import ./spots { Spot, bytes_of, glyphs_of }
 
 // After this many bytes, a tracer looks again for lines that it can skip.
@@ -20,6 +21,13 @@ pub type Tracer {
   // Skipping doesn't make it miss a copy.
   claim @passes.on_screen.has_searched(@given, @hits)
 
+// Whether each hit is a copy or a piece, and both they and what's held stem from `sources`.
+pub spec fn keeps_to(passes: Passes, hits: [Hit], sources: [Spot]) -> Bool {
+  all_stem_from(passes.holding(), sources, passes.mask_byte())
+    and adds_hits_from([], hits, sources, passes.mask_byte())
+    and adds_justified_hits([], hits, passes.secret(), passes.mask_byte())
+}
+
 pub fn Tracer.new(form: [u8], mask_byte: u8) -> Tracer {
   claim result.passes.secret() == form and result.passes.mask_byte() == mask_byte
   claim result.given.size == 0 and result.hits.size == 0 and result.passes.holding().size == 0
@@ -32,6 +40,7 @@ pub fn Tracer.push(edit self, chunk: [u8], spots: [Spot]) -> List<Hit> {
   proved require chunk == bytes_of(spots)
   claim @passes.secret() == old @passes.secret() and @passes.mask_byte() == old @passes.mask_byte()
   claim @given == old @given + spots and @hits == old @hits + result
+  claim keeps_to(@passes, result, old @passes.holding() + spots)
 
   spec held = @passes.on_screen.held
   hits = search(edit @passes, chunk, spots)
@@ -47,20 +56,25 @@ fn search(edit passes: Passes, chunk: [u8], spots: [Spot]) -> List<Hit> {
   proved require chunk == bytes_of(spots)
   claim passes.secret() == old passes.secret() and passes.mask_byte() == old passes.mask_byte()
   claim passes.on_screen.has_searched(old passes.on_screen.held + spots, result)
+  claim keeps_to(passes, result, old passes.holding() + spots)
 
   spec secret = passes.on_screen.matcher.secret
   spec first_held = passes.on_screen.held
+  spec sources = passes.holding() + spots
   var hits = List<Hit>(), done = 0
   while done < spots.size {
     invariant 0 <= done <= spots.size and passes.on_screen.matcher.secret == secret
     invariant has_reached(secret, first_held, spots, done, passes.on_screen.held, hits)
+    invariant keeps_to(passes, hits, sources)
 
     start = done + skippable(passes, chunk[done..], spots[done..])
     proof reaches_by_skipping(secret, first_held, spots, done, start, passes.on_screen.held, hits)
     done = min(start + batch_size, spots.size)
     spec held = passes.on_screen.held
     spec earlier = hits
+    spec batch = passes.holding() + spots[start..done]
     _ = passes.push(spots[start..done], edit hits)
+    proof stems_through(sources, batch, passes.holding(), earlier, hits, passes.mask_byte())
     proof reaches_by_searching(
       secret, first_held, spots, start, done, held, earlier, passes.on_screen.held, hits,
     )
