@@ -19,10 +19,6 @@ pub fn Hit.new(take spots: List<Spot>, take redrawn: List<Int>? = none) -> Hit {
   Hit { start: first.place, spots, redrawn }
 }
 
-pub spec fn Hit.has(self, place: Int) -> Bool {
-  any spot in @spots { spot.place == place }
-}
-
 // Whether it's all of `secret`, with nothing else in it but gaps.
 pub spec fn Hit.is_copy_of(self, secret: [u8]) -> Bool {
   @redrawn is none and glyphs_of(@spots) == secret

@@ -12,6 +12,10 @@ pub spec fn glyph_spots(spots: [Spot]) -> [Spot] { spots.filter(spot => not spot
 pub spec fn glyphs_of(spots: [Spot]) -> [u8] { bytes_of(glyph_spots(spots)) }
 pub spec fn gaps_of(spots: [Spot]) -> [u8] { bytes_of(spots.filter(spot => spot.is_gap)) }
 
+pub spec fn has_place(spots: [Spot], place: Int) -> Bool {
+  any spot in spots { spot.place == place }
+}
+
 pub spec fn is_end_of(end: [Spot], spots: [Spot]) -> Bool {
   end.size <= spots.size and spots[spots.size - end.size..] == end
 }
@@ -48,6 +52,7 @@ pub type ScreenReader {
   pub readonly spots: ProofOnly<List<Spot>> = proof_only([]),
 }
   claim bytes_of(@spots) == @scanner.seen and @spots.size == @size
+  claim every place, spot in @spots { spot.place == place }
   claim glyphs_of(@spots) == squeezed(escapes.visible(bytes_of(@spots)))
 
 pub fn ScreenReader.new() -> ScreenReader {

@@ -1,0 +1,115 @@
+// A tracer for each form, all of which are given the same output.
+import ./blanks { is_blank, squeezed }
+import ./hits { Hit }
+import ./rules/copies { has_every_copy }
+import ./rules/origins { adds_hits_from, all_are_justified }
+import ./spots { Spot, bytes_of, glyph_spots, has_place }
+import ./tracer { Tracer }
+
+// `given` is all of the output, and `hits` are all that they have returned.
+pub type Tracers {
+  each: List<Tracer>,
+  pub readonly forms: ProofOnly<List<List<u8>>>,
+  pub readonly mask_byte: ProofOnly<u8>,
+  pub readonly given: ProofOnly<List<Spot>> = proof_only([]),
+  pub readonly hits: ProofOnly<List<Hit>> = proof_only([]),
+}
+  claim @each.size == @forms.size and not is_blank(@mask_byte)
+  claim every at, tracer in @each {
+    tracer.is_for(@forms[at], @mask_byte) and tracer.has_traced(@given, @hits)
+  }
+  // Each hit is a copy or a piece that's really in the output, and every copy starts in one.
+  claim all_are_justified(@hits, @forms, @mask_byte)
+    and adds_hits_from([], @hits, @given, @mask_byte)
+  claim every form in @forms { has_every_copy(@hits, squeezed(form), glyph_spots(@given)) }
+
+// Whether some tracer holds the byte at this place, so that a later hit could still include it.
+pub spec fn Tracers.holds(self, place: Int) -> Bool {
+  any tracer in @each { has_place(tracer.passes.holding(), place) }
+}
+
+// Whether this place was held `before`, or is one of those that have been given since.
+spec fn is_open(place: Int, before: Tracers, spots: [Spot]) -> Bool {
+  before.holds(place) or has_place(spots, place)
+}
+
+pub fn Tracers.new(forms: [List<u8>], mask_byte: u8) -> Tracers {
+  require not is_blank(mask_byte)
+  claim result.forms == forms and result.mask_byte == mask_byte
+  claim result.given.size == 0 and result.hits.size == 0
+  claim every place: Int { not result.holds(place) }
+
+  Tracers {
+    each: forms.map(form => Tracer(form, mask_byte)),
+    forms: proof_only(forms),
+    mask_byte: proof_only(mask_byte),
+  }
+}
+
+// Takes the output's next chunk, and its spots as they're read on screen. Returns what they find.
+pub fn Tracers.push(edit self, chunk: [u8], spots: [Spot]) -> List<Hit> {
+  proved require chunk == bytes_of(spots)
+  claim @forms == old @forms and @mask_byte == old @mask_byte
+  claim @given == old @given + spots and @hits == old @hits + result
+
+  // Once they have all let go of a byte, none of them comes back to it.
+  claim every place: Int {
+    not @holds(place) or (old self).holds(place) or has_place(spots, place)
+  }
+
+  claim every hit in result {
+    every spot in hit.spots { (old self).holds(spot.place) or has_place(spots, spot.place) }
+  }
+
+  spec before = self
+  var hits = List<Hit>()
+  for at in 0..@each.size {
+    invariant @each.size == before.each.size
+    invariant every later in at..@each.size { identical(@each[later], before.each[later]) }
+    invariant every done in 0..at {
+      @each[done].is_for(@forms[done], @mask_byte)
+        and @each[done].has_traced(@given + spots, @hits + hits)
+        and every spot in @each[done].passes.holding() { is_open(spot.place, before, spots) }
+    }
+
+    invariant all_are_justified(hits, @forms, @mask_byte)
+      and adds_hits_from([], hits, @given + spots, @mask_byte)
+    invariant every hit in hits {
+      every spot in hit.spots { is_open(spot.place, before, spots) }
+    }
+
+    hits.append(@each[at].push(chunk, spots))
+  }
+
+  @given = proof_only(@given + spots)
+  @hits = proof_only(@hits + hits)
+  prove every at, form in @forms { has_every_copy(@hits, squeezed(form), glyph_spots(@given)) } by {
+    @each[at].finds_every_copy(@hits)
+  }
+
+  hits
+}
+
+// The spots that a later hit could still include.
+pub fn Tracers.held(self) -> List<Spot> {
+  claim every place: Int { has_place(result, place) == @holds(place) }
+
+  var spots = List<Spot>()
+  for at, tracer in @each {
+    invariant every place: Int {
+      has_place(spots, place)
+        == any done in 0..at { has_place(@each[done].passes.holding(), place) }
+    }
+
+    spots.append(tracer.passes.held())
+  }
+
+  spots
+}
+
+// Ends the output, and returns the last hits.
+pub fn Tracers.finish(take self) -> List<Hit> {
+  var hits = List<Hit>()
+  for tracer in take @each { tracer.finish(edit hits) }
+  hits
+}
