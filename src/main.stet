@@ -90,6 +90,11 @@ claim before censor.Censor.new(hidden, _) {
   }
 }
 
+// The transcript is plain just when that was asked for.
+claim before censor.Censor.new(_, is_plain) {
+  any cli.read<Options>(_, _, _, _, _) returned options { is_plain == options.plain }
+}
+
 // A signal always goes to the command's whole process group. The leader also passes its own up.
 claim before Exec.signal(_, _, is_for_group) { is_for_group }
 claim never uses ProcessControl.signal except [ProcessControl.signal_group, leader.run]

@@ -12,7 +12,7 @@ pub fn Transcript.new(passphrases: [Passphrase], is_plain: Bool) -> Transcript {
 
 // Whether the calling function has printed just what this transcript has gained since `earlier`.
 pub spec fn Transcript.continues(self, earlier: Transcript) -> Bool {
-  @censor.secrets == earlier.censor.secrets
+  @censor.forms == earlier.censor.forms
     and @censor.is_plain() == earlier.censor.is_plain()
     and io.printed() is some(printed)
     and @censor.shown() == earlier.censor.shown() + printed
@@ -22,7 +22,7 @@ pub spec fn Transcript.continues(self, earlier: Transcript) -> Bool {
 // transcript, and keeps a plain one plain.
 pub spec fn Transcript.ends_safely(self) -> Bool {
   io.printed() is some(printed)
-    and hides_all(@censor.shown() + printed, @censor.secrets)
+    and hides_all(@censor.shown() + printed, @censor.forms)
     and (not @censor.is_plain() or is_plain_or_masked(@censor.shown() + printed))
 }
 
