@@ -4,6 +4,7 @@
 // another, which then wouldn't be found, and the rest of it would show.
 import ../escapes
 import ./hits { Hit }
+import ./rules/order { is_inside, is_rising }
 import ./spots { ScreenReader, Spot, bytes_of, has_place }
 import ./tracers { Tracers }
 
@@ -33,6 +34,21 @@ pub spec fn has_cell(cells: [Cell], place: Int) -> Bool {
 pub spec fn is_in_order(cells: [Cell]) -> Bool {
   every later in 0..cells.size {
     every at in 0..later { cells[at].place < cells[later].place }
+  }
+}
+
+// Nothing is shown for a covered cell, so its order doesn't matter.
+spec fn shows_in_order(cells: [Cell]) -> Bool {
+  every later in 0..cells.size {
+    every at in 0..later {
+      cells[at].fate is :covered or cells[at].place < cells[later].place
+    }
+  }
+}
+
+spec fn all_show_before(cells: [Cell], later: [Cell]) -> Bool {
+  every cell in cells {
+    cell.fate is :covered or every other in later { cell.place < other.place }
   }
 }
 
@@ -66,6 +82,9 @@ pub type Ledger {
   // No byte is settled while a tracer holds it.
   claim is_in_order(@cells) and every cell in @settled { not has_cell(@cells, cell.place) }
   claim every place: Int { not @tracers.holds(place) or has_cell(@cells, place) }
+  // Bytes and masks are shown in the output's order, unless too many gaps have piled up.
+  claim @tracers.has_overflowed()
+    or (shows_in_order(@settled) and all_show_before(@settled, @cells))
 
 // All the output that it has been given.
 pub spec fn Ledger.given(self) -> [u8] { bytes_of(@reader.spots) }
@@ -112,6 +131,25 @@ pub fn Ledger.push(edit self, chunk: [u8]) -> List<Cell> {
   @settled = proof_only(@settled + settled)
   prove every place: Int {
     has_cell(@settled, place) == (has_cell(old @settled, place) or has_cell(settled, place))
+  }
+
+  prove if not @tracers.has_overflowed() {
+    shows_in_order(@settled) and all_show_before(@settled, @cells)
+  } by {
+    prove is_rising(@reader.spots)
+    @tracers.hold_tail()
+    prove every cell in settled {
+      @reader.spots[cell.place].place == cell.place and not @tracers.holds(cell.place)
+    }
+
+    prove every cell in settled {
+      cell.fate is :covered or not is_inside(@tracers.hits, cell.place)
+    }
+
+    prove all_show_before(settled, @cells)
+    prove all_show_before(old @settled, open)
+    prove all_show_before(old @settled, settled) and all_show_before(old @settled, @cells)
+    shows_on_in_order(old @settled, settled)
   }
 
   prove are_true(settled, @reader.spots, @hits) and are_true(@cells, @reader.spots, @hits)
@@ -253,4 +291,9 @@ fn position(cells: [Cell], place: Int) -> Int {
   guess = cells.size - 1 - (cells[cells.size - 1].place - place)
   if cells.get(guess)?.place == place { return guess }
   cells.partition_point(cell => cell.place < place)
+}
+
+proof fn shows_on_in_order(earlier: [Cell], later: [Cell]) {
+  require shows_in_order(earlier), is_in_order(later), all_show_before(earlier, later)
+  claim shows_in_order(earlier + later)
 }
