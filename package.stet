@@ -6,4 +6,4 @@ limits src/main.stet
   may run anything
   only src/transcript may use io.write_stdout
   only src/source, src/activity, src/proc, src/leader may use files
-  only src/child, src/launcher, src/leader, src/orphans may use programs
+  only src/child, src/handshake, src/launcher, src/leader, src/orphans may use programs

@@ -3,6 +3,7 @@ import exec
 import net
 import tasks
 import unix
+import ./handshake { Ending, Release }
 import ./orphans { Bystanders, Sweep }
 import ./windup { Windup }
 
@@ -12,63 +13,27 @@ const chunk_bytes = 64 << 10
 const grace = 2s
 const max_parting_bytes = 1 << 20
 
-// As the first argument, this makes the program the terminal's leader (see leader.stet).
-pub const leader_flag = "--lead-terminal"
-
-// How the leader is to end: by hanging up on what the command left in the foreground, or by leaving
-// that to run. A signal tells it, since the socket to it only carries data the other way.
-pub table Release | signal: unix.SignalKind {
-  hang_up         | :rt0
-  leave_running   | :rt1
-}
-
-pub type NotStarted = not_found | not_runnable | failed(Text)
 pub type TerminalFailed {}
-pub type Ending = exited(u8) | killed(Int)
 
-// `pid` is the command's own, and names its process group too. `link` is the socket to the leader.
+// `pid` is the command's own, and names its process group too. `link` is the socket to the leader
+// (see handshake.stet).
 pub type Child { pub readonly pid: Int, leader: exec.Child, link: net.ConnId, terminal: net.ConnId }
   claim @pid > 1
 
-// How the leader words it.
-pub fn NotStarted.word(self) -> Text {
-  match self {
-    :not_found => "not_found"
-    :not_runnable => "not_runnable"
-    :failed(cause) => cause
-  }
-}
-
-pub fn NotStarted.from_word(word: Str) -> NotStarted {
-  if word == NotStarted.not_found.word() { return :not_found }
-  if word == NotStarted.not_runnable.word() { return :not_runnable }
-  :failed(word)
-}
-
 pub fn Child.start(program: Str, arguments: [Text]) -> Child {
-  leader = start_leader([leader_flag, program] + arguments)
+  leader = handshake.start_copy(:leader, program, arguments, new_terminal())
   terminal = Exec.stream(leader, :input) else panic("the input is a terminal")
-  link = Exec.stream(leader, :error) else panic("the error stream is a socket")
-
-  report = read_report(link)
-  if report.to_int() is some(pid) and pid > 1 { return Child { pid, leader, link, terminal } }
-  fail NotStarted.from_word(report)
+  link = handshake.link_to(leader)
+  Child { pid: handshake.await_leader(link), leader, link, terminal }
 }
 
-// The line in which another copy of this program says how the command's start went.
-pub fn read_report(link: net.ConnId) -> Text {
-  var line = List<u8>()
-  while not line.has('\n') and Net.read(link, edit line, chunk_bytes) is :ok(_) {}
-  line.trim().utf8_lossy()
-}
-
-fn start_leader(arguments: [Text]) -> exec.Child {
+fn new_terminal() -> exec.Start {
   // Without this the terminal would turn each LF into CR LF, and the transcript would have them.
   var modes = exec.TerminalModes {}
   modes.set([:onlcr], false)
 
   (columns, rows) = window_size()
-  options = exec.Start {
+  exec.Start {
     input: :terminal,
     output: :terminal,
     error: :socket_pair,
@@ -76,21 +41,6 @@ fn start_leader(arguments: [Text]) -> exec.Child {
     rows,
     columns,
     terminal_modes: modes,
-  }
-
-  start_copy(arguments, options)
-}
-
-pub fn start_copy(arguments: [Text], options: exec.Start) -> exec.Child {
-  var attempt = exec.start(exec.any_program("/proc/self/exe", arguments), options)
-  if attempt is :failed(:missing) and Process.program_name() is :ok(name) {
-    attempt = exec.start(exec.any_program(name, arguments), options)  // There's no /proc.
-  }
-
-  match take attempt {
-    :started(started) => started
-    :not_runnable => fail NotStarted.failed("typist can't run a copy of itself")
-    :failed(reason) => fail NotStarted.failed("typist can't run a copy of itself: {reason}")
   }
 }
 
@@ -197,29 +147,11 @@ pub fn Child.fit_window(self) {
 // The leader, which is the command's parent, has the same ID as their session.
 pub fn Child.session(self) -> Int { Exec.pid(@leader) }
 
-pub fn Child.has_ended(self) -> Bool {
-  var nothing = List<u8>()
-  Net.read_some(@link, edit nothing, chunk_bytes) is :closed | :broken
-}
-
-fn Child.wait_for_end(self) {
-  var nothing = List<u8>()
-  while Net.read(@link, edit nothing, chunk_bytes) is :ok(_) {}
-}
+pub fn Child.has_ended(self) -> Bool { handshake.has_ended(@link) }
+fn Child.wait_for_end(self) { handshake.await_end(@link) }
 
 // Call this once it has ended. It lets the leader go.
-pub fn Child.ending(self, release: Release) -> Ending {
-  _ = Exec.signal(@leader, release.signal, true)
-  ending_of(@leader)
-}
-
-pub fn ending_of(process: exec.Child) -> Ending {
-  match tasks.uncanceled(forever, () => exec.wait_for_end(process)) {
-    :exited(code) => :exited(u8(code))
-    :killed(signal) => :killed(signal)
-    :gone | :timed_out => panic("the process is ending, and is only waited for here")
-  }
-}
+pub fn Child.ending(self, release: Release) -> Ending { handshake.release_leader(@leader, release) }
 
 // The columns and rows of the terminal that shows the transcript, or else the usual ones.
 pub fn window_size() -> (Int, Int) {

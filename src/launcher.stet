@@ -1,20 +1,14 @@
 // A third copy of this program, which puts its new process group in the terminal's foreground and
 // then becomes the command. The leader could only do that once the command was already running.
-//
-// Its standard error is a socket to the leader. That closes as the command starts, unless it first
-// says why the command didn't.
+// handshake.stet has what it tells the leader.
 import exec
-import net
-import ./child { NotStarted }
-
-// As the first argument, this makes the program the launcher.
-pub const flag = "--launch-job"
+import ./handshake { NotStarted, own_stream }
 
 // Returns only if the command didn't start.
 pub fn run(program: Str, arguments: [Text]) -> NotStarted {
   claim before Exec.replace(_, _) { Exec.reclaim_foreground returned :done }
 
-  terminal = stream(:output)
+  terminal = own_stream(:output)
   if Exec.reclaim_foreground(terminal) is :failed(reason) { return :failed("{reason}") }
 
   command = exec.any_program(program, arguments)
@@ -30,9 +24,4 @@ pub fn run(program: Str, arguments: [Text]) -> NotStarted {
 fn exists(command: exec.Command) -> Bool {
   exec.check_exists(command) catch _ { return false }
   true
-}
-
-pub fn stream(which: exec.Stream) -> net.ConnId {
-  :ok(conn) = Exec.standard_stream(which) else panic("an earlier copy gave it its streams")
-  conn
 }

@@ -1,17 +1,13 @@
 // A second copy of this program, which leads the terminal's session and runs the command in it.
 // Linux hangs up on a terminal's foreground processes as soon as its leader ends. If the command
 // led the session itself, that would cut off a filter that still had its output to print.
-//
-// Its standard error is a socket to the first copy. There it writes one line, which is the
-// command's process ID or why it didn't start, and shuts its side once the command has ended. When
-// the first copy releases it, it ends as the command did.
+// handshake.stet has what it tells the other copies.
 import exec
 import io
 import sockets
 import tasks
 import unix
-import ./child { Ending, NotStarted, Release, ending_of }
-import ./launcher { stream }
+import ./handshake { Ending, Release, ending_of, own_stream }
 import ./signals
 
 // Returns none if the command didn't start.
@@ -21,15 +17,15 @@ pub fn run(program: Str, arguments: [Text]) -> Ending? {
   releases = Release.all.map(release => release.signal)
   sockets.receive_signals(signals.passed_along + releases, queue => {
     command = start(program, arguments) catch e {
-      io.print_error(e.word())
+      handshake.report_not_started(e)
       return none
     }
 
-    io.print_error("{Exec.pid(command)}")
+    handshake.report_started(Exec.pid(command))
 
     // It's only reaped at the end, so that until then its ID can't come to name another group.
     _ = tasks.cancel_when(() => Exec.wait_without_reaping(command), () => pass_up(queue))
-    Net.shutdown(stream(:error))
+    handshake.report_ended()
     while queue.next() is some(signal) {
       if signal == Release.leave_running.signal { take_foreground() }
       if releases.has(signal) { break }
@@ -42,13 +38,11 @@ pub fn run(program: Str, arguments: [Text]) -> Ending? {
 // Starts the command as the terminal's foreground job, and lets go of the terminal.
 fn start(program: Str, arguments: [Text]) -> exec.Child {
   options = exec.Start { input: :inherit, output: :inherit, error: :socket_pair, group: :new_group }
-  command = child.start_copy([launcher.flag, program] + arguments, options)
-  link = Exec.stream(command, :error) else panic("the error stream is a socket")
-  report = child.read_report(link)
-  if not report.is_empty() { fail NotStarted.from_word(report) }
+  command = handshake.start_copy(:launcher, program, arguments, options)
+  handshake.await_launcher(handshake.link_to(command))
 
-  Net.close(stream(:input))
-  Net.close(stream(:output))
+  Net.close(own_stream(:input))
+  Net.close(own_stream(:output))
   command
 }
 
@@ -58,10 +52,10 @@ fn take_foreground() {
   if Exec.from_file(file.handle, 0) is :ok(terminal) { _ = Exec.reclaim_foreground(terminal) }
 }
 
-// A signal for the command's parent is meant for the first copy, and mustn't end this one.
+// A signal for the command's parent is meant for the supervisor, and mustn't end this one.
 fn pass_up(queue: sockets.SignalQueue) {
-  first_copy = Process.identity().parent
+  supervisor = Process.identity().parent
   while queue.next() is some(signal) {
-    if first_copy > 1 { _ = ProcessControl.signal(first_copy, signal) }
+    if supervisor > 1 { _ = ProcessControl.signal(supervisor, signal) }
   }
 }

@@ -8,7 +8,8 @@ import sockets
 import system
 import tasks
 import unix
-import ./child { Child, Ending, NotStarted, TerminalFailed }
+import ./child { Child, TerminalFailed }
+import ./handshake { Ending, NotStarted }
 import ./launcher
 import ./leader
 import ./masking/censor
@@ -142,13 +143,13 @@ fn main() -> u8 {
   claim supervise called or lead called or result == 125
 
   arguments = Env.args().map(argument => "{argument}")
-  if arguments is [flag, program, ..] and flag == child.leader_flag {
-    return lead(program, arguments[2..])
-  }
-
-  if arguments is [flag, program, ..] and flag == launcher.flag {
-    io.print_error(launcher.run(program, arguments[2..]).word())
-    return own_failure
+  match handshake.read_orders(arguments) {
+    some((:leader, program, rest)) => return lead(program, rest)
+    some((:launcher, program, rest)) => {
+      handshake.report_not_started(launcher.run(program, rest))
+      return own_failure
+    }
+    none => {}
   }
 
   options = cli.read<Options>("typist") catch e {
@@ -199,7 +200,7 @@ fn supervise(options: Options, secrets: [Passphrase], queue: sockets.SignalQueue
 
   program = options.command.text()
   running = Child.start(program, options.arguments.texts()) catch e {
-    return report_not_started(program, e)
+    return explain_not_started(program, e)
   }
 
   plan = session.Plan {
@@ -229,7 +230,7 @@ fn supervise(options: Options, secrets: [Passphrase], queue: sockets.SignalQueue
   }
 }
 
-fn report_not_started(program: Str, reason: NotStarted) -> u8 {
+fn explain_not_started(program: Str, reason: NotStarted) -> u8 {
   match reason {
     :not_found => io.report(not_found, "typist: {program}: command not found")
     :not_runnable => io.report(cannot_run, "typist: {program}: can't be run")

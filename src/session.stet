@@ -2,7 +2,8 @@
 import exec
 import io
 import ./activity { Activity }
-import ./child { Child, Ending, Release, TerminalFailed, window_size }
+import ./child { Child, TerminalFailed, window_size }
+import ./handshake { Ending, Release }
 import ./masking/blanks { gives_away, squeezed }
 import ./masking/forms { bared }
 import ./passphrase { Passphrase }
