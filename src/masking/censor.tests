@@ -189,6 +189,45 @@ test "only a passphrase with punctuation goes missing, whichever bytes come befo
   expect shown == concat([[byte], "\n********", [byte], "\n."])
 }
 
+// The proofs cover neither the last four of these, nor what's held back when the output ends.
+table Gap | text: Str {
+  nothing | ""
+  spaces  | " \t\r\n"
+  color   | "\u{1b}[0;1m"
+  title   | "\u{1b}]0;a title\u{7}"
+  link    | "\u{1b}]8;;a/path\u{1b}\\"
+  device  | "\u{1b}P1$r\u{1b}\\"
+  charset | "\u{1b}(B"
+  save    | "\u{1b}7"
+}
+
+// The first `size` bytes of `secret`, with one of the gaps between each two.
+fn broken_up(secret: Str, size: Int, gaps: [Gap]) -> Text {
+  List
+    .filled_by(size, at => {
+      gap = if at == 0 { Gap.nothing } else { gaps.get(at - 1) else Gap.nothing }
+      gap.text + secret[at..=at]
+    })
+    .join("")
+}
+
+test "one with punctuation is masked whatever its gaps, and the rest is relayed to the very end" (
+  around: List<u8>,
+  gaps: List<Gap>,
+  chunk_size: u8,
+) {
+  secret = "blue-sky~2027"
+  text = around.filter(byte => byte is not 'b' | '*') + "\n.".bytes
+  size = each(0..=secret.size)
+  end = broken_up(secret, size, gaps)
+  output = concat([text, broken_up(secret, secret.size, gaps), text, end])
+
+  var censor = Censor([Passphrase(secret)]), shown = List<u8>()
+  for chunk in output.chunks(Int(chunk_size) + 1) { shown.append(censor.push(chunk)) }
+  expect shown + censor.finish()
+    == concat([text, "********", text, if size > secret.size / 2 { "********" } else { end[..] }])
+}
+
 test "fewer than eight letters aren't masked without their punctuation" {
   expect censored(["12-34-56-7"], "1234567 at 12:34:56.7\n") == "1234567 at 12:34:56.7\n"
 }
