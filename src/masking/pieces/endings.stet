@@ -51,6 +51,7 @@ pub fn Endings.fill(edit self, position: Int, now: Point) {
 // A piece that goes on, to one of `sizes`, no longer lacks what it did a letter ago. But it may
 // have gone on with another copy's last piece, so the lack that goes is the oldest like it.
 pub fn Endings.outgrow(edit self, sizes: [Int], whole: Int, now: Point) {
+  if @lacks.is_empty() { return }
   outgrown = @lacks.filter(lack => {
     size = whole - lack.size
     lack.lead.end.significant == now.significant - 1 and (sizes.has(size + 1) or sizes.has(size))

@@ -76,6 +76,7 @@ inline fn Search.hold(edit self, byte: u8, depth: Depth, target: Target) -> Bool
   if @trails.any(trail => trail.redraw.has_started_again()) { @is_repeated = true }
   for number, edit trail in @trails {
     sighting = trail.next(byte, depth, target)
+    if sighting is :nothing { continue }
     match sighting {
       :likely_end | :end | :mask if @end != @place() => {
         @end = @place()
@@ -95,8 +96,8 @@ inline fn Search.hold(edit self, byte: u8, depth: Depth, target: Target) -> Bool
     if is_sure or sighting is :mask { is_complete = true }
   }
 
-  @is_idle = @trails.all(trail => trail.is_idle())
   has_leads = @trails.any(trail => trail.has_leads())
+  @is_idle = not has_leads and @trails.all(trail => trail.is_idle())
   if not has_leads { @is_repeated = false }
   end = @end else return false
   if is_complete { return true }

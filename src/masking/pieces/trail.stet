@@ -55,12 +55,11 @@ pub fn Trail.take_ends(edit self) -> List<Int> {
 }
 
 pub fn Trail.next(edit self, byte: u8, depth: Depth, target: Target) -> Sighting {
-  before = @now
   @now.place += 1
   var sighting = Sighting.nothing
   if @reading.includes(depth) {
     @now.bytes += 1
-    if target.is_significant[byte] { sighting = @read_significant(byte, before, target) }
+    if target.is_significant[byte] { sighting = @read_significant(byte, target) }
     if @masks.see(byte, @now, target) {
       // If a line is redrawn after each key, the first pass has masked the one that completes it.
       if @endings.is_open() { sighting = :mask }
@@ -72,7 +71,8 @@ pub fn Trail.next(edit self, byte: u8, depth: Depth, target: Target) -> Sighting
   sighting
 }
 
-fn Trail.read_significant(edit self, byte: u8, before: Point, target: Target) -> Sighting {
+fn Trail.read_significant(edit self, byte: u8, target: Target) -> Sighting {
+  before = Point { ..@now, place: @now.place - 1, bytes: @now.bytes - 1 }
   if not @tail.is_continued_by(byte, target.letters)
       and @masks.mend_start(byte, @now, target) is some(clipped) {
     @tail.assume_row(clipped, before)
