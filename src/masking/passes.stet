@@ -99,7 +99,6 @@ pub fn Passes.push(edit self, spots: [Spot], edit hits: List<Hit>) -> List<Spot>
     after_second,
     @mask_byte(),
   )
-  proof stems_twice(sources, second, as_file(second), @mask_byte())
   proof stems_through(
     sources,
     old @in_file.held + as_file(second),
@@ -115,7 +114,6 @@ pub fn Passes.push(edit self, spots: [Spot], edit hits: List<Hit>) -> List<Spot>
     spec whole = earlier + (first + @on_screen.held)
     spec stream = old @among_text.held + first
     spec dealt_with = stream[..stream.size - @among_text.held.size]
-    prove sources == earlier + (old @on_screen.held + spots)
     is_all_of_after(
       earlier,
       old @on_screen.held + spots,
@@ -131,14 +129,6 @@ pub fn Passes.push(edit self, spots: [Spot], edit hits: List<Hit>) -> List<Spot>
       second.map(spot => file_spot(spot.byte, spot.place)),
       @in_file.held,
       @mask_byte(),
-    )
-    prove stream == dealt_with + @among_text.held
-    prove whole == old @in_file.held + dealt_with + (@among_text.held + @on_screen.held)
-    prove @holding() == @in_file.held + (@among_text.held + @on_screen.held)
-    last_places_go_on(
-      @in_file.held,
-      old @in_file.held + dealt_with,
-      @among_text.held + @on_screen.held,
     )
     end_is_tail(@holding(), whole, sources, hits)
   }

@@ -68,26 +68,18 @@ fn PiecePass.release(edit self, verdicts: [Verdict], edit hits: List<Hit>) -> Li
   claim adds_hits_from(old hits, hits, old @held, @target.mask_byte)
   claim all_stem_from(result, old @held, @target.mask_byte) and @has_passed(old @held, result)
 
-  proof ends_like_itself([], @target.mask_byte)
   var out = List<Spot>(), done = 0, parts = @parts
   for verdict in verdicts {
-    invariant adds_justified_hits(old hits, hits, @target.secret, @target.mask_byte)
-    invariant adds_hits_from(old hits, hits, @held, @target.mask_byte)
-    invariant all_stem_from(out, @held, @target.mask_byte)
     invariant 0 <= done <= @held.size and ends_like(out, @held[..done], @target.mask_byte)
 
     clear = @held[done..][..verdict.clear_size]
     proof ends_like_itself(clear, @target.mask_byte)
-    proof still_ends_like(out, @held[..done], clear, clear, @target.mask_byte)
-    prove @held[..done] + clear == @held[..done + clear.size]
     out.extend(clear)
     done += clear.size
 
     span = @held[done..][..verdict.is_hidden.size]
     found = divide(to_bytes(span), verdict.is_hidden, @target.secret, @target.mask_byte)
     shown = mask_pieces(span, found, @target, edit hits)
-    proof still_ends_like(out, @held[..done], shown, span, @target.mask_byte)
-    prove @held[..done] + span == @held[..done + span.size]
     out.append(shown)
     done += span.size
     parts = proof_only(parts + [Part { text: bytes_of(clear) }] + found)

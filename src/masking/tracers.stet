@@ -81,19 +81,12 @@ pub fn Tracers.push(edit self, chunk: [u8], spots: [Spot]) -> List<Hit> {
   spec before = self
   var hits = List<Hit>()
   for at in 0..@each.size {
-    invariant @each.size == before.each.size
     invariant every later in at..@each.size { identical(@each[later], before.each[later]) }
     invariant every done in 0..at {
       @each[done].is_for(@forms[done], @mask_byte)
         and (@each[done].passes.has_overflowed() or not before.each[done].passes.has_overflowed())
         and @each[done].has_traced(@given + spots, @hits + hits)
         and every spot in @each[done].passes.holding() { is_open(spot.place, before, spots) }
-    }
-
-    invariant all_are_justified(hits, @forms, @mask_byte)
-      and adds_hits_from([], hits, @given + spots, @mask_byte)
-    invariant every hit in hits {
-      every spot in hit.spots { is_open(spot.place, before, spots) }
     }
 
     hits.append(@each[at].push(chunk, spots))

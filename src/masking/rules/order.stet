@@ -56,8 +56,6 @@ pub spec fn ends_like(out: [Spot], stream: [Spot], mask_byte: u8) -> Bool {
 
 pub proof fn ends_like_itself(spots: [Spot], mask_byte: u8) {
   claim ends_like(spots, spots, mask_byte)
-
-  prove share_end(spots, spots, spots.size, mask_byte)
 }
 
 pub proof fn still_ends_like(
@@ -69,18 +67,6 @@ pub proof fn still_ends_like(
 ) {
   require ends_like(out, stream, mask_byte), ends_like(more_out, more, mask_byte)
   claim ends_like(out + more_out, stream + more, mask_byte)
-
-  prove every size in 0..=more_out.size {
-    not share_end(more_out, more, size, mask_byte)
-      or size == more_out.size
-      or share_end(out + more_out, stream + more, size, mask_byte)
-  }
-
-  prove every size in 0..=out.size {
-    not share_end(out, stream, size, mask_byte)
-      or more_out != more
-      or share_end(out + more_out, stream + more, size + more.size, mask_byte)
-  }
 }
 
 // A pass that has made `before + held` of `stream` goes on to make `after` of `held + more`.
@@ -98,11 +84,6 @@ pub proof fn is_still_all_of(
     hits.is_prefix_of(later_hits)
   require if is_rising(held + more) { is_all_of(after, held + more, later_hits) }
   claim is_all_of(before + after, stream + more, later_hits)
-
-  rises_on(stream, before + held, more)
-  prove before + held + more == before + (held + more)
-  rises_in_parts(before, held + more)
-  rises_in_parts(before, after)
 }
 
 // The same, for passes that hold only the stream's tail.
@@ -118,17 +99,6 @@ pub proof fn is_still_tail_of(
   require every hit in hits { later_hits.has(hit) }
   require if is_rising(held + more) { is_tail_of(later_held, held + more, later_hits) }
   claim is_tail_of(later_held, stream + more, later_hits)
-
-  rises_on(stream, held, more)
-  rises_in_parts(stream, more)
-}
-
-proof fn rises_on(stream: [Spot], spots: [Spot], more: [Spot]) {
-  require is_rising(stream + more), is_rising(spots), is_among(spots, stream)
-  claim is_rising(spots + more)
-
-  rises_in_parts(stream, more)
-  rises_in_parts(spots, more)
 }
 
 pub proof fn rises_in_parts(first: [Spot], second: [Spot]) {
@@ -136,9 +106,6 @@ pub proof fn rises_in_parts(first: [Spot], second: [Spot]) {
     == (is_rising(first) and is_rising(second) and every early in first {
       every late in second { early.place <= late.place }
     })
-
-  prove every at in 0..first.size { (first + second)[at] == first[at] }
-  prove every at in 0..second.size { (first + second)[first.size + at] == second[at] }
 }
 
 // Whether `spots` has the same places as the end of `stream`.
@@ -150,9 +117,6 @@ pub spec fn has_last_places(spots: [Spot], stream: [Spot]) -> Bool {
 pub proof fn end_is_tail(spots: [Spot], whole: [Spot], stream: [Spot], hits: [Hit]) {
   require is_all_of(whole, stream, hits), has_last_places(spots, whole)
   claim is_tail_of(spots, stream, hits)
-
-  spec cut = whole.size - spots.size
-  prove every at in cut..whole.size { whole[at].place == spots[at - cut].place }
 }
 
 // A mask makes the third pass let go of all that came before it. So it's left holding the end of
@@ -173,21 +137,6 @@ pub proof fn holds_end(
 
   require every spot in later_held { spot.byte != mask_byte }
   claim has_last_places(later_held, held + dealt_with)
-
-  prove every size in 0..=out.size {
-    not share_end(out, dealt_with, size, mask_byte)
-      or has_last_places(later_held, held + dealt_with)
-  } by {
-    if share_end(out, dealt_with, size, mask_byte) {
-      prove every at in 0..size {
-        out[out.size - size + at] == dealt_with[dealt_with.size - size + at]
-      }
-
-      if size < out.size and later_held.size > size {
-        prove later_held[later_held.size - size - 1] == as_read[out.size - size - 1]
-      }
-    }
-  }
 }
 
 // Whether a gap pass that has returned `out` and holds `held` has kept `stream` in its order.
@@ -198,8 +147,6 @@ pub spec fn keeps_order(stream: [Spot], out: [Spot], held: [Spot], hits: [Hit]) 
 pub proof fn mask_keeps_order(hit: Hit, hits: [Hit], mask_byte: u8) {
   require hits.has(hit), hit.redrawn is none
   claim keeps_order(hit.spots, hit.mask(mask_byte), [], hits)
-
-  prove (hit.mask(mask_byte) + [])[0].place == hit.start
 }
 
 pub proof fn still_keeps_order(
@@ -216,12 +163,8 @@ pub proof fn still_keeps_order(
   require keeps_order(held + [spot], more_out, later_held, later_hits)
   claim keeps_order(stream + [spot], out + more_out, later_held, later_hits)
 
-  prove stream + [spot] == stream[..stream.size - held.size] + (held + [spot])
-
   if is_rising(stream + [spot]) {
-    rises_in_parts(stream, [spot])
     is_still_all_of(stream, out, held, hits, [spot], more_out + later_held, later_hits)
-    prove out + (more_out + later_held) == out + more_out + later_held
   }
 }
 
@@ -235,9 +178,6 @@ pub proof fn is_all_of_after(
   require is_rising(earlier + stream), hits.is_prefix_of(later_hits)
   require if is_rising(stream) { is_all_of(spots, stream, hits) }
   claim is_all_of(earlier + spots, earlier + stream, later_hits)
-
-  rises_in_parts(earlier, stream)
-  rises_in_parts(earlier, spots)
 }
 
 pub proof fn last_places_go_on(spots: [Spot], stream: [Spot], more: [Spot]) {

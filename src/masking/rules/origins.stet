@@ -50,13 +50,6 @@ pub proof fn stems_through(
   require not is_blank(mask_byte), all_stem_from(given, sources, mask_byte)
   require all_stem_from(out, given, mask_byte), adds_hits_from(earlier, hits, given, mask_byte)
   claim all_stem_from(out, sources, mask_byte) and adds_hits_from(earlier, hits, sources, mask_byte)
-
-  stems_twice(sources, given, out, mask_byte)
-  prove every hit in hits {
-    earlier.has(hit) or all_stem_from(hit.spots, sources, mask_byte)
-  } by {
-    if not earlier.has(hit) { stems_twice(sources, given, hit.spots, mask_byte) }
-  }
 }
 
 pub proof fn stems_twice(sources: [Spot], middle: [Spot], spots: [Spot], mask_byte: u8) {
