@@ -7,12 +7,8 @@ import ./gap_pass { GapPass }
 import ./hits { Hit }
 import ./piece_pass { PiecePass }
 import ./pieces/parts { hides_only_pieces, masked, original }
-import ./rules/order {
-  end_is_tail, holds_end, is_all_of_after, is_rising, is_tail_of, last_places_go_on,
-}
-import ./rules/origins {
-  adds_hits_from, adds_justified_hits, all_stem_from, stems_through, stems_twice,
-}
+import ./rules/order { end_is_tail, holds_end, is_all_of_after, is_rising, is_tail_of }
+import ./rules/origins { adds_hits_from, adds_justified_hits, all_stem_from, stems_through }
 import ./spots {
   Spot, as_file, bytes_of, file_spot, glyphs_of, is_read_as_file, squeezes_to_glyphs,
 }
@@ -46,6 +42,36 @@ pub spec fn Passes.has_overflowed(self) -> Bool {
 pub spec fn Passes.given(self) -> [Spot] { @on_screen.given }
 pub spec fn Passes.shown(self) -> [u8] { bytes_of(@in_file.shown) }
 
+// Whether each hit that's been added is a copy or a piece, and both those and what's held stem from
+// `sources`.
+pub spec fn Passes.keep_to(self, sources: [Spot], earlier: [Hit], hits: [Hit]) -> Bool {
+  all_stem_from(@holding(), sources, @mask_byte())
+    and adds_hits_from(earlier, hits, sources, @mask_byte())
+    and adds_justified_hits(earlier, hits, @secret(), @mask_byte())
+}
+
+// Whether what they hold is the end of `stream`, so that it keeps its order.
+pub spec fn Passes.hold_tail(self, stream: [Spot], hits: [Hit]) -> Bool {
+  not is_rising(stream) or @has_overflowed() or is_tail_of(@holding(), stream, hits)
+}
+
+// Whether `spots` take the passes from `before` to this state, as they add to the `earlier` hits.
+pub spec fn Passes.have_passed(
+  self,
+  before: Passes,
+  spots: [Spot],
+  earlier: [Hit],
+  hits: [Hit],
+) -> Bool {
+  @secret() == before.secret()
+    and @mask_byte() == before.mask_byte()
+    and (@has_overflowed() or not before.has_overflowed())
+    and earlier.is_prefix_of(hits)
+    and @on_screen.has_searched(before.on_screen.held + spots, hits)
+    and @keep_to(before.holding() + spots, earlier, hits)
+    and @hold_tail(before.holding() + spots, hits)
+}
+
 pub fn Passes.new(secret: [u8], mask_byte: u8) -> Passes {
   require not is_blank(mask_byte)
   claim result.secret() == secret and result.mask_byte() == mask_byte
@@ -62,77 +88,21 @@ pub fn Passes.new(secret: [u8], mask_byte: u8) -> Passes {
 // Takes the output's next spots, as they're read on screen, and returns what's now safe to show.
 // Adds what each pass finds to `hits`.
 pub fn Passes.push(edit self, spots: [Spot], edit hits: List<Hit>) -> List<Spot> {
-  claim @secret() == old @secret() and @mask_byte() == old @mask_byte()
+  claim @have_passed(old self, spots, old hits, hits)
   claim @given() == old @given() + spots and @shown() == old @shown() + bytes_of(result)
   claim not gives_away(@shown(), @secret())
-  claim hits.starts_with(old hits) and @on_screen.has_searched(old @on_screen.held + spots, hits)
-
-  // They find and hold nothing that they weren't given, and each hit is a copy or a piece.
-  spec sources = old @holding() + spots
-  claim all_stem_from(@holding(), sources, @mask_byte())
-    and adds_hits_from(old hits, hits, sources, @mask_byte())
-  claim adds_justified_hits(old hits, hits, @secret(), @mask_byte())
-
-  // What they hold is the end of the output.
-  claim if old @has_overflowed() { @has_overflowed() }
-  claim if is_rising(sources) and not @has_overflowed() { is_tail_of(@holding(), sources, hits) }
 
   first = @on_screen.push_all(spots, edit hits)
-  spec after_first = hits
+  spec first_hits = hits
   second = @among_text.push_all(first, edit hits)
-  spec after_second = hits
+  spec second_hits = hits
   out = @in_file.push_all(as_file(second), edit hits)
-
-  proof stems_through(
-    sources,
-    old @on_screen.held + spots,
-    first + @on_screen.held,
-    old hits,
-    after_first,
-    @mask_byte(),
+  proof pass_in_turn(
+    old self,
+    self,
+    [spots, first, second, out],
+    [old hits, first_hits, second_hits, hits],
   )
-  proof stems_through(
-    sources,
-    old @among_text.held + first,
-    second + @among_text.held,
-    after_first,
-    after_second,
-    @mask_byte(),
-  )
-  proof stems_through(
-    sources,
-    old @in_file.held + as_file(second),
-    @in_file.held,
-    after_second,
-    hits,
-    @mask_byte(),
-  )
-  prove if is_rising(sources) and not @has_overflowed() {
-    is_tail_of(@holding(), sources, hits)
-  } by {
-    spec earlier = old @in_file.held + old @among_text.held
-    spec whole = earlier + (first + @on_screen.held)
-    spec stream = old @among_text.held + first
-    spec dealt_with = stream[..stream.size - @among_text.held.size]
-    is_all_of_after(
-      earlier,
-      old @on_screen.held + spots,
-      first + @on_screen.held,
-      after_first,
-      hits,
-    )
-    @in_file.holds_no_mask()
-    holds_end(
-      old @in_file.held,
-      dealt_with,
-      second,
-      second.map(spot => file_spot(spot.byte, spot.place)),
-      @in_file.held,
-      @mask_byte(),
-    )
-    end_is_tail(@holding(), whole, sources, hits)
-  }
-
   proof is_hidden(@in_file.shown, @secret())
   out
 }
@@ -142,8 +112,8 @@ pub fn Passes.finish(take self, edit hits: List<Hit>) -> List<Spot> {
   claim not gives_away(old @shown() + bytes_of(result), old @secret())
 
   var second = @among_text, third = @in_file
-  passed = second.push_all(@on_screen.finish(edit hits), edit hits)
-  out = third.push_all(as_file(passed + second.finish(edit hits)), edit hits)
+  passed = second.push_all(@on_screen.finish(edit hits), edit hits) + second.finish(edit hits)
+  out = third.push_all(as_file(passed + second.held), edit hits)
   spec shown = third.shown
   rest = third.finish(edit hits)
   proof is_hidden(shown + rest, old @secret())
@@ -172,4 +142,34 @@ proof fn is_hidden(shown: [Spot], secret: [u8]) {
 
   squeezes_to_glyphs(shown)
   squeezing_keeps_parts(bytes_of(shown), secret)
+}
+
+// `streams` and `hits` are as they were before the first pass, and after each.
+proof fn pass_in_turn(was: Passes, now: Passes, streams: [[Spot]; 4], hits: [[Hit]; 4]) {
+  spec mask_byte = now.mask_byte()
+  spec second_had = was.among_text.held + streams[1]
+  spec as_read = streams[2].map(spot => file_spot(spot.byte, spot.place))
+
+  require now.secret() == was.secret()
+  require now.on_screen.has_passed(was.on_screen, streams[0], streams[1], hits[0], hits[1])
+  require now.among_text.has_passed(second_had, streams[2], hits[1], hits[2])
+  require now.in_file.has_passed(was.in_file, as_read, streams[3], hits[2], hits[3])
+
+  claim now.have_passed(was, streams[0], hits[0], hits[3])
+
+  spec sources = was.holding() + streams[0]
+  spec first_had = was.on_screen.held + streams[0]
+  spec first_made = streams[1] + now.on_screen.held
+  stems_through(sources, first_had, first_made, hits[0], hits[1], mask_byte)
+  stems_through(sources, second_had, streams[2] + now.among_text.held, hits[1], hits[2], mask_byte)
+  stems_through(sources, was.in_file.held + as_read, now.in_file.held, hits[2], hits[3], mask_byte)
+
+  if is_rising(sources) and not now.has_overflowed() {
+    spec earlier = was.in_file.held + was.among_text.held
+    spec dealt_with = second_had[..second_had.size - now.among_text.held.size]
+    is_all_of_after(earlier, first_had, first_made, hits[1], hits[3])
+    now.in_file.holds_no_mask()
+    holds_end(was.in_file.held, dealt_with, streams[2], as_read, now.in_file.held, mask_byte)
+    end_is_tail(now.holding(), earlier + first_made, sources, hits[3])
+  }
 }

@@ -6,7 +6,7 @@ import ./mask { mask_size }
 import ./pieces/parts { Part, divide, hides_only_pieces, masked, original }
 import ./pieces/search { Search, Verdict }
 import ./pieces/target { Target }
-import ./rules/order { ends_like, ends_like_itself, share_end, still_ends_like }
+import ./rules/order { ends_like, ends_like_itself, share_end }
 import ./rules/origins { adds_hits_from, adds_justified_hits, all_stem_from }
 import ./spots { Spot, bytes_of, is_end_of, to_bytes }
 
@@ -24,9 +24,21 @@ pub type PiecePass {
 pub spec fn PiecePass.given(self) -> [u8] { original(@parts) + bytes_of(@held) }
 pub spec fn PiecePass.shown(self) -> [u8] { masked(@parts, @target.mask_byte) }
 
-// Whether it holds the end of `stream`, and `out` is the same as the rest from its last mask on.
-pub spec fn PiecePass.has_passed(self, stream: [Spot], out: [Spot]) -> Bool {
-  is_end_of(@held, stream) and ends_like(out, stream[..stream.size - @held.size], @target.mask_byte)
+// Whether a pass that had `stream` in hand has returned `out` and added to the `earlier` hits, and
+// now holds the stream's end. It finds only pieces, and makes nothing up.
+pub spec fn PiecePass.has_passed(
+  self,
+  stream: [Spot],
+  out: [Spot],
+  earlier: [Hit],
+  hits: [Hit],
+) -> Bool {
+  earlier.is_prefix_of(hits)
+    and adds_justified_hits(earlier, hits, @target.secret, @target.mask_byte)
+    and adds_hits_from(earlier, hits, stream, @target.mask_byte)
+    and all_stem_from(out, stream, @target.mask_byte)
+    and is_end_of(@held, stream)
+    and ends_like(out, stream[..stream.size - @held.size], @target.mask_byte)
 }
 
 pub fn PiecePass.new(secret: [u8], mask_byte: u8) -> PiecePass {
@@ -41,32 +53,26 @@ pub fn PiecePass.new(secret: [u8], mask_byte: u8) -> PiecePass {
 pub fn PiecePass.push_all(edit self, spots: [Spot], edit hits: List<Hit>) -> List<Spot> {
   claim @target == old @target
   claim @given() == old @given() + bytes_of(spots) and @shown() == old @shown() + bytes_of(result)
-  claim hits.starts_with(old hits)
-    and adds_justified_hits(old hits, hits, @target.secret, @target.mask_byte)
-  claim adds_hits_from(old hits, hits, old @held + spots, @target.mask_byte)
-  claim all_stem_from(result + @held, old @held + spots, @target.mask_byte)
-  claim @has_passed(old @held + spots, result)
+  claim @has_passed(old @held + spots, result, old hits, hits)
 
   @held.extend(spots)
   verdicts = @search.push(to_bytes(spots), @target)
   @release(verdicts, edit hits)
 }
 
-// Ends the stream, and returns the rest of it.
-pub fn PiecePass.finish(take self, edit hits: List<Hit>) -> List<Spot> {
+// Ends the stream, and returns what's to be shown ahead of what's still held.
+pub fn PiecePass.finish(edit self, edit hits: List<Hit>) -> List<Spot> {
+  claim @target == old @target and @shown() == old @shown() + bytes_of(result)
+
   verdict = @search.finish(@target)
-  out = @release([verdict], edit hits)
-  out + @held
+  @release([verdict], edit hits)
 }
 
 // Lets through the held spots that the verdicts are about, with the pieces masked.
 fn PiecePass.release(edit self, verdicts: [Verdict], edit hits: List<Hit>) -> List<Spot> {
   claim @target == old @target
   claim @given() == old @given() and @shown() == old @shown() + bytes_of(result)
-  claim hits.starts_with(old hits)
-    and adds_justified_hits(old hits, hits, @target.secret, @target.mask_byte)
-  claim adds_hits_from(old hits, hits, old @held, @target.mask_byte)
-  claim all_stem_from(result, old @held, @target.mask_byte) and @has_passed(old @held, result)
+  claim @has_passed(old @held, result, old hits, hits)
 
   var out = List<Spot>(), done = 0, parts = @parts
   for verdict in verdicts {
@@ -79,8 +85,7 @@ fn PiecePass.release(edit self, verdicts: [Verdict], edit hits: List<Hit>) -> Li
 
     span = @held[done..][..verdict.is_hidden.size]
     found = divide(to_bytes(span), verdict.is_hidden, @target.secret, @target.mask_byte)
-    shown = mask_pieces(span, found, @target, edit hits)
-    out.append(shown)
+    out.append(mask_pieces(span, found, @target, edit hits))
     done += span.size
     parts = proof_only(parts + [Part { text: bytes_of(clear) }] + found)
   }

@@ -47,23 +47,6 @@ pub proof fn search_goes_on(
   claim misses_no_copy(secret, glyphs + more, ahead, later_held, later_hits)
 }
 
-// Learning what comes next can only rule copies out.
-pub proof fn search_looks_ahead(
-  secret: [u8],
-  glyphs: [Spot],
-  ahead: [u8],
-  held: [Spot],
-  hits: [Hit],
-) {
-  require misses_no_copy(secret, glyphs, [], held, hits)
-  claim misses_no_copy(secret, glyphs, ahead, held, hits)
-}
-
-pub proof fn could_be_later(secret: [u8], before: [u8], text: [u8], start: Int) {
-  require start >= 0
-  claim if could_be(secret, before + text, before.size + start) { could_be(secret, text, start) }
-}
-
 // This is `search_goes_on`, for spots that may be gaps, and with nothing known of what's ahead.
 pub proof fn searches_more(
   secret: [u8],
@@ -104,110 +87,4 @@ pub proof fn search_skips(secret: [u8], spots: [Spot], size: Int, hits: [Hit]) {
   claim misses_no_copy(secret, glyph_spots(spots[..size]), glyphs_of(spots[size..]), [], hits)
 
   if size > 0 { search_skips(secret, spots, size - 1, hits) }
-}
-
-// The same, if the later hits are kept apart.
-pub proof fn searches_on(
-  secret: [u8],
-  stream: [Spot],
-  held: [Spot],
-  hits: [Hit],
-  more: [Spot],
-  later_held: [Spot],
-  new_hits: [Hit],
-) {
-  require misses_no_copy(secret, glyph_spots(stream), [], glyph_spots(held), hits)
-  require misses_no_copy(secret, glyph_spots(held + more), [], glyph_spots(later_held), new_hits)
-  claim misses_no_copy(
-    secret,
-    glyph_spots(stream + more),
-    [],
-    glyph_spots(later_held),
-    hits + new_hits,
-  )
-
-  searches_more(secret, stream, held, hits, more, later_held, hits + new_hits)
-}
-
-// Whether a search that began by holding `first` has dealt with `done` of these spots.
-pub spec fn has_reached(
-  secret: [u8],
-  first: [Spot],
-  spots: [Spot],
-  done: Int,
-  held: [Spot],
-  hits: [Hit],
-) -> Bool {
-  0 <= done <= spots.size
-    and misses_no_copy(
-      secret,
-      glyph_spots(first + spots[..done]),
-      glyphs_of(spots[done..]),
-      glyph_spots(held),
-      hits,
-    )
-}
-
-pub proof fn reaches_by_skipping(
-  secret: [u8],
-  first: [Spot],
-  spots: [Spot],
-  from: Int,
-  to: Int,
-  held: [Spot],
-  hits: [Hit],
-) {
-  require has_reached(secret, first, spots, from, held, hits)
-  require starts_no_copy(secret, spots[from..], to - from), to == from or held.is_empty()
-  claim has_reached(secret, first, spots, to, held, hits)
-
-  if to > from {
-    search_skips(secret, spots[from..], to - from, hits)
-    search_goes_on(
-      secret,
-      glyph_spots(first + spots[..from]),
-      [],
-      hits,
-      glyph_spots(spots[from..to]),
-      glyphs_of(spots[to..]),
-      [],
-      hits,
-    )
-  }
-}
-
-pub proof fn reaches_by_searching(
-  secret: [u8],
-  first: [Spot],
-  spots: [Spot],
-  from: Int,
-  to: Int,
-  held: [Spot],
-  hits: [Hit],
-  later_held: [Spot],
-  later_hits: [Hit],
-) {
-  require from <= to <= spots.size, has_reached(secret, first, spots, from, held, hits)
-  require misses_no_copy(
-    secret,
-    glyph_spots(held + spots[from..to]),
-    [],
-    glyph_spots(later_held),
-    later_hits,
-  )
-  require hits.is_prefix_of(later_hits)
-  claim has_reached(secret, first, spots, to, later_held, later_hits)
-
-  spec more = glyph_spots(spots[from..to])
-  spec ahead = glyphs_of(spots[to..])
-  search_goes_on(
-    secret,
-    glyph_spots(first + spots[..from]),
-    glyph_spots(held),
-    hits,
-    more,
-    ahead,
-    glyph_spots(later_held),
-    later_hits,
-  )
 }

@@ -58,17 +58,6 @@ pub proof fn ends_like_itself(spots: [Spot], mask_byte: u8) {
   claim ends_like(spots, spots, mask_byte)
 }
 
-pub proof fn still_ends_like(
-  out: [Spot],
-  stream: [Spot],
-  more_out: [Spot],
-  more: [Spot],
-  mask_byte: u8,
-) {
-  require ends_like(out, stream, mask_byte), ends_like(more_out, more, mask_byte)
-  claim ends_like(out + more_out, stream + more, mask_byte)
-}
-
 // A pass that has made `before + held` of `stream` goes on to make `after` of `held + more`.
 pub proof fn is_still_all_of(
   stream: [Spot],
@@ -178,9 +167,4 @@ pub proof fn is_all_of_after(
   require is_rising(earlier + stream), hits.is_prefix_of(later_hits)
   require if is_rising(stream) { is_all_of(spots, stream, hits) }
   claim is_all_of(earlier + spots, earlier + stream, later_hits)
-}
-
-pub proof fn last_places_go_on(spots: [Spot], stream: [Spot], more: [Spot]) {
-  require has_last_places(spots, stream)
-  claim has_last_places(spots + more, stream + more)
 }

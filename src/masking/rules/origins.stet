@@ -34,6 +34,13 @@ pub spec fn adds_hits_from(earlier: [Hit], hits: [Hit], sources: [Spot], mask_by
   }
 }
 
+// Whether they're whole copies of `secret`, among the spots of `stream`.
+pub spec fn adds_copies_from(earlier: [Hit], hits: [Hit], stream: [Spot], secret: [u8]) -> Bool {
+  every hit in hits {
+    earlier.has(hit) or (hit.is_copy_of(secret) and every spot in hit.spots { stream.has(spot) })
+  }
+}
+
 pub spec fn adds_justified_hits(earlier: [Hit], hits: [Hit], form: [u8], mask_byte: u8) -> Bool {
   every hit in hits { earlier.has(hit) or is_justified(hit, form, mask_byte) }
 }
@@ -50,10 +57,4 @@ pub proof fn stems_through(
   require not is_blank(mask_byte), all_stem_from(given, sources, mask_byte)
   require all_stem_from(out, given, mask_byte), adds_hits_from(earlier, hits, given, mask_byte)
   claim all_stem_from(out, sources, mask_byte) and adds_hits_from(earlier, hits, sources, mask_byte)
-}
-
-pub proof fn stems_twice(sources: [Spot], middle: [Spot], spots: [Spot], mask_byte: u8) {
-  require not is_blank(mask_byte), all_stem_from(middle, sources, mask_byte)
-  require all_stem_from(spots, middle, mask_byte)
-  claim all_stem_from(spots, sources, mask_byte)
 }
