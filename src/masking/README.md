@@ -39,5 +39,5 @@ for a form in the same way, with `Passes`:
 | span | A stretch of output in which a copy has been found in pieces | pieces/search.stet |
 | hit | The spots that a pass replaces with one mask | hits.stet |
 | mask | What's shown for a hit: the *mask byte*, eight times | mask.stet |
-| cell | One byte of output in a ledger, with its *fate* | ledger.stet |
+| cell | One byte of output in a ledger, with its *fate* | cells.stet |
 | mark | A note on a byte that it's to be hidden once the lines are plain | marker.stet |

@@ -1,6 +1,7 @@
 // The search after the output is made plain. It's like an overlay, but also masks the marked bytes
 // that turn out to be in no hit.
-import ./ledger { Cell, Ledger }
+import ./cells { Cell }
+import ./ledger { Ledger }
 import ./marker { Marked }
 import ./mask { mask_size }
 

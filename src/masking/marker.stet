@@ -1,6 +1,7 @@
 // The search before the output is made plain. It returns the output as it is, with a mark on each
 // byte that an overlay would hide.
-import ./ledger { Cell, Ledger }
+import ./cells { Cell }
+import ./ledger { Ledger }
 
 pub data Marked { byte: u8, is_marked: Bool = false }
 

@@ -2,7 +2,8 @@
 // several passphrases, or the two of a single one that has punctuation.
 import ../escapes
 import ./blanks { squeezed }
-import ./ledger { Cell, Ledger }
+import ./cells { Cell }
+import ./ledger { Ledger }
 import ./mask { mask_size }
 import ./rules/copies { has_every_copy }
 import ./rules/origins { adds_hits_from, all_are_justified }

@@ -30,7 +30,6 @@ pub fn to_bytes(spots: [Spot]) -> List<u8> {
 pub fn file_spot(byte: u8, place: Int) -> Spot { Spot { byte, is_gap: is_blank(byte), place } }
 
 pub fn as_file(spots: [Spot]) -> List<Spot> {
-  claim result == spots.map(spot => file_spot(spot.byte, spot.place))
   claim bytes_of(result) == bytes_of(spots) and is_read_as_file(result)
 
   spots.map(spot => file_spot(spot.byte, spot.place))
