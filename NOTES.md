@@ -71,6 +71,7 @@ These add to what [README.md](README.md) says, and use its words.
   left of any text that would have been masked without `--plain`, unless over 64 KB of spaces and
   escape sequences came inside it.
 - A backspace takes away one UTF-8 code point, or else one byte, and never a part of a mask.
+- A mask of SUB stays, though the command's own SUBs are left out.
 - An escape sequence that's left open ends at the next line feed. A tab, a backspace or a CR inside
   a title is part of the title.
 
