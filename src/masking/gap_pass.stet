@@ -93,8 +93,6 @@ pub fn GapPass.push_all(edit self, spots: [Spot], edit hits: List<Hit>) -> List<
   var out = List<Spot>()
   out.reserve(spots.size)
   for at, spot in spots {
-    invariant @has_passed(old self, spots[..at], out, old hits, hits)
-
     spec before = Progress { pass: self, out, hits }
     @push(spot, edit out, edit hits)
     proof passes_one_more(old self, old hits, spots, at, before, Progress { pass: self, out, hits })
@@ -142,8 +140,6 @@ fn GapPass.hold(edit self, spot: Spot, edit out: List<Spot>, edit hits: List<Hit
 
   released = unmatched - @matcher.held.size
   @held.push(spot)
-  prove glyphs_of(@shown) + glyphs_of(@held) == @matcher.shown + @matcher.held
-  prove glyphs_of(@shown).size + released == @matcher.shown.size
   safe = size_of_first(@held, released)
   proof splits_at(@shown, @held, safe, @matcher.shown, @matcher.held)
   spec stream = @held

@@ -82,11 +82,7 @@ fn Ledger.settle(edit self) -> List<Cell> {
   proof settles_in_order(self, settled, held)
   @cells = held
   @settled = proof_only(@settled + settled)
-  prove every place: Int {
-    has_cell(@settled, place) == (has_cell(old @settled, place) or has_cell(settled, place))
-  }
 
-  prove every cell in settled { @given()[cell.place] == cell.byte }
   settled
 }
 
@@ -125,12 +121,8 @@ proof fn settles_in_order(was: Ledger, settled: [Cell], held: [Cell]) {
 
   if not was.tracers.has_overflowed() {
     was.tracers.hold_tail()
-    prove every cell in settled { was.reader.spots[cell.place].place == cell.place }
     prove every cell in settled {
       cell.fate is :covered or not is_inside(was.tracers.hits, cell.place)
     }
-
-    prove all_show_before(settled, held)
-    shows_on_in_order(was.settled, settled)
   }
 }

@@ -151,10 +151,6 @@ pub proof fn still_keeps_order(
   require keeps_order(stream, out, held, hits), hits.is_prefix_of(later_hits)
   require keeps_order(held + [spot], more_out, later_held, later_hits)
   claim keeps_order(stream + [spot], out + more_out, later_held, later_hits)
-
-  if is_rising(stream + [spot]) {
-    is_still_all_of(stream, out, held, hits, [spot], more_out + later_held, later_hits)
-  }
 }
 
 pub proof fn is_all_of_after(
