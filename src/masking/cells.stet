@@ -174,8 +174,3 @@ fn position(cells: [Cell], place: Int) -> Int {
   if cells.get(guess)?.place == place { return guess }
   cells.partition_point(cell => cell.place < place)
 }
-
-pub proof fn shows_on_in_order(earlier: [Cell], later: [Cell]) {
-  require shows_in_order(earlier), is_in_order(later), all_show_before(earlier, later)
-  claim shows_in_order(earlier + later)
-}

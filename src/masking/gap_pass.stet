@@ -93,6 +93,9 @@ pub fn GapPass.push_all(edit self, spots: [Spot], edit hits: List<Hit>) -> List<
   var out = List<Spot>()
   out.reserve(spots.size)
   for at, spot in spots {
+    // Each spot extends what the pass has done so far.
+    invariant @has_passed(old self, spots[..at], out, old hits, hits)
+
     spec before = Progress { pass: self, out, hits }
     @push(spot, edit out, edit hits)
     proof passes_one_more(old self, old hits, spots, at, before, Progress { pass: self, out, hits })

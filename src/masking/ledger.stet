@@ -4,7 +4,7 @@
 // another, which then wouldn't be found, and the rest of it would show.
 import ./cells {
   Cell, all_show_before, apply, are_true, fate_by, has_cell, has_cells_for, is_in_order,
-  shows_in_order, shows_on_in_order, split,
+  shows_in_order, split,
 }
 import ./hits { Hit }
 import ./rules/order { is_inside }

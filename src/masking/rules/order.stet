@@ -58,23 +58,6 @@ pub proof fn ends_like_itself(spots: [Spot], mask_byte: u8) {
   claim ends_like(spots, spots, mask_byte)
 }
 
-// A pass that has made `before + held` of `stream` goes on to make `after` of `held + more`.
-pub proof fn is_still_all_of(
-  stream: [Spot],
-  before: [Spot],
-  held: [Spot],
-  hits: [Hit],
-  more: [Spot],
-  after: [Spot],
-  later_hits: [Hit],
-) {
-  require is_rising(stream + more),
-    is_all_of(before + held, stream, hits),
-    hits.is_prefix_of(later_hits)
-  require if is_rising(held + more) { is_all_of(after, held + more, later_hits) }
-  claim is_all_of(before + after, stream + more, later_hits)
-}
-
 // The same, for passes that hold only the stream's tail.
 pub proof fn is_still_tail_of(
   stream: [Spot],
