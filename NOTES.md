@@ -57,6 +57,7 @@ These add to what [README.md](README.md) says, and use its words.
   them from one piece to the next.
 - Every whole copy is masked, however the copies are interleaved. The exceptions are in README.md's
   Limits, under [Pieces that are missed](README.md#pieces-that-are-missed).
+- A lone piece is masked if it could continue scattered pieces that came just before it.
 - A copy's last piece may have fewer than four letters, and each copy takes just one such piece. If
   those letters start another copy's piece, the rest of that piece is masked too.
 - A line that's redrawn after each key shows three letters at most, so long as it gains a letter
