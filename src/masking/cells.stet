@@ -132,36 +132,53 @@ fn hide(edit cells: [Cell], hit: Hit, edit masked: ProofOnly<List<Hit>>) {
   masked = proof_only(masked + [hit])
 }
 
-// Divides the cells into those that are settled, and those at the places of `held`.
-pub fn split(cells: [Cell], held: [Spot]) -> (List<Cell>, List<Cell>) {
-  proved require is_in_order(cells) and every spot in held { has_cell(cells, spot.place) }
+// Sets the flag of the cell at each spot's place.
+pub fn flag(cells: [Cell], spots: [Spot], edit flags: [Bool]) {
+  proved require flags.size == cells.size
+  proved require is_in_order(cells) and every spot in spots { has_cell(cells, spot.place) }
+  claim every at, cell in cells {
+    flags[at] == ((old flags)[at] or has_place(spots, cell.place))
+  }
+
+  for done, spot in spots {
+    invariant every at, cell in cells {
+      flags[at] == ((old flags)[at] or has_place(spots[..done], cell.place))
+    }
+
+    flags[position(cells, spot.place)] = true
+  }
+}
+
+spec fn has_flag(cells: [Cell], flags: [Bool], cell: Cell, wanted: Bool) -> Bool {
+  any at in 0..min(cells.size, flags.size) { cells[at] == cell and flags[at] == wanted }
+}
+
+// Divides the cells into those that are settled, and those that are held.
+pub fn split(cells: [Cell], is_held: [Bool]) -> (List<Cell>, List<Cell>) {
+  proved require is_in_order(cells) and is_held.size == cells.size
   claim result.0.size + result.1.size == cells.size
     and is_in_order(result.0)
     and is_in_order(result.1)
-  claim every cell in result.0 { cells.has(cell) and not has_place(held, cell.place) }
-  claim every cell in result.1 { cells.has(cell) and has_place(held, cell.place) }
+  claim every cell in result.0 { has_flag(cells, is_held, cell, false) }
+  claim every cell in result.1 { has_flag(cells, is_held, cell, true) }
   claim every place: Int {
     has_cell(cells, place) == (has_cell(result.0, place) or has_cell(result.1, place))
   }
 
-  var is_held = List.filled(cells.size, false)
-  for done, spot in held {
-    invariant is_held.size == cells.size
-      and every at in 0..cells.size { is_held[at] == has_place(held[..done], cells[at].place) }
-
-    is_held[position(cells, spot.place)] = true
-  }
-
-  var settled = List<Cell>(), unsettled = List<Cell>()
-  settled.reserve(cells.size)
+  var settled = List<Cell>(), held = List<Cell>()
+  held_count = is_held.count(each => each)
+  settled.reserve(cells.size - held_count)
+  held.reserve(held_count)
   for at, cell in cells {
-    invariant settled == cells[..at].filter(each => not has_place(held, each.place))
-    invariant unsettled == cells[..at].filter(each => has_place(held, each.place))
+    invariant settled.size + held.size == at and is_in_order(settled) and is_in_order(held)
+    invariant every each in settled { has_flag(cells[..at], is_held, each, false) }
+    invariant every each in held { has_flag(cells[..at], is_held, each, true) }
+    invariant every done in 0..at { settled.has(cells[done]) or held.has(cells[done]) }
 
-    if is_held[at] { unsettled.push(cell) } else { settled.push(cell) }
+    if is_held[at] { held.push(cell) } else { settled.push(cell) }
   }
 
-  (settled, unsettled)
+  (settled, held)
 }
 
 fn position(cells: [Cell], place: Int) -> Int {

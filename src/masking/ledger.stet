@@ -78,7 +78,7 @@ fn Ledger.search(edit self, chunk: [u8]) {
 fn Ledger.settle(edit self) -> List<Cell> {
   claim @settled == old @settled + result and every cell in result { @given().has(cell.byte) }
 
-  (settled, held) = split(@cells, @tracers.held())
+  (settled, held) = split(@cells, @tracers.find_held(@cells))
   proof settles_in_order(self, settled, held)
   @cells = held
   @settled = proof_only(@settled + settled)

@@ -123,12 +123,6 @@ pub fn Passes.finish(take self, edit hits: List<Hit>) -> List<Spot> {
 // The spots that a later hit could still include.
 pub spec fn Passes.holding(self) -> [Spot] { @in_file.held + @among_text.held + @on_screen.held }
 
-pub fn Passes.held(self) -> List<Spot> {
-  claim result == @holding()
-
-  @in_file.held + @among_text.held + @on_screen.held
-}
-
 pub fn Passes.is_idle(self) -> Bool {
   @on_screen.held.is_empty()
     and @among_text.held.is_empty()

@@ -1,5 +1,6 @@
 // A tracer for each form, all of which are given the same output.
 import ./blanks { is_blank, squeezed }
+import ./cells { Cell, flag, has_cell, is_in_order }
 import ./hits { Hit }
 import ./rules/copies { has_every_copy }
 import ./rules/order { is_inside, is_rising }
@@ -101,21 +102,29 @@ pub fn Tracers.push(edit self, chunk: [u8], spots: [Spot]) -> List<Hit> {
   hits
 }
 
-// The spots that a later hit could still include.
-pub fn Tracers.held(self) -> List<Spot> {
-  claim every place: Int { has_place(result, place) == @holds(place) }
+// Says of each cell whether a later hit could still include it.
+pub fn Tracers.find_held(self, cells: [Cell]) -> List<Bool> {
+  proved require is_in_order(cells)
+    and every place: Int { not @holds(place) or has_cell(cells, place) }
+  claim result.size == cells.size and every at, cell in cells { result[at] == @holds(cell.place) }
 
-  var spots = List<Spot>()
-  for at, tracer in @each {
-    invariant every place: Int {
-      has_place(spots, place)
-        == any done in 0..at { has_place(@each[done].passes.holding(), place) }
+  var is_held = List.filled(cells.size, false)
+  for done, tracer in @each {
+    invariant is_held.size == cells.size and every at, cell in cells {
+      is_held[at]
+        == any earlier in 0..done { has_place(@each[earlier].passes.holding(), cell.place) }
     }
 
-    spots.append(tracer.passes.held())
+    prove every spot in tracer.passes.holding() {
+      @holds(spot.place) and has_cell(cells, spot.place)
+    }
+
+    flag(cells, tracer.passes.in_file.held, edit is_held)
+    flag(cells, tracer.passes.among_text.held, edit is_held)
+    flag(cells, tracer.passes.on_screen.held, edit is_held)
   }
 
-  spots
+  is_held
 }
 
 // Ends the output, and returns the last hits.
